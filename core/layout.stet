@@ -1,0 +1,253 @@
+// Checks a user's records, and compiles them into tables that are indexed by number.
+
+import ./integer { Integer }
+import ./shape { Alignment, Choice, Record, Shape }
+
+pub type Layout { pub readonly forms: List<Form>, pub readonly records: List<CompiledRecord> }
+
+// A position in a layout's forms. Equal shapes get the same one.
+pub type FormId = u32
+
+// The first record describes the whole file.
+pub const root_form: FormId = 0
+
+// A shape with its names looked up. A choice isn't one, since it belongs to its field.
+pub type Form =
+  | plain(Size)
+  | magic(List<u8>)
+  | padding(Alignment)
+  | count(Integer)
+  | size(Integer, Size)
+  | file_size(Integer)
+  | bytes
+  | text
+  | zero_terminated
+  | array(FormId)
+  | repeat(Size, FormId)
+  | record(Size)
+
+pub data CompiledRecord { name: Text, fields: List<Field> }
+
+// Other fields of the record are referred to by their positions in it.
+pub data Field {
+  name: Text,
+  tag: (Size, Integer)? = none,
+  cases: List<(Int, FormId)> = [],
+  otherwise: FormId? = none,  // This is the only form of a field that isn't a choice.
+  count_field: Size? = none,
+  size_field: Size? = none,
+}
+
+// `place` is a record's name, or a field's, as in "Scene.nodes".
+pub data BadLayout { place: Text, reason: Reason }
+
+pub table Reason    | message: Str {
+  no_records        | "it has no records"
+  repeated_name     | "the name is used twice"
+  unknown_record    | "it names a record that doesn't exist"
+  unknown_field     | "it names a field that its record doesn't have"
+  only_for_fields   | "a choice, a count or a size has to be a field of its own"
+  bad_tag           | "a choice's tag has to be an earlier number"
+  repeated_case     | "two cases have the same tag"
+  measured_twice    | "it has two counts or two sizes"
+  length_comes_late | "its count or size has to come before it"
+  not_countable     | "only bytes, text and arrays have counts"
+  no_end            | "nothing says where it ends"
+  empty_element     | "an array's element has to take at least one byte"
+  starts_with_self  | "the record starts with itself"
+}
+
+BadLayout is Shown {
+  fn text(self) -> Text { "the layout is wrong at {@place}: {@reason.message}" }
+}
+
+pub fn Layout.new(records: [Record]) -> Layout fails BadLayout {
+  if records.is_empty() { fail BadLayout { place: "its start", reason: :no_records } }
+
+  var compiler = Compiler { forms: [], record_names: Set() }
+  for index, record in records {
+    if not compiler.record_names.add(record.name) {
+      fail BadLayout { place: record.name, reason: :repeated_name }
+    }
+
+    compiler.forms.push(:record(index))
+  }
+
+  compiled = records.map(record => compiler.compile_record(record))
+  layout = Layout { forms: compiler.forms, records: compiled }
+  layout.check_extents()
+  layout
+}
+
+pub fn Field.forms(self) -> List<FormId> {
+  var forms = @cases.map(((_, form)) => form)
+  if @otherwise is some(form) { forms.push(form) }
+  forms
+}
+
+pub fn Field.has_length(self) -> Bool { @count_field is not none or @size_field is not none }
+
+// A record's position in `record_names` is also its FormId.
+type Compiler { forms: List<Form>, record_names: Set<Text> }
+
+fn Compiler.compile_record(edit self, record: Record) -> CompiledRecord {
+  var fields = record.fields.map(((name, _)) => Field { name })
+  for index, (name, shape) in record.fields {
+    place = "{record.name}.{name}"
+    if position_of(record, name, place) != index {
+      fail BadLayout { place, reason: :repeated_name }
+    }
+
+    match shape {
+      :choice(choice) => @compile_choice(edit fields[index], record, index, choice, place)
+      :count_of(of, integer) => {
+        measure(edit fields[position_of(record, of, place)].count_field, index, place)
+        fields[index].otherwise = @id_of(:count(integer))
+      }
+      :size_of(of, integer) | :size_plus(of, integer, _) => {
+        measure(edit fields[position_of(record, of, place)].size_field, index, place)
+        extra = if shape is :size_plus(_, _, plus) { plus } else { 0 }
+        fields[index].otherwise = @id_of(:size(integer, extra))
+      }
+      else => fields[index].otherwise = @compile_shape(shape, place)
+    }
+  }
+
+  CompiledRecord { name: record.name, fields }
+}
+
+fn position_of(record: Record, wanted: Str, place: Str) -> Size {
+  record.fields.find_where(((name, _)) => name == wanted)
+    else fail BadLayout { place, reason: :unknown_field }
+}
+
+fn measure(edit length_field: Size?, index: Size, place: Str) {
+  if length_field is not none { fail BadLayout { place, reason: :measured_twice } }
+  length_field = index
+}
+
+fn Compiler.compile_choice(
+  edit self,
+  edit field: Field,
+  record: Record,
+  index: Size,
+  choice: Choice,
+  place: Str,
+) {
+  tag_index = position_of(record, choice.tag, place)
+  :number(integer) = record.fields[tag_index].1 else fail BadLayout { place, reason: :bad_tag }
+  if tag_index > index { fail BadLayout { place, reason: :bad_tag } }
+  field.tag = (tag_index, integer)
+
+  for (tag, shape) in choice.cases {
+    if field.cases.any(((earlier, _)) => earlier == tag) {
+      fail BadLayout { place, reason: :repeated_case }
+    }
+
+    field.cases.push((tag, @compile_shape(shape, place)))
+  }
+
+  if choice.otherwise is some(shape) { field.otherwise = @compile_shape(shape, place) }
+}
+
+fn Compiler.compile_shape(edit self, shape: Shape, place: Str) -> FormId {
+  form: Form = match shape {
+    :number(integer) => :plain(integer.size)
+    :opaque(size) => :plain(size)
+    :magic(expected) => :magic(expected)
+    :padding(alignment) => :padding(alignment)
+    :file_size(integer) => :file_size(integer)
+    :bytes => :bytes
+    :text => :text
+    :zero_terminated => :zero_terminated
+    :array(element) => :array(@compile_shape(element, place))
+    :repeat(count, element) => :repeat(count, @compile_shape(element, place))
+    :record(name) => {
+      :record(@record_names.position(name) else fail BadLayout { place, reason: :unknown_record })
+    }
+    :count_of(_, _) | :size_of(_, _) | :size_plus(_, _, _) | :choice(_) => {
+      fail BadLayout { place, reason: :only_for_fields }
+    }
+  }
+
+  @id_of(form)
+}
+
+fn Compiler.id_of(edit self, form: Form) -> FormId {
+  if @forms.find(form) is some(index) { return u32(index) }
+  @forms.push(form)
+  u32(@forms.size - 1)
+}
+
+// Refuses a layout under which a reader couldn't tell where a part ends, or would never finish.
+fn Layout.check_extents(self) {
+  for index, record in @records {
+    _ = @may_be_empty(u32(index), 0)
+    for position, field in record.fields {
+      for form in field.forms() {
+        if @field_problem(record, position, form) is some(reason) {
+          fail BadLayout { place: "{record.name}.{field.name}", reason }
+        }
+      }
+    }
+  }
+}
+
+fn Layout.field_problem(self, record: CompiledRecord, position: Size, form: FormId) -> Reason? {
+  field = record.fields[position]
+  if [field.count_field, field.size_field].any(length => length is some(at) and at >= position) {
+    return :length_comes_late
+  }
+
+  if field.count_field is not none and @forms[form] is not (:bytes | :text | :array(_)) {
+    return :not_countable
+  }
+
+  is_last = position == record.fields.size - 1
+  if not is_last and not field.has_length() and @is_open_ended(form) { return :no_end }
+  @element_problem(form)
+}
+
+fn Layout.element_problem(self, form: FormId) -> Reason? {
+  :array(element) | :repeat(_, element) = @forms[form] else return none
+  if @is_open_ended(element) { return :no_end }
+  if @may_be_empty(element, 0) { return :empty_element }
+  @element_problem(element)
+}
+
+// Whether a part of this form can run on to the end of whatever it's in.
+pub fn Layout.is_open_ended(self, form: FormId) -> Bool {
+  var seen = Set.of([form]), pending: List<FormId> = [form]
+  while pending.pop() is some(next) {
+    match @forms[next] {
+      :bytes | :text | :array(_) => return true
+      :record(index) => if @records[index].fields.last() is some(last) and not last.has_length() {
+        for inner in last.forms() {
+          if seen.add(inner) { pending.push(inner) }
+        }
+      }
+      else => {}
+    }
+  }
+
+  false
+}
+
+// `depth` counts the records that have been entered without passing a byte.
+fn Layout.may_be_empty(self, form: FormId, depth: Size) -> Bool {
+  match @forms[form] {
+    :plain(size) => size == 0
+    :magic(expected) => expected.is_empty()
+    :padding(_) | :bytes | :text | :array(_) => true
+    :count(_) | :size(_, _) | :file_size(_) | :zero_terminated => false
+    :repeat(count, element) => count == 0 or @may_be_empty(element, depth)
+    :record(index) => {
+      record = @records[index]
+      if depth == @records.size {
+        fail BadLayout { place: record.name, reason: :starts_with_self }
+      }
+
+      record.fields.all(field => field.forms().any(inner => @may_be_empty(inner, depth + 1)))
+    }
+  }
+}

@@ -1,0 +1,63 @@
+fn of_fields(take fields: List<(Text, Shape)>) -> Layout {
+  Layout.new([Record { name: "R", fields }])
+}
+
+fn problem(take fields: List<(Text, Shape)>) -> Reason? {
+  _ = of_fields(fields) catch e { return e.reason }
+  none
+}
+
+fn choose(take cases: List<(Int, Shape)>) -> Shape { :choice(Choice { tag: "tag", cases }) }
+
+test "names become positions, and equal shapes get one form" {
+  layout =
+    of_fields([("n", :count_of("a", :byte)), ("a", :array(:opaque(2))), ("b", :array(:opaque(2)))])
+  fields = layout.records[0].fields
+  expect fields[1].count_field == 0 and not fields[2].has_length()
+  expect fields[1].otherwise == fields[2].otherwise
+}
+
+test "names have to exist, and be unique" {
+  expect Layout.new([]) fails BadLayout { reason: :no_records, .. }
+  twin = Record { name: "R", fields: [] }
+  expect Layout.new([twin, twin]) fails BadLayout { place: "R", reason: :repeated_name }
+  expect problem([("a", :opaque(1)), ("a", :opaque(1))]) == :repeated_name
+  expect problem([("a", :record("S"))]) == :unknown_record
+  expect problem([("n", :size_of("a", :byte))]) == :unknown_field
+}
+
+test "a length measures one later field" {
+  expect problem([("a", :bytes), ("n", :count_of("a", :byte))]) == :length_comes_late
+  expect problem([("n", :size_of("n", :byte))]) == :length_comes_late
+  expect problem([("n", :count_of("a", :byte)), ("a", :opaque(3))]) == :not_countable
+  expect problem([("a", :array(:count_of("a", :byte)))]) == :only_for_fields
+  size = Shape.size_of("a", :byte)
+  expect problem([("m", size), ("n", size), ("a", :bytes)]) == :measured_twice
+  expect problem([("m", size), ("n", :count_of("a", :byte)), ("a", :bytes)]) is none
+}
+
+test "a choice has an earlier number for its tag" {
+  expect problem([("tag", :number(:byte)), ("a", choose([(1, :bytes)]))]) is none
+  expect problem([("tag", :opaque(1)), ("a", choose([]))]) == :bad_tag
+  expect problem([("a", choose([])), ("tag", :number(:byte))]) == :bad_tag
+  expect problem([("tag", :number(:byte)), ("a", choose([(1, :bytes), (1, :text)]))])
+    == :repeated_case
+}
+
+test "a reader can always tell where a part ends" {
+  expect problem([("a", :bytes), ("b", :opaque(1))]) == :no_end
+  expect problem([("a", :array(:text))]) == :no_end
+  expect problem([("a", :opaque(1)), ("b", :array(:record("R")))]) == :no_end
+  expect problem([("a", :array(:repeat(2, :padding(4))))]) == :empty_element
+  expect problem([("a", :padding(2)), ("b", :record("R"))]) == :starts_with_self
+  expect problem([("n", :count_of("a", :byte)), ("a", :array(:record("R")))]) is none
+}
+
+test "a failure names the field" {
+  _ = of_fields([("name", :text), ("age", :number(:byte))]) catch e {
+    expect "{e}" == "the layout is wrong at R.name: nothing says where it ends"
+    return
+  }
+
+  expect false
+}
