@@ -1,0 +1,91 @@
+import ./samples { ann_bo_cy, chunks, nested_chunks, of_fields, roster }
+import ./shape { Choice, Record }
+
+// Lists each string in a file, with its path.
+fn strings(layout: Layout, file: [u8]) -> List<Text> {
+  found = parse(layout, file)
+  var lines = List<Text>()
+  for id, node in found.nodes {
+    if layout.forms[node.form] is :bytes | :text {
+      lines.push("{found.path(layout, u32(id))}={file[node.start..node.end].utf8_lossy()}")
+    }
+  }
+
+  lines
+}
+
+fn with_byte(file: [u8], at: Size, value: u8) -> List<u8> {
+  var changed = copy file
+  changed[at] = value
+  changed
+}
+
+test "counts and padding say where each part is" {
+  expect strings(roster(), ann_bo_cy)
+    == ["Roster.people[0].name=ann", "Roster.people[1].name=bo", "Roster.people[2].name=cy"]
+}
+
+test "sizes end open-ended parts, and tags choose shapes" {
+  expect strings(chunks(), nested_chunks) == [
+    "File.chunks[0].body[0].body=ab",
+    "File.chunks[0].body[1].body[0].body=c",
+    "File.chunks[1].body=def",
+  ]
+}
+
+test "a failure says which part is wrong, and why" {
+  expect parse(roster(), with_byte(ann_bo_cy, 1, 'X')) fails BadFile {
+    path: "Roster.magic",
+    offset: 0,
+    flaw: :wrong_magic,
+  }
+
+  expect parse(roster(), with_byte(ann_bo_cy, 2, 17)) fails BadFile {
+    path: "Roster.total",
+    offset: 2,
+    flaw: :bad_length,
+  }
+
+  expect parse(roster(), with_byte(ann_bo_cy, 3, 4)) fails BadFile {
+    path: "Roster.people[3].length",
+    offset: 16,
+    flaw: :truncated,
+  }
+
+  expect parse(roster(), with_byte(ann_bo_cy, 9, 0xff)) fails BadFile {
+    path: "Roster.people[1].name",
+    offset: 9,
+    flaw: :not_utf8,
+  }
+
+  expect parse(chunks(), "X\x02") fails BadFile {
+    path: "File.chunks[0].tag",
+    flaw: :unknown_tag,
+    ..,
+  }
+
+  expect parse(chunks(), "D\x01") fails BadFile { flaw: :bad_length, .. }
+}
+
+test "a part can't leave the sized part that it's in, or fall short of its own size" {
+  expect parse(chunks(), "L\x04D\x03xD\x02") fails BadFile { offset: 3, flaw: :bad_length, .. }
+  sized_name = of_fields([("size", :size_of("name", :byte)), ("name", :zero_terminated)])
+  expect parse(sized_name, "\x02a\0") succeeds
+  expect parse(sized_name, "\x03a\0\0") fails BadFile { flaw: :wrong_size, .. }
+  expect parse(sized_name, "\x01a\0") fails BadFile { flaw: :truncated, .. }
+}
+
+test "a huge count is refused before anything is made for it" {
+  layout = of_fields([("count", :count_of("items", :u64le)), ("items", :array(:opaque(1)))])
+  expect parse(layout, [u8(0xff); 9]) fails BadFile { flaw: :bad_length, .. }
+  expect parse(layout, [0, 0, 0, 0, 1, 0, 0, 0, 9]) fails BadFile { flaw: :bad_length, .. }
+}
+
+test "nesting is limited only by the file's size" {
+  rest = Choice { tag: "tag", cases: [(1, :record("Nest")), (0, :opaque(0))] }
+  layout = Layout.new([
+    Record { name: "Nest", fields: [("tag", :number(:byte)), ("rest", :choice(rest))] },
+  ])
+
+  expect parse(layout, List.filled(100_000, u8(1)) + [0]).nodes.size == 200_003
+}

@@ -1,0 +1,47 @@
+// Layouts and files that several modules' tests share.
+
+import ./layout { Layout }
+import ./shape { Choice, Record, Shape }
+
+pub fn of_fields(take fields: List<(Text, Shape)>) -> Layout {
+  Layout.new([Record { name: "File", fields }])
+}
+
+// A counted array of names, each padded to an even offset.
+pub fn roster() -> Layout {
+  Layout.new([
+    Record {
+      name: "Roster",
+      fields: [
+        ("magic", :magic("RO".bytes)),
+        ("total", :file_size(:byte)),
+        ("count", :count_of("people", :byte)),
+        ("people", :array(:record("Person"))),
+      ],
+    },
+    Record {
+      name: "Person",
+      fields: [("length", :count_of("name", :byte)), ("name", :text), ("pad", :padding(2))],
+    },
+  ])
+}
+
+pub const ann_bo_cy: [u8] = "RO\x10\x03\x03ann\x02bo\0\x02cy\0".bytes
+
+// Chunks whose sizes include their headers. One tagged 'L' has more chunks inside it.
+pub fn chunks() -> Layout {
+  body = Choice { tag: "tag", cases: [('L', :array(:record("Chunk"))), ('D', :bytes)] }
+  Layout.new([
+    Record { name: "File", fields: [("chunks", :array(:record("Chunk")))] },
+    Record {
+      name: "Chunk",
+      fields: [
+        ("tag", :number(:byte)),
+        ("size", :size_plus("body", :byte, 2)),
+        ("body", :choice(body)),
+      ],
+    },
+  ])
+}
+
+pub const nested_chunks: [u8] = "L\x0bD\x04abL\x05D\x03cD\x05def".bytes
