@@ -2,9 +2,19 @@
 
 import ./layout { Layout }
 import ./shape { Choice, Record, Shape }
+import ./tree { NodeId, Tree }
 
 pub fn of_fields(take fields: List<(Text, Shape)>) -> Layout {
   Layout.new([Record { name: "File", fields }])
+}
+
+// Finds the first node that has a path.
+pub fn node_at(layout: Layout, tree: Tree, path: Str) -> NodeId {
+  for id in 0..u32(tree.nodes.size) {
+    if tree.path(layout, id) == path { return id }
+  }
+
+  panic("the sample has no such part")
 }
 
 // A counted array of names, each padded to an even offset.

@@ -1,0 +1,114 @@
+// Builds the file that a plan leaves. It copies runs of the old file, and then fills in each number
+// that depends on where things ended up.
+
+import ./integer { Integer }
+import ./layout { Layout }
+import ./plan { Plan }
+import ./tree { NodeId, Tree, root }
+
+// Where a part is in the new file. `count` is its elements, or a string's bytes.
+data Span { start: Size = 0, end: Size = 0, count: Size = 0 }
+
+type Writer {
+  layout: read Layout,
+  tree: read Tree,
+  plan: read Plan,
+  output: Output,
+  spans: List<Span>,
+  fixups: List<NodeId> = [],
+}
+
+// Returns none if the result can't be expressed, as when a size wouldn't fit its field.
+pub fn build(layout: Layout, file: [u8], tree: Tree, plan: Plan) -> List<u8>? {
+  spans = List.filled(tree.nodes.size, Span {})
+  var writer = Writer { layout, tree, plan, output: Output { source: file }, spans }
+  writer.write_part(root)
+  writer.output.flush()
+  for id in writer.fixups.take() {
+    (integer, value) = writer.new_value(id)
+    if not integer.can_hold(value) { return none }
+    integer.store(edit writer.output.bytes, writer.spans[id].start, value)
+  }
+
+  take writer.output.bytes
+}
+
+fn Writer.write_part(edit self, top: NodeId) {
+  plan = @plan
+  tree = @tree
+  plan.walk(tree, top, step => match step {
+    :enter(id) => @enter(id)
+    :leave(id) => @spans[id].end = @output.size()
+  })
+}
+
+fn Writer.enter(edit self, id: NodeId) {
+  node = @tree.nodes[id]
+  @spans[id].start = @output.size()
+  if id != root { @spans[node.parent].count += 1 }
+
+  match @layout.forms[node.form] {
+    :record(_) | :array(_) | :repeat(_, _) => {}
+    :plain(_) | :magic(_) => @output.keep(node.start, node.end)
+    :count(_) | :size(_, _) | :file_size(_) => {
+      @output.keep(node.start, node.end)
+      @fixups.push(id)
+    }
+    :bytes | :text | :zero_terminated => {
+      (from, to) = if @plan.change is :cut(string, a, b) and string == id { (a, b) } else { (0, 0) }
+      @output.keep(node.start, node.start + from)
+      @output.keep(node.start + to, node.end)
+      @spans[id].count = node.end - node.start - (to - from)
+    }
+    :padding(alignment) => {
+      // The bug may depend on what's in the padding, so that's kept for as long as it fits.
+      size = -@output.size() & (alignment - 1)
+      if size == node.end - node.start {
+        @output.keep(node.start, node.end)
+      } else {
+        @output.add_zeros(size)
+      }
+    }
+  }
+}
+
+fn Writer.new_value(self, id: NodeId) -> (Integer, Int) {
+  match @layout.forms[@tree.nodes[id].form] {
+    :count(integer) => (integer, @measured_by(id).count)
+    :size(integer, extra) => {
+      span = @measured_by(id)
+      (integer, span.end - span.start + extra)
+    }
+    :file_size(integer) => (integer, @output.size())
+    else => panic("only numbers that can change are fixed up")
+  }
+}
+
+fn Writer.measured_by(self, length: NodeId) -> Span {
+  @spans[@tree.nodes[length].target else panic("the reader points a length at what it measures")]
+}
+
+// The new file is `bytes`, followed by a run of the source that hasn't been copied yet. Neighbors
+// that both remain extend that run, so most of a file is moved in a few large copies.
+type Output { source: [u8], bytes: List<u8> = [], run_start: Size = 0, run_end: Size = 0 }
+
+fn Output.size(self) -> Size { @bytes.size + @run_end - @run_start }
+
+fn Output.keep(edit self, start: Size, end: Size) {
+  if start != @run_end {
+    @flush()
+    @run_start = start
+  }
+
+  @run_end = end
+}
+
+fn Output.add_zeros(edit self, count: Size) {
+  @flush()
+  @bytes.grow_by(count, 0)
+}
+
+fn Output.flush(edit self) {
+  @bytes.extend(@source[@run_start..@run_end])
+  @run_start = @run_end
+}
