@@ -208,6 +208,7 @@ fn Layout.field_problem(self, record: CompiledRecord, position: Size, form: Form
   @element_problem(form)
 }
 
+// allow(may-not-terminate): it goes one level into a shape that the user wrote out.
 fn Layout.element_problem(self, form: FormId) -> Reason? {
   :array(element) | :repeat(_, element) = @forms[form] else return none
   if @is_open_ended(element) { return :no_end }
@@ -234,6 +235,7 @@ pub fn Layout.is_open_ended(self, form: FormId) -> Bool {
 }
 
 // `depth` counts the records that have been entered without passing a byte.
+// allow(may-not-terminate): each call goes into a shape or adds to `depth`, which is limited.
 fn Layout.may_be_empty(self, form: FormId, depth: Size) -> Bool {
   match @forms[form] {
     :plain(size) => size == 0

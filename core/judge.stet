@@ -1,0 +1,118 @@
+// Decides which candidates reach the user's test, and which are kept. The search only proposes
+// them, so nothing that it does can break the rules that are claimed here.
+
+import xxh
+import ./layout { Layout }
+import ./reader { BadFile }
+import ./tree { Tree }
+
+pub type Judge {
+  pub readonly best: List<u8>,
+  pub readonly tests_run: Int,
+  // Whether the limit on tests has turned away a candidate.
+  pub readonly was_cut_short: Bool = false,
+  max_tests: TestLimit?,
+  tried: Set<Fingerprint> = Set(),
+}
+
+pub type TestLimit = Int where it >= 1
+
+// Keeping every candidate would take too much memory. If two have one fingerprint, the second is
+// skipped, which can only leave the result larger than it might have been.
+type Fingerprint = (Int, u64)
+
+// The test says that the original file doesn't have the problem.
+pub data DoesNotFail {}
+
+DoesNotFail is Shown {
+  fn text(self) -> Text { "the test doesn't find the problem in the original file" }
+}
+
+// Checks that the original is valid and has the problem, and also returns its tree.
+pub fn start<E>(
+  layout: Layout,
+  original: [u8],
+  max_tests: TestLimit?,
+  still_fails: fn([u8]) -> Bool fails E,
+) -> (Judge, Tree) fails BadFile | DoesNotFail | E {
+  claim before run_test(file, _) { file == original and is_valid(layout, file) }
+  claim if succeeds { result.0.best == original and last run_test returned true }
+
+  tree = reader.parse(layout, original)
+  if not run_test(original, still_fails) { fail DoesNotFail {} }
+  (Judge { best: original, tests_run: 1, max_tests }, tree)
+}
+
+// Returns the candidate's tree if it's kept as the best file so far.
+pub fn Judge.offer<E>(
+  edit self,
+  layout: Layout,
+  take candidate: List<u8>,
+  still_fails: fn([u8]) -> Bool fails E,
+) -> Tree? fails E {
+  // The test only gets a valid candidate that would be an improvement, and that's new.
+  claim run_test.calls.size <= 1
+  claim before run_test(file, _) {
+    file == old candidate
+      and is_valid(layout, file)
+      and is_simpler(file, old @best)
+      and not (old @tried).has(fingerprint(file))
+  }
+
+  claim if run_test called { @tried.has(fingerprint(old candidate)) }
+  claim @tried.has_all(old @tried)
+
+  // Every such candidate is tested, unless the user's limit has been reached.
+  claim if is_simpler(old candidate, old @best)
+      and not (old @tried).has(fingerprint(old candidate)) {
+    run_test called or @was_cut_short
+  }
+
+  // It's kept exactly when the test says that the problem remains.
+  claim @best == if run_test returned true { old candidate } else { old @best }
+  claim if succeeds { (result is not none) == (run_test returned true) }
+
+  // Whatever "simpler" means, the file never grows.
+  claim @best.size <= old @best.size
+
+  if not is_simpler(candidate, @best) { return none }
+  print = fingerprint(candidate)
+  if @tried.has(print) { return none }
+  if @tests_run == @max_tests {
+    @was_cut_short = true
+    return none
+  }
+
+  tree = reader.parse(layout, candidate) catch e {
+    panic("a rebuilt file should be valid, but {e}")
+  }
+
+  @tried.add(print)
+  @tests_run += 1
+  if not run_test(candidate, still_fails) { return none }
+  @best = candidate
+  tree
+}
+
+// Every call of the user's test goes through here, so that claims can name it.
+pub fn run_test<E>(file: [u8], still_fails: fn([u8]) -> Bool fails E) -> Bool fails E {
+  still_fails(file)
+}
+
+// A strict order on files, so a search that only keeps simpler ones can't go round in circles.
+pub fn is_simpler(file: [u8], than: [u8]) -> Bool {
+  claim if file.size < than.size { result }
+  claim if result { file.size <= than.size and file != than }
+
+  if file.size != than.size { return file.size < than.size }
+  nonzero = file.count(byte => byte != 0)
+  other_nonzero = than.count(byte => byte != 0)
+  if nonzero != other_nonzero { nonzero < other_nonzero } else { file < than }
+}
+
+pub fn is_valid(layout: Layout, file: [u8]) -> Bool {
+  _ = reader.parse(layout, file) catch _ { return false }
+  true
+}
+
+fn fingerprint(file: [u8]) -> Fingerprint { (file.size, xxh.xxh64(file)) }
