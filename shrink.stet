@@ -2,3 +2,54 @@
 // offsets and alignment valid.
 
 pub module
+
+import ./core/integer
+import ./core/judge
+import ./core/layout
+import ./core/reader
+import ./core/search { Search }
+import ./core/shape
+
+// A format is described by a list of records, of which the first is the whole file.
+pub type Layout = layout.Layout
+pub type Record = shape.Record
+pub type Shape = shape.Shape
+pub type Choice = shape.Choice
+pub type Integer = integer.Integer
+pub type Alignment = shape.Alignment
+
+pub type BadLayout = layout.BadLayout
+pub type Reason = layout.Reason
+pub type BadFile = reader.BadFile
+pub type Flaw = reader.Flaw
+pub type DoesNotFail = judge.DoesNotFail
+
+pub type TestLimit = judge.TestLimit
+
+pub data Reduced {
+  file: List<u8>,
+  tests_run: Int,       // This includes the test of the original.
+  was_cut_short: Bool,  // Whether `max_tests` ended the search before it had tried everything.
+}
+
+// Returns a small file for which `still_fails` is true. The test is run on the original first, and
+// each later file that it returns true for is the best so far. If the test itself fails, so does
+// this call, with the same failure.
+pub fn reduce<E>(
+  file: [u8],
+  format: Layout,
+  still_fails: fn([u8]) -> Bool fails E,
+  max_tests: TestLimit? = none,
+) -> Reduced fails BadFile | DoesNotFail | E {
+  (referee, tree) = judge.start(format, file, max_tests, still_fails)
+  var search = Search.new(format, referee, tree)
+  search.run(still_fails)
+  Reduced {
+    file: search.judge.best,
+    tests_run: search.judge.tests_run,
+    was_cut_short: search.judge.was_cut_short,
+  }
+}
+
+// Fails with the reason if a file isn't valid under a layout. It's useful while you write one.
+pub fn validate(file: [u8], format: Layout) fails BadFile { _ = reader.parse(format, file) }

@@ -3,7 +3,10 @@
 import ./integer { Integer }
 import ./shape { Alignment, Choice, Record, Shape }
 
-pub type Layout { pub readonly forms: List<Form>, pub readonly records: List<CompiledRecord> }
+pub type Layout {
+  internal readonly forms: List<Form>,
+  internal readonly records: List<CompiledRecord>,
+}
 
 // A position in a layout's forms. Equal shapes get the same one.
 pub type FormId = u32
@@ -217,7 +220,7 @@ fn Layout.element_problem(self, form: FormId) -> Reason? {
 }
 
 // Whether a part of this form can run on to the end of whatever it's in.
-pub fn Layout.is_open_ended(self, form: FormId) -> Bool {
+internal fn Layout.is_open_ended(self, form: FormId) -> Bool {
   var seen = Set.of([form]), pending: List<FormId> = [form]
   while pending.pop() is some(next) {
     match @forms[next] {

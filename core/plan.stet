@@ -1,7 +1,7 @@
 // Works out what's left of a tree after a change. The tree itself is never edited, so a change that
 // isn't kept needs no undoing.
 
-import ./tree { NodeId, Tree }
+import ./tree { NodeId, Tree, root }
 
 // A range includes its start and not its end.
 pub type Change =
@@ -45,4 +45,15 @@ pub inline fn Plan.walk(self, tree: Tree, top: NodeId, visit: fn(Step)) {
       visit(:enter(current))
     }
   }
+}
+
+// Returns the number that each of the old tree's nodes has in the tree of the rebuilt file.
+pub fn Plan.renumber(self, before: Tree) -> List<NodeId?> {
+  var new_ids = List<NodeId?>.filled(before.nodes.size, none), next = root
+  @walk(before, root, step => if step is :enter(id) {
+    new_ids[id] = next
+    next += 1
+  })
+
+  new_ids
 }

@@ -37,6 +37,13 @@ pub fn Tree.child(self, parent: NodeId, index: Size) -> NodeId {
   child
 }
 
+pub fn Tree.child_count(self, parent: NodeId) -> Size {
+  var last_child = @nodes[parent].after - 1
+  if last_child == parent { return 0 }
+  while @nodes[last_child].parent != parent { last_child = @nodes[last_child].parent }
+  Int(@nodes[last_child].index) + 1
+}
+
 // Names a part as a user would, as in "Scene.nodes[2].name".
 pub fn Tree.path(self, layout: Layout, id: NodeId) -> Text {
   var steps = List<Text>(), node = id

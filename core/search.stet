@@ -1,0 +1,112 @@
+// Chooses the changes to try. It goes down from the root, taking the largest part first, since
+// what's removed early never has to be looked at and makes every later candidate cheaper.
+
+import ./judge { Judge }
+import ./layout { Layout }
+import ./plan { Change, Plan }
+import ./tree { NodeId, Tree, root }
+import ./writer
+
+// A part that's waiting for its turn.
+data Job { node: NodeId, weight: Size }
+
+pub type Search {
+  layout: read Layout,
+  pub readonly judge: Judge,
+  tree: Tree,  // This is always the tree of the judge's best file.
+  jobs: Heap<Job> = Heap(),
+  focus: NodeId? = none,  // The part whose turn it is, unless that has been removed.
+  has_progressed: Bool = false,
+}
+
+pub fn Search.new(layout: Layout, take judge: Judge, take tree: Tree) -> Search {
+  Search { layout, judge, tree }
+}
+
+// One removal can make another possible, so this repeats until a whole round has kept nothing.
+pub fn Search.run<E>(edit self, still_fails: fn([u8]) -> Bool fails E) fails E {
+  loop {
+    @has_progressed = false
+    @add_job(root)
+    while not @judge.was_cut_short and @jobs.pop(is_heavier) is some(job) {
+      @focus = job.node
+      @reduce_focus(still_fails)
+      if @focus is some(id) {
+        for child in @tree.children(id) { @add_job(child) }
+      }
+    }
+
+    if @judge.was_cut_short or not @has_progressed { return }
+  }
+}
+
+fn is_heavier(a: Job, b: Job) -> Bool { (b.weight, a.node) < (a.weight, b.node) }
+
+fn Search.add_job(edit self, id: NodeId) {
+  node = @tree.nodes[id]
+  @jobs.push(Job { node: id, weight: node.end - node.start }, is_heavier)
+}
+
+fn Search.reduce_focus<E>(edit self, still_fails: fn([u8]) -> Bool fails E) fails E {
+  // This tries without the whole of an array or a string, then without each half, and so on.
+  var stretch = @item_count()
+  while stretch > 0 {
+    var from = 0
+    while from < @item_count() and not @judge.was_cut_short {
+      to = min(from + stretch, @item_count())
+      if not @attempt(@removal(from, to), still_fails) { from = to }
+    }
+
+    stretch = if stretch == 1 { 0 } else { min(stretch, @item_count()).ceil_div(2) }
+  }
+}
+
+// How many elements or bytes could be removed from the part in focus.
+fn Search.item_count(self) -> Size {
+  id = @focus else return 0
+  node = @tree.nodes[id]
+  match @layout.forms[node.form] {
+    :array(_) => @tree.child_count(id)
+    :bytes | :text => node.end - node.start
+    :zero_terminated => node.end - node.start - 1
+    else => 0
+  }
+}
+
+fn Search.removal(self, from: Size, to: Size) -> Change {
+  id = @focus else panic("a part that has items hasn't been removed")
+  node = @tree.nodes[id]
+  match @layout.forms[node.form] {
+    :array(_) => :remove_elements(id, from, to)
+    :text => {
+      text = @judge.best[node.start..node.end]
+      :cut(id, character_boundary(text, from), character_boundary(text, to))
+    }
+    else => :cut(id, from, to)
+  }
+}
+
+// Returns the first place from `at` on that isn't inside a character.
+fn character_boundary(text: [u8], at: Size) -> Size {
+  at + (text[at..].find_where(byte => byte & 0xc0 != 0x80) else text.size - at)
+}
+
+// Returns whether the change was kept.
+fn Search.attempt<E>(edit self, change: Change, still_fails: fn([u8]) -> Bool fails E) -> Bool
+    fails E {
+  plan = Plan.new(@tree, change)
+  candidate = writer.build(@layout, @judge.best, @tree, plan) else return false
+  tree = @judge.offer(@layout, candidate, still_fails) else return false
+  @move_to(tree, plan)
+  true
+}
+
+// Carries the work that's in progress over to the tree of a file that has just been kept.
+fn Search.move_to(edit self, take tree: Tree, plan: Plan) {
+  new_ids = plan.renumber(@tree)
+  jobs = @jobs.unordered().filter_map(job => Job { ..job, node: try new_ids[job.node] })
+  @jobs = Heap.of(jobs, is_heavier)
+  @focus = if @focus is some(id) { new_ids[id] } else { none }
+  @tree = tree
+  @has_progressed = true
+}

@@ -1,0 +1,60 @@
+import ./core/samples { ann_bo_cy, chunks, nested_chunks, of_fields, roster }
+
+test "the elements and characters that don't matter are removed" {
+  reduced = reduce(ann_bo_cy, roster(), file => file.contains("nn") and file.contains("y"))
+  expect reduced.file == "RO\x0a\x02\x02nn\0\x01y".bytes and not reduced.was_cut_short
+}
+
+test "nested sizes follow what's removed" {
+  expect reduce(nested_chunks, chunks(), file => file.has('b')).file == "L\x05D\x03b".bytes
+}
+
+test "a string keeps its terminator, and text is cut between characters" {
+  names = of_fields([("a", :zero_terminated), ("b", :text)])
+  reduced = reduce("abc\0é🙂ñ€", names, file => file.contains("ñ"))
+  expect reduced.file == "\0ñ".bytes
+}
+
+test "a removal that only becomes possible later is still made" {
+  // The long string can only go once the short one has.
+  names = of_fields([("a", :zero_terminated), ("b", :zero_terminated)])
+  expect reduce("long\0s\0", names, file => file.contains("long") or not file.has('s')).file
+    == [0, 0]
+}
+
+test "one needed element among thousands takes few tests" {
+  var file = List<u8>()
+  for number in 0..4096 { file.put_be16(u16(number)) }
+  reduced = reduce(file, of_fields([("numbers", :array(:number(:u16be)))]), candidate => {
+    candidate.chunks(2).any(number => number.be16(0) == 3000)
+  })
+
+  expect reduced.file.be16(0) == 3000 and reduced.file.size == 2 and reduced.tests_run <= 26
+}
+
+test "the search stops at the user's limit, with the best file so far" {
+  var calls = 0
+  reduced = reduce("abcdefgh", of_fields([("all", :bytes)]), file => {
+    calls += 1
+    file.has('h')
+  }, max_tests: 3)
+
+  expect reduced.file == "efgh".bytes and reduced.was_cut_short
+  expect calls == 3 and reduced.tests_run == 3
+}
+
+data Stopped {}
+
+test "a failure of the test itself ends the search" {
+  expect reduce(ann_bo_cy, roster(), file => if file == ann_bo_cy {
+    true
+  } else {
+    fail Stopped {}
+  }) fails Stopped {}
+}
+
+test "an invalid file is refused before the test sees it" {
+  expect reduce("RO", roster(), _ => fail Stopped {}) fails BadFile { flaw: :truncated, .. }
+  expect validate("RO", roster()) fails BadFile { path: "Roster.total", .. }
+  expect validate(ann_bo_cy, roster()) succeeds
+}
