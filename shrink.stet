@@ -15,6 +15,8 @@ pub type Layout = layout.Layout
 pub type Record = shape.Record
 pub type Shape = shape.Shape
 pub type Choice = shape.Choice
+pub type Link = shape.Link
+pub type Base = shape.Base
 pub type Integer = integer.Integer
 pub type Alignment = shape.Alignment
 

@@ -1,4 +1,4 @@
-import ./core/samples { ann_bo_cy, chunks, nested_chunks, of_fields, roster }
+import ./core/samples { ann_bo_cy, catalog, chunks, nested_chunks, of_fields, roster, three_items }
 
 test "the elements and characters that don't matter are removed" {
   reduced = reduce(ann_bo_cy, roster(), file => file.contains("nn") and file.contains("y"))
@@ -57,4 +57,9 @@ test "an invalid file is refused before the test sees it" {
   expect reduce("RO", roster(), _ => fail Stopped {}) fails BadFile { flaw: :truncated, .. }
   expect validate("RO", roster()) fails BadFile { path: "Roster.total", .. }
   expect validate(ann_bo_cy, roster()) succeeds
+}
+
+test "linked objects are reduced too" {
+  expect reduce(three_items, catalog(), file => file.has('Y') and file.has('b')).file
+    == "\x01\x04\x08\x01b\0\0\0Y".bytes
 }

@@ -1,7 +1,7 @@
 // Checks a user's records, and compiles them into tables that are indexed by number.
 
 import ./integer { Integer }
-import ./shape { Alignment, Choice, Record, Shape }
+import ./shape { Alignment, Base, Choice, Link, Record, Shape }
 
 pub type Layout {
   internal readonly forms: List<Form>,
@@ -28,6 +28,15 @@ pub type Form =
   | array(FormId)
   | repeat(Size, FormId)
   | record(Size)
+  | link(LinkForm)
+
+pub data LinkForm {
+  integer: Integer,
+  to: FormId,
+  is_optional: Bool,
+  base: Base,
+  alignment: Alignment,
+}
 
 pub data CompiledRecord { name: Text, fields: List<Field> }
 
@@ -57,6 +66,7 @@ pub table Reason    | message: Str {
   not_countable     | "only bytes, text and arrays have counts"
   no_end            | "nothing says where it ends"
   empty_element     | "an array's element has to take at least one byte"
+  no_room_for_links | "it runs to the end of the file, which leaves no room for linked objects"
   starts_with_self  | "the record starts with itself"
 }
 
@@ -168,6 +178,10 @@ fn Compiler.compile_shape(edit self, shape: Shape, place: Str) -> FormId {
     :record(name) => {
       :record(@record_names.position(name) else fail BadLayout { place, reason: :unknown_record })
     }
+    :link(link) => {
+      Link { integer, is_optional, base, alignment, .. } = link
+      :link(LinkForm { integer, to: @compile_shape(link.to, place), is_optional, base, alignment })
+    }
     :count_of(_, _) | :size_of(_, _) | :size_plus(_, _, _) | :choice(_) => {
       fail BadLayout { place, reason: :only_for_fields }
     }
@@ -194,29 +208,41 @@ fn Layout.check_extents(self) {
       }
     }
   }
+
+  if @is_open_ended(root_form) and @forms.any(form => form is :link(_)) {
+    fail BadLayout { place: @records[0].name, reason: :no_room_for_links }
+  }
 }
 
 fn Layout.field_problem(self, record: CompiledRecord, position: Size, form: FormId) -> Reason? {
   field = record.fields[position]
-  if [field.count_field, field.size_field].any(length => length is some(at) and at >= position) {
+  (content, is_inline) = if @forms[form] is :link(link) { (link.to, false) } else { (form, true) }
+  lengths = [field.count_field, field.size_field]
+  if is_inline and lengths.any(length => length is some(at) and at >= position) {
     return :length_comes_late
   }
 
-  if field.count_field is not none and @forms[form] is not (:bytes | :text | :array(_)) {
+  if field.count_field is not none and @forms[content] is not (:bytes | :text | :array(_)) {
     return :not_countable
   }
 
-  is_last = position == record.fields.size - 1
-  if not is_last and not field.has_length() and @is_open_ended(form) { return :no_end }
-  @element_problem(form)
+  ends_with_record = is_inline and position == record.fields.size - 1
+  if @is_open_ended(content) and not (field.has_length() or ends_with_record) { return :no_end }
+  @inner_problem(content)
 }
 
+// Looks at elements and targets, which no count or size can measure.
 // allow(may-not-terminate): it goes one level into a shape that the user wrote out.
-fn Layout.element_problem(self, form: FormId) -> Reason? {
-  :array(element) | :repeat(_, element) = @forms[form] else return none
-  if @is_open_ended(element) { return :no_end }
-  if @may_be_empty(element, 0) { return :empty_element }
-  @element_problem(element)
+fn Layout.inner_problem(self, form: FormId) -> Reason? {
+  inner = match @forms[form] {
+    :array(element) | :repeat(_, element) => element
+    :link(link) => link.to
+    else => return none
+  }
+
+  if @is_open_ended(inner) { return :no_end }
+  if @forms[form] is not :link(_) and @may_be_empty(inner, 0) { return :empty_element }
+  @inner_problem(inner)
 }
 
 // Whether a part of this form can run on to the end of whatever it's in.
@@ -244,7 +270,7 @@ fn Layout.may_be_empty(self, form: FormId, depth: Size) -> Bool {
     :plain(size) => size == 0
     :magic(expected) => expected.is_empty()
     :padding(_) | :bytes | :text | :array(_) => true
-    :count(_) | :size(_, _) | :file_size(_) | :zero_terminated => false
+    :count(_) | :size(_, _) | :file_size(_) | :zero_terminated | :link(_) => false
     :repeat(count, element) => count == 0 or @may_be_empty(element, depth)
     :record(index) => {
       record = @records[index]

@@ -53,6 +53,16 @@ test "a reader can always tell where a part ends" {
   expect problem([("n", :count_of("a", :byte)), ("a", :array(:record("R")))]) is none
 }
 
+fn link_to(take to: Shape) -> Shape { :link(Link { integer: :byte, to }) }
+
+test "a linked object's length may come after its link, but it needs one" {
+  expect problem([("a", link_to(:bytes)), ("n", :count_of("a", :byte))]) is none
+  expect problem([("a", link_to(:record("R")))]) is none
+  expect problem([("a", link_to(:bytes))]) == :no_end
+  expect problem([("a", :repeat(2, link_to(:text)))]) == :no_end
+  expect problem([("a", link_to(:opaque(1))), ("b", :bytes)]) == :no_room_for_links
+}
+
 test "a failure names the field" {
   _ = of_fields([("name", :text), ("age", :number(:byte))]) catch e {
     expect "{e}" == "the layout is wrong at R.name: nothing says where it ends"

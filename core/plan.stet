@@ -1,6 +1,7 @@
 // Works out what's left of a tree after a change. The tree itself is never edited, so a change that
 // isn't kept needs no undoing.
 
+import ./layout { Layout }
 import ./tree { NodeId, Tree, root }
 
 // A range includes its start and not its end.
@@ -9,14 +10,15 @@ pub type Change =
   | remove_elements(array: NodeId, from: Size, to: Size)
   | cut(string: NodeId, from: Size, to: Size)
 
-type Fate = kept | removed
+// A part is `unreached` if it's inside one that was removed, or if no link leads to it any more.
+type Fate = unreached | kept | removed
 
 pub type Plan { pub readonly change: Change, fates: List<Fate> }
 
 pub type Step = enter(NodeId) | leave(NodeId)
 
-pub fn Plan.new(tree: Tree, change: Change) -> Plan {
-  var plan = Plan { change, fates: List.filled(tree.nodes.size, Fate.kept) }
+pub fn Plan.new(layout: Layout, tree: Tree, change: Change) -> Plan {
+  var plan = Plan { change, fates: List.filled(tree.nodes.size, Fate.unreached) }
   if change is :remove_elements(array, from, to) {
     var element = tree.child(array, from)
     for _ in from..to {
@@ -25,7 +27,33 @@ pub fn Plan.new(tree: Tree, change: Change) -> Plan {
     }
   }
 
+  plan.reach(layout, tree)
   plan
+}
+
+pub fn Plan.keeps(self, id: NodeId) -> Bool { @fates[id] is :kept }
+
+// Marks all that can still be reached from the root.
+fn Plan.reach(edit self, layout: Layout, tree: Tree) {
+  var pending: List<NodeId> = [root]
+  while pending.pop() is some(top) {
+    if @fates[top] is not :unreached { continue }
+    var id = top
+    while id < tree.nodes[top].after {
+      node = tree.nodes[id]
+      if @fates[id] is :removed {
+        id = node.after
+        continue
+      }
+
+      @fates[id] = :kept
+      if node.target is some(target) and layout.forms[node.form] is :link(_) {
+        pending.push(target)
+      }
+
+      id += 1
+    }
+  }
 }
 
 // Visits the parts that remain of `top`, in the order in which they're written.
@@ -47,13 +75,26 @@ pub inline fn Plan.walk(self, tree: Tree, top: NodeId, visit: fn(Step)) {
   }
 }
 
-// Returns the number that each of the old tree's nodes has in the tree of the rebuilt file.
-pub fn Plan.renumber(self, before: Tree) -> List<NodeId?> {
-  var new_ids = List<NodeId?>.filled(before.nodes.size, none), next = root
-  @walk(before, root, step => if step is :enter(id) {
-    new_ids[id] = next
-    next += 1
-  })
+// Returns the node of the old tree that each node of the rebuilt file's tree came from.
+pub fn Plan.sources(self, layout: Layout, before: Tree, after: Tree) -> List<NodeId> {
+  var sources = List.filled(after.nodes.size, root)
+  var is_matched = List.filled(after.nodes.size, false)
+  var pending: List<(NodeId, NodeId)> = [(root, root)]
+  while pending.pop() is some((old_top, new_top)) {
+    if replace(edit is_matched[new_top], true) { continue }
+    var next = new_top
+    @walk(before, old_top, step => if step is :enter(id) {
+      old_node = before.nodes[id]
+      new_node = after.nodes[next]
+      if new_node.form != old_node.form { panic("a rebuilt file should read back as planned") }
+      if new_node.target is some(target) and layout.forms[new_node.form] is :link(_) {
+        pending.push((old_node.target else panic("a rebuilt file has no new links"), target))
+      }
 
-  new_ids
+      sources[next] = id
+      next += 1
+    })
+  }
+
+  sources
 }

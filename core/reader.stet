@@ -1,8 +1,8 @@
 // Reads a file into a tree. This is what "valid under the layout" means.
 
 import ./integer { Integer }
-import ./layout { Field, FormId, Layout, root_form }
-import ./tree { Node, NodeId, Tree, root }
+import ./layout { Field, FormId, Layout, LinkForm, root_form }
+import ./tree { Gap, Node, NodeId, Object, Tree, root }
 
 // `path` names the part that's wrong, and `offset` is where that part starts.
 pub data BadFile { path: Text, offset: Size, flaw: Flaw }
@@ -13,6 +13,9 @@ pub table Flaw | message: Str {
   bad_length   | "it isn't a possible count or size"
   wrong_size   | "it doesn't take as many bytes as its size says"
   unknown_tag  | "the layout has no case for this tag"
+  dangling     | "it points outside the file"
+  misaligned   | "its target isn't aligned"
+  overlap      | "it overlaps another object, and isn't the same one"
   not_utf8     | "it isn't UTF-8"
 }
 
@@ -26,13 +29,113 @@ data Extent { limit: Size, must_fill: Bool = false, count: Size? = none }
 // A record or an array that has been started. A file may nest these to any depth.
 data Frame { node: NodeId, extent: Extent, children_read: u32 = 0 }
 
-type Reader { layout: read Layout, file: [u8], tree: Tree, frames: List<Frame>, at: Size }
+type Reader {
+  layout: read Layout,
+  file: [u8],
+  tree: Tree = Tree {},
+  frames: List<Frame> = [],
+  at: Size = 0,
+  links: List<NodeId> = [],
+  objects_by_start: Map<(Size, FormId), Size> = Map(),
+  bytes_in_objects: Int = 0,
+}
 
 pub fn parse(layout: Layout, file: [u8]) -> Tree fails BadFile {
-  var reader = Reader { layout, file, tree: Tree {}, frames: [], at: 0 }
+  var reader = Reader { layout, file }
   extent = Extent { limit: file.size, must_fill: layout.is_open_ended(root_form) }
-  reader.read_part(root_form, root, extent)
+  _ = reader.object_here(root_form, root, extent)
+
+  // Each object may add more links.
+  var followed = 0
+  while followed < reader.links.size {
+    reader.follow(reader.links[followed])
+    followed += 1
+  }
+
+  reader.find_gaps()
   take reader.tree
+}
+
+fn Reader.follow(edit self, id: NodeId) {
+  Node { form, parent, index, .. } = @tree.nodes[id]
+  :link(link) = @layout.forms[form] else panic("only links are followed")
+  @at = @destination(id, link) else return
+
+  var extent = Extent { limit: @file.size }
+  if @layout.forms[@tree.nodes[parent].form] is :record(record) {
+    extent = @measure(parent, @layout.records[record].fields[index], id, @file.size)
+  }
+
+  position = @object_here(link.to, id, extent)
+  edit object = @tree.objects[position]
+  object.alignment = max(object.alignment, link.alignment)
+  @tree.nodes[id].target = object.top
+}
+
+// Returns none for an optional link that's clear.
+fn Reader.destination(self, id: NodeId, link: LinkForm) -> Size? {
+  offset = @value_of(id, link.integer) else fail @invalid(id, :dangling)
+  if link.is_optional and offset == 0 { return none }
+  base = @tree.nodes[@tree.base_of(@layout, id, link.base)].start
+  if not -base <= offset <= @file.size - base { fail @invalid(id, :dangling) }
+  if (base + offset) & (link.alignment - 1) != 0 { fail @invalid(id, :misaligned) }
+  base + offset
+}
+
+// Reads the object at the cursor unless that's been done, and returns its position in the list.
+fn Reader.object_here(edit self, form: FormId, link: NodeId, extent: Extent) -> Size {
+  start = @at
+  position = @tree.objects.size
+
+  // An empty object often has the offset of the next one, but it isn't that object.
+  is_empty = extent.count == 0 or (extent.must_fill and extent.limit == start)
+  known = if is_empty { position } else { @objects_by_start.get_or_insert((start, form), position) }
+  if known != position {
+    if not @has_extent(@tree.objects[known].top, extent) { fail @invalid(link, :overlap) }
+    return known
+  }
+
+  top = u32(@tree.nodes.size)
+  @tree.objects.push(Object { top, alignment: 1 })
+  @read_part(form, link, extent)
+
+  // Stopping here keeps a file of overlapping objects from being read over and over.
+  @bytes_in_objects += @at - start
+  if @bytes_in_objects > @file.size { fail @invalid(top, :overlap) }
+  position
+}
+
+fn Reader.has_extent(self, id: NodeId, extent: Extent) -> Bool {
+  node = @tree.nodes[id]
+  if extent.must_fill and node.end != extent.limit { return false }
+  count = extent.count else return true
+  is_array = @layout.forms[node.form] is :array(_)
+  count == if is_array { @tree.child_count(id) } else { node.end - node.start }
+}
+
+// Puts the objects in order, checks that they're apart, and notes what lies between them.
+fn Reader.find_gaps(edit self) {
+  var objects = @tree.objects.take(), end: Size = 0
+  objects.sort_by_int(object => {
+    node = @tree.nodes[object.top]
+    2 * node.start + Int(node.end > node.start)
+  })
+
+  for edit object in objects {
+    node = @tree.nodes[object.top]
+    if node.start < end {
+      if node.end == node.start { continue }
+      fail @invalid(object.top, :overlap)
+    }
+
+    between = @file[end..node.start]
+    is_padding = between.size < object.alignment and between.all(byte => byte == 0)
+    if not is_padding { object.gap = Gap { start: end, end: node.start } }
+    end = node.end
+  }
+
+  @tree.objects = objects
+  @tree.last_gap = Gap { start: end, end: @file.size }
 }
 
 // Reads a part and all that's nested in it.
@@ -55,11 +158,12 @@ fn Reader.begin_next_child(edit self, frame: Frame) -> Bool {
   form = match @layout.forms[@tree.nodes[node].form] {
     :record(record) => {
       field = @layout.records[record].fields.get(index) else return false
-      if field.has_length() {
+      chosen = @form_of(node, field)
+      if field.has_length() and @layout.forms[chosen] is not :link(_) {
         inner = @measure(node, field, u32(@tree.nodes.size), extent.limit)
       }
 
-      @form_of(node, field)
+      chosen
     }
     :array(element) => {
       is_complete = if extent.count is some(count) { index == count } else { @at == extent.limit }
@@ -85,6 +189,10 @@ fn Reader.begin(edit self, form: FormId, parent: NodeId, index: u32, extent: Ext
     :magic(expected) => expected.size
     :padding(alignment) => -@at & (alignment - 1)
     :count(integer) | :size(integer, _) | :file_size(integer) => integer.size
+    :link(link) => {
+      @links.push(id)
+      link.integer.size
+    }
     :bytes | :text => extent.count else rest.size
     :zero_terminated => rest.find_or_end(0) + 1
   }

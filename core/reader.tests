@@ -1,4 +1,6 @@
-import ./samples { ann_bo_cy, chunks, nested_chunks, of_fields, roster }
+import ./samples {
+  ann_bo_cy, catalog, chain, chunks, nested_chunks, of_fields, roster, three_items,
+}
 import ./shape { Choice, Record }
 
 // Lists each string in a file, with its path.
@@ -88,4 +90,48 @@ test "nesting is limited only by the file's size" {
   ])
 
   expect parse(layout, List.filled(100_000, u8(1)) + [0]).nodes.size == 200_003
+}
+
+test "links with one target share an object" {
+  expect strings(catalog(), three_items) == ["Catalog.items[1].blob=XYZ"]
+  found = parse(catalog(), three_items)
+  expect found.objects.map(object => Int(found.nodes[object.top].start)) == [0, 10, 13, 16]
+}
+
+test "links may point backward, and go round in a circle" {
+  found = parse(chain(), [u8('a'), 4, 'c', 0xfe, 'b', 0xfe])
+  expect found.objects.map(object => found.path(chain(), object.top))
+    == ["Cell", "Cell.next.next", "Cell.next"]
+}
+
+test "a link has to lead to a whole, aligned object" {
+  expect parse(catalog(), with_byte(three_items, 1, 20)) fails BadFile {
+    path: "Catalog.items[0].name",
+    offset: 1,
+    flaw: :dangling,
+  }
+
+  expect parse(chain(), [u8('a'), 0xff]) fails BadFile { flaw: :dangling, .. }
+  expect parse(catalog(), with_byte(three_items, 5, 15)) fails BadFile { flaw: :misaligned, .. }
+  expect parse(catalog(), with_byte(three_items, 1, 16)) fails BadFile { flaw: :truncated, .. }
+  expect parse(catalog(), with_byte(three_items, 6, 4)) fails BadFile { flaw: :bad_length, .. }
+}
+
+test "objects can't overlap, unless one is empty" {
+  expect parse(catalog(), with_byte(with_byte(three_items, 1, 11), 7, 10)) fails BadFile {
+    offset: 11,
+    flaw: :overlap,
+    ..,
+  }
+
+  expect parse(catalog(), with_byte(three_items, 9, 2)) fails BadFile { flaw: :overlap, .. }
+  expect parse(catalog(), with_byte(three_items, 9, 0)) succeeds
+  expect parse(catalog(), with_byte(three_items, 2, 4)) succeeds
+}
+
+test "bytes between objects are a gap, unless they're only padding" {
+  expect parse(catalog(), three_items).objects.all(object => object.gap == Gap {})
+  found = parse(catalog(), with_byte(three_items, 15, '?') + [1, 2])
+  expect found.objects[3].gap == Gap { start: 15, end: 16 }
+  expect found.last_gap == Gap { start: 19, end: 21 }
 }

@@ -1,7 +1,7 @@
 // Layouts and files that several modules' tests share.
 
 import ./layout { Layout }
-import ./shape { Choice, Record, Shape }
+import ./shape { Choice, Link, Record, Shape }
 import ./tree { NodeId, Tree }
 
 pub fn of_fields(take fields: List<(Text, Shape)>) -> Layout {
@@ -55,3 +55,30 @@ pub fn chunks() -> Layout {
 }
 
 pub const nested_chunks: [u8] = "L\x0bD\x04abL\x05D\x03cD\x05def".bytes
+
+// A table of items, each with a required name and an optional, aligned blob. Either may be shared.
+pub fn catalog() -> Layout {
+  Layout.new([
+    Record {
+      name: "Catalog",
+      fields: [("count", :count_of("items", :byte)), ("items", :array(:record("Item")))],
+    },
+    Record {
+      name: "Item",
+      fields: [
+        ("name", :link(Link { integer: :byte, to: :zero_terminated })),
+        ("blob", :link(Link { integer: :byte, to: :bytes, is_optional: true, alignment: 4 })),
+        ("size", :size_of("blob", :byte)),
+      ],
+    },
+  ])
+}
+
+// The first two items are named "ab", and the last two have the blob "XYZ".
+pub const three_items: [u8] = "\x03\x0a\0\0\x0a\x10\x03\x0d\x10\x03ab\0c\0\0XYZ".bytes
+
+// Each cell has a letter, and may link to another cell before or after it.
+pub fn chain() -> Layout {
+  next = Link { integer: :signed_byte, to: :record("Cell"), is_optional: true, base: :holder }
+  Layout.new([Record { name: "Cell", fields: [("letter", :opaque(1)), ("next", :link(next))] }])
+}

@@ -8,19 +8,21 @@ import ./tree { NodeId, Tree, root }
 import ./writer
 
 // A part that's waiting for its turn.
-data Job { node: NodeId, weight: Size }
+data Job { node: NodeId, weight: Int }
 
 pub type Search {
   layout: read Layout,
   pub readonly judge: Judge,
   tree: Tree,  // This is always the tree of the judge's best file.
+  weights: List<Int>,
   jobs: Heap<Job> = Heap(),
   focus: NodeId? = none,  // The part whose turn it is, unless that has been removed.
   has_progressed: Bool = false,
 }
 
 pub fn Search.new(layout: Layout, take judge: Judge, take tree: Tree) -> Search {
-  Search { layout, judge, tree }
+  weights = tree.weights()
+  Search { layout, judge, tree, weights }
 }
 
 // One removal can make another possible, so this repeats until a whole round has kept nothing.
@@ -43,8 +45,7 @@ pub fn Search.run<E>(edit self, still_fails: fn([u8]) -> Bool fails E) fails E {
 fn is_heavier(a: Job, b: Job) -> Bool { (b.weight, a.node) < (a.weight, b.node) }
 
 fn Search.add_job(edit self, id: NodeId) {
-  node = @tree.nodes[id]
-  @jobs.push(Job { node: id, weight: node.end - node.start }, is_heavier)
+  @jobs.push(Job { node: id, weight: @weights[id] }, is_heavier)
 }
 
 fn Search.reduce_focus<E>(edit self, still_fails: fn([u8]) -> Bool fails E) fails E {
@@ -94,7 +95,7 @@ fn character_boundary(text: [u8], at: Size) -> Size {
 // Returns whether the change was kept.
 fn Search.attempt<E>(edit self, change: Change, still_fails: fn([u8]) -> Bool fails E) -> Bool
     fails E {
-  plan = Plan.new(@tree, change)
+  plan = Plan.new(@layout, @tree, change)
   candidate = writer.build(@layout, @judge.best, @tree, plan) else return false
   tree = @judge.offer(@layout, candidate, still_fails) else return false
   @move_to(tree, plan)
@@ -103,10 +104,13 @@ fn Search.attempt<E>(edit self, change: Change, still_fails: fn([u8]) -> Bool fa
 
 // Carries the work that's in progress over to the tree of a file that has just been kept.
 fn Search.move_to(edit self, take tree: Tree, plan: Plan) {
-  new_ids = plan.renumber(@tree)
+  var new_ids = List<NodeId?>.filled(@tree.nodes.size, none)
+  for id, source in plan.sources(@layout, @tree, tree) { new_ids[source] = u32(id) }
+
   jobs = @jobs.unordered().filter_map(job => Job { ..job, node: try new_ids[job.node] })
   @jobs = Heap.of(jobs, is_heavier)
   @focus = if @focus is some(id) { new_ids[id] } else { none }
+  @weights = tree.weights()
   @tree = tree
   @has_progressed = true
 }

@@ -24,6 +24,23 @@ pub type Shape =
   | repeat(Size, Shape)  // An array that always has this many elements.
   | record(Text)
   | choice(Choice)
+  | link(Link)  // The offset of an object that's stored on its own.
 
 // A field whose shape depends on `tag`, which is an earlier number in the same record.
 pub data Choice { tag: Text, cases: List<(Int, Shape)>, otherwise: Shape? = none }
+
+// Links that have the same shape and offset share one object. A count or a size of a link's field
+// measures that object, and may come after the link.
+pub data Link {
+  integer: Integer,
+  to: Shape,
+  is_optional: Bool = false,  // If so, 0 means that there's no target.
+  base: Base = :file,
+  alignment: Alignment = 1,  // The target's offset in the file is a multiple of this.
+}
+
+// What a link counts from.
+pub type Base =
+  | file
+  | holder  // The record that it's in. In a linked array of links, it's that array.
+  | itself

@@ -1,27 +1,64 @@
 // What the reader found in a file: where each part is, and how the parts nest.
 
 import ./layout { FormId, Layout }
+import ./shape { Alignment, Base }
 
 // A position in a tree's nodes.
 pub type NodeId = u32
 
 pub const root: NodeId = 0
 
-// The nodes are in preorder, so a node's descendants are the ones between it and `after`, and a
-// walk of any depth needs no recursion.
+// Each object's nodes are in preorder, so a node's descendants are the ones between it and `after`,
+// and a walk of any depth needs no recursion.
 pub data Node {
   form: FormId,
-  parent: NodeId,  // The root is its own parent.
+  parent: NodeId,  // An object's parent is the first link to it, and the root is its own.
   index: u32,      // Which of its parent's fields or elements it is.
   after: NodeId,
-  target: NodeId? = none,  // What a count or a size measures.
+  target: NodeId? = none,  // What a link points to, or the field that a count or a size measures.
   start: Size,
   end: Size,
 }
 
-pub data Tree { nodes: List<Node> = [] }
+// The root, or a part that's reached through links.
+pub data Object {
+  top: NodeId,
+  alignment: Alignment,
+  gap: Gap = Gap {},  // What lies between it and the object before, unless that's only padding.
+}
 
+// Bytes that no part of the layout accounts for.
+pub data Gap { start: Size = 0, end: Size = 0 }
+
+pub data Tree {
+  nodes: List<Node> = [],
+  objects: List<Object> = [],  // In the order that they have in the file.
+  last_gap: Gap = Gap {},
+}
+
+pub fn Tree.is_object(self, id: NodeId) -> Bool {
+  id == root or @nodes[@nodes[id].parent].after <= id
+}
+
+// Returns the part whose start a link counts from.
+pub fn Tree.base_of(self, layout: Layout, link: NodeId, base: Base) -> NodeId {
+  match base {
+    :file => root
+    :itself => link
+    :holder => {
+      var id = link
+      while layout.forms[@nodes[id].form] is not :record(_) and not @is_object(id) {
+        id = @nodes[id].parent
+      }
+
+      id
+    }
+  }
+}
+
+// A shared object is the child of just one of its links.
 pub fn Tree.children(self, parent: NodeId) -> List<NodeId> {
+  if @nodes[parent].target is some(target) and @nodes[target].parent == parent { return [target] }
   var children = List<NodeId>(), next = parent + 1
   while next < @nodes[parent].after {
     children.push(next)
@@ -44,6 +81,22 @@ pub fn Tree.child_count(self, parent: NodeId) -> Size {
   Int(@nodes[last_child].index) + 1
 }
 
+// Returns the bytes in each part, along with those of the objects that hang from it.
+pub fn Tree.weights(self) -> List<Int> {
+  var weights = List.filled(@nodes.size, 0)
+
+  // A part comes after its parent, so by its turn it has the weight of all that's linked below it.
+  for id, node in reverse @nodes {
+    linked = weights[id]
+    weights[id] += node.end - node.start
+    if id != root {
+      weights[node.parent] += if @is_object(u32(id)) { weights[id] } else { linked }
+    }
+  }
+
+  weights
+}
+
 // Names a part as a user would, as in "Scene.nodes[2].name".
 pub fn Tree.path(self, layout: Layout, id: NodeId) -> Text {
   var steps = List<Text>(), node = id
@@ -51,6 +104,7 @@ pub fn Tree.path(self, layout: Layout, id: NodeId) -> Text {
     Node { parent, index, .. } = @nodes[node]
     match layout.forms[@nodes[parent].form] {
       :record(record) => steps.push(".{layout.records[record].fields[index].name}")
+      :link(_) => {}
       else => steps.push("[{index}]")
     }
 

@@ -2,9 +2,10 @@
 // that depends on where things ended up.
 
 import ./integer { Integer }
-import ./layout { Layout }
+import ./layout { Layout, LinkForm }
 import ./plan { Plan }
-import ./tree { NodeId, Tree, root }
+import ./shape { Alignment }
+import ./tree { NodeId, Tree }
 
 // Where a part is in the new file. `count` is its elements, or a string's bytes.
 data Span { start: Size = 0, end: Size = 0, count: Size = 0 }
@@ -22,10 +23,17 @@ type Writer {
 pub fn build(layout: Layout, file: [u8], tree: Tree, plan: Plan) -> List<u8>? {
   spans = List.filled(tree.nodes.size, Span {})
   var writer = Writer { layout, tree, plan, output: Output { source: file }, spans }
-  writer.write_part(root)
+  for object in tree.objects {
+    writer.output.keep(object.gap.start, object.gap.end)
+    if not plan.keeps(object.top) { continue }
+    writer.output.pad_to(object.alignment)
+    writer.write_part(object.top)
+  }
+
+  writer.output.keep(tree.last_gap.start, tree.last_gap.end)
   writer.output.flush()
   for id in writer.fixups.take() {
-    (integer, value) = writer.new_value(id)
+    (integer, value) = try writer.new_value(id)
     if not integer.can_hold(value) { return none }
     integer.store(edit writer.output.bytes, writer.spans[id].start, value)
   }
@@ -45,14 +53,19 @@ fn Writer.write_part(edit self, top: NodeId) {
 fn Writer.enter(edit self, id: NodeId) {
   node = @tree.nodes[id]
   @spans[id].start = @output.size()
-  if id != root { @spans[node.parent].count += 1 }
+  @spans[node.parent].count += 1
 
   match @layout.forms[node.form] {
     :record(_) | :array(_) | :repeat(_, _) => {}
     :plain(_) | :magic(_) => @output.keep(node.start, node.end)
-    :count(_) | :size(_, _) | :file_size(_) => {
+    :file_size(_) => {
       @output.keep(node.start, node.end)
       @fixups.push(id)
+    }
+    :count(_) | :size(_, _) | :link(_) => {
+      // A link that was already clear has no target, and nor does its count or size.
+      @output.keep(node.start, node.end)
+      if node.target is not none { @fixups.push(id) }
     }
     :bytes | :text | :zero_terminated => {
       (from, to) = if @plan.change is :cut(string, a, b) and string == id { (a, b) } else { (0, 0) }
@@ -62,17 +75,16 @@ fn Writer.enter(edit self, id: NodeId) {
     }
     :padding(alignment) => {
       // The bug may depend on what's in the padding, so that's kept for as long as it fits.
-      size = -@output.size() & (alignment - 1)
-      if size == node.end - node.start {
+      if @output.padding_for(alignment) == node.end - node.start {
         @output.keep(node.start, node.end)
       } else {
-        @output.add_zeros(size)
+        @output.pad_to(alignment)
       }
     }
   }
 }
 
-fn Writer.new_value(self, id: NodeId) -> (Integer, Int) {
+fn Writer.new_value(self, id: NodeId) -> (Integer, Int)? {
   match @layout.forms[@tree.nodes[id].form] {
     :count(integer) => (integer, @measured_by(id).count)
     :size(integer, extra) => {
@@ -80,12 +92,25 @@ fn Writer.new_value(self, id: NodeId) -> (Integer, Int) {
       (integer, span.end - span.start + extra)
     }
     :file_size(integer) => (integer, @output.size())
+    :link(link) => (link.integer, try @new_offset(id, link))
     else => panic("only numbers that can change are fixed up")
   }
 }
 
+fn Writer.new_offset(self, id: NodeId, link: LinkForm) -> Int? {
+  offset = @spans[@target_of(id)].start - @spans[@tree.base_of(@layout, id, link.base)].start
+
+  // An offset of 0 would turn into a link that's clear.
+  if link.is_optional and offset == 0 { none } else { offset }
+}
+
 fn Writer.measured_by(self, length: NodeId) -> Span {
-  @spans[@tree.nodes[length].target else panic("the reader points a length at what it measures")]
+  field = @target_of(length)
+  @spans[if @layout.forms[@tree.nodes[field].form] is :link(_) { @target_of(field) } else { field }]
+}
+
+fn Writer.target_of(self, id: NodeId) -> NodeId {
+  @tree.nodes[id].target else panic("only a number that has a target is fixed up")
 }
 
 // The new file is `bytes`, followed by a run of the source that hasn't been copied yet. Neighbors
@@ -95,6 +120,7 @@ type Output { source: [u8], bytes: List<u8> = [], run_start: Size = 0, run_end: 
 fn Output.size(self) -> Size { @bytes.size + @run_end - @run_start }
 
 fn Output.keep(edit self, start: Size, end: Size) {
+  if start == end { return }
   if start != @run_end {
     @flush()
     @run_start = start
@@ -103,7 +129,11 @@ fn Output.keep(edit self, start: Size, end: Size) {
   @run_end = end
 }
 
-fn Output.add_zeros(edit self, count: Size) {
+fn Output.padding_for(self, alignment: Alignment) -> Size { -@size() & (alignment - 1) }
+
+fn Output.pad_to(edit self, alignment: Alignment) {
+  count = @padding_for(alignment)
+  if count == 0 { return }
   @flush()
   @bytes.grow_by(count, 0)
 }

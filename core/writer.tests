@@ -1,11 +1,14 @@
 import ./plan { Change }
 import ./reader
-import ./samples { ann_bo_cy, chunks, nested_chunks, node_at, of_fields, roster }
+import ./samples {
+  ann_bo_cy, catalog, chain, chunks, nested_chunks, node_at, of_fields, roster, three_items,
+}
 
 // Makes a change to the part at `path`, and checks that the result is valid.
 fn changed(layout: Layout, file: [u8], path: Str, change: fn(NodeId) -> Change) -> List<u8>? {
   found = reader.parse(layout, file)
-  rebuilt = try build(layout, file, found, Plan.new(found, change(node_at(layout, found, path))))
+  planned = Plan.new(layout, found, change(node_at(layout, found, path)))
+  rebuilt = try build(layout, file, found, planned)
   _ = reader.parse(layout, rebuilt)
   rebuilt
 }
@@ -45,4 +48,23 @@ test "a change is refused if padding would grow past what a size can hold" {
 
   file = List.filled(255, u8('a')) + [0, 255] + List.filled(255, u8(0))
   expect changed(layout, file, "File.name", id => :cut(id, 0, 1)) is none
+}
+
+test "objects keep their order, and the gaps between them" {
+  expect changed(catalog(), three_items, "Catalog", _ => :nothing) == three_items
+  scattered = "a\x06?c\0?b".bytes + [0xfd, '?']
+  expect changed(chain(), scattered, "Cell", _ => :nothing) == scattered
+}
+
+test "an object goes with its last link, and the others move up and stay aligned" {
+  expect changed(catalog(), three_items, "Catalog.items", id => :remove_elements(id, 2, 3))
+    == "\x02\x07\0\0\x07\x0c\x03ab\0\0\0XYZ".bytes
+  expect changed(catalog(), three_items, "Catalog.items", id => :remove_elements(id, 1, 3))
+    == "\x01\x04\0\0ab\0".bytes
+}
+
+test "shortening a shared object mends the size beside each link to it" {
+  blob = reader.parse(catalog(), three_items).objects[3].top
+  expect changed(catalog(), three_items, "Catalog", _ => :cut(blob, 0, 2))
+    == "\x03\x0a\0\0\x0a\x10\x01\x0d\x10\x01ab\0c\0\0Z".bytes
 }
