@@ -1,4 +1,6 @@
-import ./core/samples { ann_bo_cy, catalog, chunks, nested_chunks, of_fields, roster, three_items }
+import ./core/samples {
+  ann_bo_cy, catalog, chain, chunks, nested_chunks, of_fields, roster, three_items,
+}
 
 test "the elements and characters that don't matter are removed" {
   reduced = reduce(ann_bo_cy, roster(), file => file.contains("nn") and file.contains("y"))
@@ -62,4 +64,14 @@ test "an invalid file is refused before the test sees it" {
 test "linked objects are reduced too" {
   expect reduce(three_items, catalog(), file => file.has('Y') and file.has('b')).file
     == "\x01\x04\x08\x01b\0\0\0Y".bytes
+}
+
+test "a link is cleared if that only makes the file simpler" {
+  expect reduce([u8('a'), 2, 'b', 0xfe], chain(), file => file.has('b')).file == ['a', 2, 'b', 0]
+}
+
+test "a shared object goes even if none of its links can go alone" {
+  link = Shape.link(Link { integer: :byte, to: :opaque(1), is_optional: true })
+  pair = of_fields([("a", link), ("b", link)])
+  expect reduce([2, 2, 'x'], pair, file => file[0] == file[1]).file == [0, 0]
 }

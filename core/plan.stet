@@ -9,35 +9,61 @@ pub type Change =
   | nothing
   | remove_elements(array: NodeId, from: Size, to: Size)
   | cut(string: NodeId, from: Size, to: Size)
+  | clear(link: NodeId)
+  | remove_object(top: NodeId)
 
 // A part is `unreached` if it's inside one that was removed, or if no link leads to it any more.
 type Fate = unreached | kept | removed
 
-pub type Plan { pub readonly change: Change, fates: List<Fate> }
+pub type Plan { pub readonly change: Change, fates: List<Fate>, is_cleared: List<Bool> }
 
 pub type Step = enter(NodeId) | leave(NodeId)
 
-pub fn Plan.new(layout: Layout, tree: Tree, change: Change) -> Plan {
-  var plan = Plan { change, fates: List.filled(tree.nodes.size, Fate.unreached) }
-  if change is :remove_elements(array, from, to) {
-    var element = tree.child(array, from)
-    for _ in from..to {
-      plan.fates[element] = :removed
-      element = tree.nodes[element].after
+// Returns none if the change would take away something that the root can't do without.
+pub fn Plan.new(layout: Layout, tree: Tree, change: Change) -> Plan? {
+  size = tree.nodes.size
+  var plan = Plan {
+    change,
+    fates: List.filled(size, Fate.unreached),
+    is_cleared: List.filled(size, false),
+  }
+
+  match change {
+    :nothing | :cut(_, _, _) => {}
+    :remove_elements(array, from, to) => {
+      var element = tree.child(array, from)
+      for _ in from..to {
+        plan.fates[element] = :removed
+        element = tree.nodes[element].after
+      }
+    }
+    :clear(link) => plan.is_cleared[link] = true
+    :remove_object(top) => plan.fates[top] = :removed
+  }
+
+  // Mending a link can remove the last way to some other object, so this goes on until all are
+  // whole.
+  while plan.fates[root] is not :removed {
+    links = plan.reach(layout, tree)
+    if links.all(link => plan.keeps(tree.target_of(link))) { return plan }
+    plan.mend(layout, tree, links)
+    for edit fate in plan.fates {
+      if fate is :kept { fate = :unreached }
     }
   }
 
-  plan.reach(layout, tree)
-  plan
+  none
 }
 
 pub fn Plan.keeps(self, id: NodeId) -> Bool { @fates[id] is :kept }
 
-// Marks all that can still be reached from the root.
-fn Plan.reach(edit self, layout: Layout, tree: Tree) {
-  var pending: List<NodeId> = [root]
+pub fn Plan.clears(self, link: NodeId) -> Bool { @is_cleared[link] }
+
+// Marks all that can still be reached from the root, and returns the links in it that are set.
+fn Plan.reach(edit self, layout: Layout, tree: Tree) -> List<NodeId> {
+  var pending: List<NodeId> = [root], links = List<NodeId>()
   while pending.pop() is some(top) {
-    if @fates[top] is not :unreached { continue }
+    if @fates[top] is :kept { continue }
     var id = top
     while id < tree.nodes[top].after {
       node = tree.nodes[id]
@@ -47,13 +73,57 @@ fn Plan.reach(edit self, layout: Layout, tree: Tree) {
       }
 
       @fates[id] = :kept
-      if node.target is some(target) and layout.forms[node.form] is :link(_) {
+      if node.target is some(target) and layout.forms[node.form] is :link(_) and not @clears(id) {
+        links.push(id)
         pending.push(target)
       }
 
       id += 1
     }
   }
+
+  links
+}
+
+// Deals with each link whose target is gone. An optional one is cleared. A required one takes its
+// element or its object with it, which may break more links.
+fn Plan.mend(edit self, layout: Layout, tree: Tree, links: [NodeId]) {
+  var broken = links.filter(link => not @keeps(tree.target_of(link)))
+  var by_target = copy links
+  by_target.sort_by_int(link => Int(tree.target_of(link)))
+
+  while broken.pop() is some(link) {
+    if not @keeps(link) { continue }
+    if layout.forms[tree.nodes[link].form] is :link(form) and form.is_optional {
+      @is_cleared[link] = true
+      continue
+    }
+
+    holder = removable_holder(layout, tree, link)
+    after = tree.nodes[holder].after
+    for edit fate in @fates[holder..after] {
+      if fate is :kept { fate = :unreached }
+    }
+
+    @fates[holder] = :removed
+
+    // The holder's parts are numbered in a row, so the links to them are in a row too.
+    first = by_target.partition_point(other => tree.target_of(other) < holder)
+    end = by_target.partition_point(other => tree.target_of(other) < after)
+    broken.extend(by_target[first..end])
+  }
+}
+
+// Returns the innermost element or object that a part is in, which may be the part itself.
+fn removable_holder(layout: Layout, tree: Tree, part: NodeId) -> NodeId {
+  var id = part
+  while not tree.is_object(id) {
+    parent = tree.nodes[id].parent
+    if layout.forms[tree.nodes[parent].form] is :array(_) { break }
+    id = parent
+  }
+
+  id
 }
 
 // Visits the parts that remain of `top`, in the order in which they're written.
@@ -84,11 +154,13 @@ pub fn Plan.sources(self, layout: Layout, before: Tree, after: Tree) -> List<Nod
     if replace(edit is_matched[new_top], true) { continue }
     var next = new_top
     @walk(before, old_top, step => if step is :enter(id) {
-      old_node = before.nodes[id]
       new_node = after.nodes[next]
-      if new_node.form != old_node.form { panic("a rebuilt file should read back as planned") }
+      if new_node.form != before.nodes[id].form {
+        panic("a rebuilt file should read back as planned")
+      }
+
       if new_node.target is some(target) and layout.forms[new_node.form] is :link(_) {
-        pending.push((old_node.target else panic("a rebuilt file has no new links"), target))
+        pending.push((before.target_of(id), target))
       }
 
       sources[next] = id

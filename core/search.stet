@@ -15,6 +15,7 @@ pub type Search {
   pub readonly judge: Judge,
   tree: Tree,  // This is always the tree of the judge's best file.
   weights: List<Int>,
+  shared_objects: Set<NodeId>,
   jobs: Heap<Job> = Heap(),
   focus: NodeId? = none,  // The part whose turn it is, unless that has been removed.
   has_progressed: Bool = false,
@@ -22,7 +23,8 @@ pub type Search {
 
 pub fn Search.new(layout: Layout, take judge: Judge, take tree: Tree) -> Search {
   weights = tree.weights()
-  Search { layout, judge, tree, weights }
+  shared_objects = tree.shared_objects(layout)
+  Search { layout, judge, tree, weights, shared_objects }
 }
 
 // One removal can make another possible, so this repeats until a whole round has kept nothing.
@@ -32,7 +34,7 @@ pub fn Search.run<E>(edit self, still_fails: fn([u8]) -> Bool fails E) fails E {
     @add_job(root)
     while not @judge.was_cut_short and @jobs.pop(is_heavier) is some(job) {
       @focus = job.node
-      @reduce_focus(still_fails)
+      @reduce_focus(job.node, still_fails)
       if @focus is some(id) {
         for child in @tree.children(id) { @add_job(child) }
       }
@@ -48,8 +50,28 @@ fn Search.add_job(edit self, id: NodeId) {
   @jobs.push(Job { node: id, weight: @weights[id] }, is_heavier)
 }
 
-fn Search.reduce_focus<E>(edit self, still_fails: fn([u8]) -> Bool fails E) fails E {
-  // This tries without the whole of an array or a string, then without each half, and so on.
+fn Search.reduce_focus<E>(edit self, id: NodeId, still_fails: fn([u8]) -> Bool fails E) fails E {
+  match @layout.forms[@tree.nodes[id].form] {
+    :array(_) | :bytes | :text | :zero_terminated => @remove_items(still_fails)
+    :link(link) => {
+      target = @tree.nodes[id].target else return
+
+      // A shared object is only tried at its first link.
+      is_first = @tree.nodes[target].parent == id
+      if is_first
+          and @shared_objects.has(target)
+          and @attempt(:remove_object(target), still_fails) {
+        return
+      }
+
+      if link.is_optional { _ = @attempt(:clear(id), still_fails) }
+    }
+    else => {}
+  }
+}
+
+// Tries without the whole of an array or a string, then without each half, and so on.
+fn Search.remove_items<E>(edit self, still_fails: fn([u8]) -> Bool fails E) fails E {
   var stretch = @item_count()
   while stretch > 0 {
     var from = 0
@@ -70,7 +92,7 @@ fn Search.item_count(self) -> Size {
     :array(_) => @tree.child_count(id)
     :bytes | :text => node.end - node.start
     :zero_terminated => node.end - node.start - 1
-    else => 0
+    else => panic("only arrays and strings have items")
   }
 }
 
@@ -95,7 +117,7 @@ fn character_boundary(text: [u8], at: Size) -> Size {
 // Returns whether the change was kept.
 fn Search.attempt<E>(edit self, change: Change, still_fails: fn([u8]) -> Bool fails E) -> Bool
     fails E {
-  plan = Plan.new(@layout, @tree, change)
+  plan = Plan.new(@layout, @tree, change) else return false
   candidate = writer.build(@layout, @judge.best, @tree, plan) else return false
   tree = @judge.offer(@layout, candidate, still_fails) else return false
   @move_to(tree, plan)
@@ -111,6 +133,7 @@ fn Search.move_to(edit self, take tree: Tree, plan: Plan) {
   @jobs = Heap.of(jobs, is_heavier)
   @focus = if @focus is some(id) { new_ids[id] } else { none }
   @weights = tree.weights()
+  @shared_objects = tree.shared_objects(@layout)
   @tree = tree
   @has_progressed = true
 }

@@ -40,6 +40,21 @@ pub fn Tree.is_object(self, id: NodeId) -> Bool {
   id == root or @nodes[@nodes[id].parent].after <= id
 }
 
+pub fn Tree.target_of(self, id: NodeId) -> NodeId {
+  @nodes[id].target else panic("this is only asked of a link that's set, or of a length in use")
+}
+
+// Returns the objects that more than one link leads to.
+pub fn Tree.shared_objects(self, layout: Layout) -> Set<NodeId> {
+  var found = Set<NodeId>()
+  for id, node in @nodes {
+    target = node.target else continue
+    if layout.forms[node.form] is :link(_) and @nodes[target].parent != id { found.add(target) }
+  }
+
+  found
+}
+
 // Returns the part whose start a link counts from.
 pub fn Tree.base_of(self, layout: Layout, link: NodeId, base: Base) -> NodeId {
   match base {

@@ -98,19 +98,18 @@ fn Writer.new_value(self, id: NodeId) -> (Integer, Int)? {
 }
 
 fn Writer.new_offset(self, id: NodeId, link: LinkForm) -> Int? {
-  offset = @spans[@target_of(id)].start - @spans[@tree.base_of(@layout, id, link.base)].start
+  if @plan.clears(id) { return 0 }
+  base = @tree.base_of(@layout, id, link.base)
+  offset = @spans[@tree.target_of(id)].start - @spans[base].start
 
   // An offset of 0 would turn into a link that's clear.
   if link.is_optional and offset == 0 { none } else { offset }
 }
 
 fn Writer.measured_by(self, length: NodeId) -> Span {
-  field = @target_of(length)
-  @spans[if @layout.forms[@tree.nodes[field].form] is :link(_) { @target_of(field) } else { field }]
-}
-
-fn Writer.target_of(self, id: NodeId) -> NodeId {
-  @tree.nodes[id].target else panic("only a number that has a target is fixed up")
+  field = @tree.target_of(length)
+  if @layout.forms[@tree.nodes[field].form] is not :link(_) { return @spans[field] }
+  if @plan.clears(field) { Span {} } else { @spans[@tree.target_of(field)] }
 }
 
 // The new file is `bytes`, followed by a run of the source that hasn't been copied yet. Neighbors

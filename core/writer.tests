@@ -1,5 +1,6 @@
 import ./plan { Change }
 import ./reader
+import ./shape { Link }
 import ./samples {
   ann_bo_cy, catalog, chain, chunks, nested_chunks, node_at, of_fields, roster, three_items,
 }
@@ -7,7 +8,7 @@ import ./samples {
 // Makes a change to the part at `path`, and checks that the result is valid.
 fn changed(layout: Layout, file: [u8], path: Str, change: fn(NodeId) -> Change) -> List<u8>? {
   found = reader.parse(layout, file)
-  planned = Plan.new(layout, found, change(node_at(layout, found, path)))
+  planned = try Plan.new(layout, found, change(node_at(layout, found, path)))
   rebuilt = try build(layout, file, found, planned)
   _ = reader.parse(layout, rebuilt)
   rebuilt
@@ -67,4 +68,36 @@ test "shortening a shared object mends the size beside each link to it" {
   blob = reader.parse(catalog(), three_items).objects[3].top
   expect changed(catalog(), three_items, "Catalog", _ => :cut(blob, 0, 2))
     == "\x03\x0a\0\0\x0a\x10\x01\x0d\x10\x01ab\0c\0\0Z".bytes
+}
+
+test "clearing a link zeroes its size, and leaves a shared object for its other links" {
+  expect changed(catalog(), three_items, "Catalog.items[1].blob", id => :clear(id))
+    == "\x03\x0a\0\0\x0a\0\0\x0d\x10\x03ab\0c\0\0XYZ".bytes
+}
+
+test "removing a shared object clears each optional link to it" {
+  blob = reader.parse(catalog(), three_items).objects[3].top
+  expect changed(catalog(), three_items, "Catalog", _ => :remove_object(blob))
+    == "\x03\x0a\0\0\x0a\0\0\x0d\0\0ab\0c\0".bytes
+}
+
+test "removing a shared object removes each element that requires it" {
+  name = reader.parse(catalog(), three_items).objects[1].top
+  expect changed(catalog(), three_items, "Catalog", _ => :remove_object(name))
+    == "\x01\x04\x08\x03c\0\0\0XYZ".bytes
+}
+
+test "a removal spreads through required links, and is refused if it reaches the root" {
+  is_optional = each(false, true)
+  inner = Link { integer: :byte, to: :opaque(1) }
+  layout = of_fields([("outer", :link(Link { integer: :byte, to: :link(inner), is_optional }))])
+  file: List<u8> = [1, 2, 'x']
+  rebuilt = changed(layout, file, "File", _ => :remove_object(3))
+  expect if is_optional { rebuilt == [0] } else { rebuilt is none }
+}
+
+test "a link that's an object of its own can be cleared" {
+  inner = Link { integer: :byte, to: :opaque(1), is_optional: true }
+  layout = of_fields([("outer", :link(Link { integer: :byte, to: :link(inner) }))])
+  expect changed(layout, [1, 2, 'x'], "File", _ => :clear(2)) == [1, 0]
 }
