@@ -1,5 +1,6 @@
 import ./core/samples {
-  ann_bo_cy, catalog, chain, chunks, nested_chunks, of_fields, roster, three_items,
+  ann_bo_cy, catalog, chain, chunks, four_tasks, nested_chunks, of_fields, roster, schedule,
+  three_items,
 }
 
 test "the elements and characters that don't matter are removed" {
@@ -74,4 +75,8 @@ test "a shared object goes even if none of its links can go alone" {
   link = Shape.link(Link { integer: :byte, to: :opaque(1), is_optional: true })
   pair = of_fields([("a", link), ("b", link)])
   expect reduce([2, 2, 'x'], pair, file => file[0] == file[1]).file == [0, 0]
+}
+
+test "what a needed element refers to is kept" {
+  expect reduce(four_tasks, schedule(), file => file.has('b')).file == [2, 'a', 1, 0, 'b', 1, 0]
 }

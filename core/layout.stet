@@ -29,6 +29,7 @@ pub type Form =
   | repeat(Size, FormId)
   | record(Size)
   | link(LinkForm)
+  | reference(LinkForm)
 
 pub data LinkForm {
   integer: Integer,
@@ -64,6 +65,7 @@ pub table Reason    | message: Str {
   measured_twice    | "it has two counts or two sizes"
   length_comes_late | "its count or size has to come before it"
   not_countable     | "only bytes, text and arrays have counts"
+  not_a_record      | "a reference has to be to a record"
   no_end            | "nothing says where it ends"
   empty_element     | "an array's element has to take at least one byte"
   no_room_for_links | "it runs to the end of the file, which leaves no room for linked objects"
@@ -178,9 +180,13 @@ fn Compiler.compile_shape(edit self, shape: Shape, place: Str) -> FormId {
     :record(name) => {
       :record(@record_names.position(name) else fail BadLayout { place, reason: :unknown_record })
     }
-    :link(link) => {
+    :link(link) | :reference(link) => {
       Link { integer, is_optional, base, alignment, .. } = link
-      :link(LinkForm { integer, to: @compile_shape(link.to, place), is_optional, base, alignment })
+      to = @compile_shape(link.to, place)
+      compiled = LinkForm { integer, to, is_optional, base, alignment }
+      if shape is :link(_) { return @id_of(:link(compiled)) }
+      if link.to is not :record(_) { fail BadLayout { place, reason: :not_a_record } }
+      :reference(compiled)
     }
     :count_of(_, _) | :size_of(_, _) | :size_plus(_, _, _) | :choice(_) => {
       fail BadLayout { place, reason: :only_for_fields }
@@ -270,7 +276,7 @@ fn Layout.may_be_empty(self, form: FormId, depth: Size) -> Bool {
     :plain(size) => size == 0
     :magic(expected) => expected.is_empty()
     :padding(_) | :bytes | :text | :array(_) => true
-    :count(_) | :size(_, _) | :file_size(_) | :zero_terminated | :link(_) => false
+    :count(_) | :size(_, _) | :file_size(_) | :zero_terminated | :link(_) | :reference(_) => false
     :repeat(count, element) => count == 0 or @may_be_empty(element, depth)
     :record(index) => {
       record = @records[index]

@@ -63,6 +63,12 @@ test "a linked object's length may come after its link, but it needs one" {
   expect problem([("a", link_to(:opaque(1))), ("b", :bytes)]) == :no_room_for_links
 }
 
+test "a reference is to a record, and needs no room" {
+  expect problem([("a", :reference(Link { integer: :byte, to: :record("R") })), ("b", :bytes)])
+    is none
+  expect problem([("a", :reference(Link { integer: :byte, to: :opaque(1) }))]) == :not_a_record
+}
+
 test "a failure names the field" {
   _ = of_fields([("name", :text), ("age", :number(:byte))]) catch e {
     expect "{e}" == "the layout is wrong at R.name: nothing says where it ends"

@@ -59,7 +59,8 @@ pub fn Plan.keeps(self, id: NodeId) -> Bool { @fates[id] is :kept }
 
 pub fn Plan.clears(self, link: NodeId) -> Bool { @is_cleared[link] }
 
-// Marks all that can still be reached from the root, and returns the links in it that are set.
+// Marks all that can still be reached from the root, and returns the links and references in it
+// that are set.
 fn Plan.reach(edit self, layout: Layout, tree: Tree) -> List<NodeId> {
   var pending: List<NodeId> = [root], links = List<NodeId>()
   while pending.pop() is some(top) {
@@ -73,9 +74,10 @@ fn Plan.reach(edit self, layout: Layout, tree: Tree) -> List<NodeId> {
       }
 
       @fates[id] = :kept
-      if node.target is some(target) and layout.forms[node.form] is :link(_) and not @clears(id) {
-        links.push(id)
-        pending.push(target)
+      if node.target is some(target) and not @clears(id) {
+        form = layout.forms[node.form]
+        if form is :link(_) | :reference(_) { links.push(id) }
+        if form is :link(_) { pending.push(target) }
       }
 
       id += 1
@@ -85,8 +87,8 @@ fn Plan.reach(edit self, layout: Layout, tree: Tree) -> List<NodeId> {
   links
 }
 
-// Deals with each link whose target is gone. An optional one is cleared. A required one takes its
-// element or its object with it, which may break more links.
+// Deals with each link or reference whose target is gone. An optional one is cleared. A required
+// one takes its element or its object with it, which may break more links.
 fn Plan.mend(edit self, layout: Layout, tree: Tree, links: [NodeId]) {
   var broken = links.filter(link => not @keeps(tree.target_of(link)))
   var by_target = copy links
@@ -94,7 +96,7 @@ fn Plan.mend(edit self, layout: Layout, tree: Tree, links: [NodeId]) {
 
   while broken.pop() is some(link) {
     if not @keeps(link) { continue }
-    if layout.forms[tree.nodes[link].form] is :link(form) and form.is_optional {
+    if layout.forms[tree.nodes[link].form] is :link(form) | :reference(form) and form.is_optional {
       @is_cleared[link] = true
       continue
     }

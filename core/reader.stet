@@ -13,7 +13,7 @@ pub table Flaw | message: Str {
   bad_length   | "it isn't a possible count or size"
   wrong_size   | "it doesn't take as many bytes as its size says"
   unknown_tag  | "the layout has no case for this tag"
-  dangling     | "it points outside the file"
+  dangling     | "it doesn't point to a part of the file"
   misaligned   | "its target isn't aligned"
   overlap      | "it overlaps another object, and isn't the same one"
   not_utf8     | "it isn't UTF-8"
@@ -36,6 +36,7 @@ type Reader {
   frames: List<Frame> = [],
   at: Size = 0,
   links: List<NodeId> = [],
+  references: List<(NodeId, LinkForm)> = [],
   objects_by_start: Map<(Size, FormId), Size> = Map(),
   bytes_in_objects: Int = 0,
 }
@@ -53,6 +54,7 @@ pub fn parse(layout: Layout, file: [u8]) -> Tree fails BadFile {
   }
 
   reader.find_gaps()
+  reader.resolve_references()
   take reader.tree
 }
 
@@ -70,6 +72,21 @@ fn Reader.follow(edit self, id: NodeId) {
   edit object = @tree.objects[position]
   object.alignment = max(object.alignment, link.alignment)
   @tree.nodes[id].target = object.top
+}
+
+// This comes last, since a reference may be to a record anywhere.
+fn Reader.resolve_references(edit self) {
+  if @references.is_empty() { return }
+  var is_wanted = List.filled(@layout.forms.size, false), records = Map<(Size, FormId), NodeId>()
+  for (_, link) in @references { is_wanted[link.to] = true }
+  for id, node in @tree.nodes {
+    if is_wanted[node.form] { records[(node.start, node.form)] = u32(id) }
+  }
+
+  for (id, link) in @references {
+    start = @destination(id, link) else continue
+    @tree.nodes[id].target = records.get((start, link.to)) else fail @invalid(id, :dangling)
+  }
 }
 
 // Returns none for an optional link that's clear.
@@ -191,6 +208,10 @@ fn Reader.begin(edit self, form: FormId, parent: NodeId, index: u32, extent: Ext
     :count(integer) | :size(integer, _) | :file_size(integer) => integer.size
     :link(link) => {
       @links.push(id)
+      link.integer.size
+    }
+    :reference(link) => {
+      @references.push((id, link))
       link.integer.size
     }
     :bytes | :text => extent.count else rest.size

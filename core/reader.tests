@@ -1,5 +1,6 @@
 import ./samples {
-  ann_bo_cy, catalog, chain, chunks, nested_chunks, of_fields, roster, three_items,
+  ann_bo_cy, catalog, chain, chunks, four_tasks, nested_chunks, of_fields, roster, schedule,
+  three_items,
 }
 import ./shape { Choice, Record }
 
@@ -134,4 +135,13 @@ test "bytes between objects are a gap, unless they're only padding" {
   found = parse(catalog(), with_byte(three_items, 15, '?') + [1, 2])
   expect found.objects[3].gap == Gap { start: 15, end: 16 }
   expect found.last_gap == Gap { start: 19, end: 21 }
+}
+
+test "a reference has to point to the start of a record of its type" {
+  expect parse(schedule(), four_tasks) succeeds
+  expect parse(schedule(), with_byte(four_tasks, 8, each(0, 5, 13))) fails BadFile {
+    path: "Schedule.tasks[2].needs",
+    flaw: :dangling,
+    ..,
+  }
 }

@@ -82,3 +82,25 @@ pub fn chain() -> Layout {
   next = Link { integer: :signed_byte, to: :record("Cell"), is_optional: true, base: :holder }
   Layout.new([Record { name: "Cell", fields: [("letter", :opaque(1)), ("next", :link(next))] }])
 }
+
+// Tasks in an array. Each needs one task, which may be itself, and may mention another.
+pub fn schedule() -> Layout {
+  task = Link { integer: :byte, to: :record("Task") }
+  Layout.new([
+    Record {
+      name: "Schedule",
+      fields: [("count", :count_of("tasks", :byte)), ("tasks", :array(:record("Task")))],
+    },
+    Record {
+      name: "Task",
+      fields: [
+        ("letter", :opaque(1)),
+        ("needs", :reference(task)),
+        ("mentions", :reference(Link { ..task, is_optional: true })),
+      ],
+    },
+  ])
+}
+
+// Task c needs b, which needs a. Task d needs itself, and mentions b.
+pub const four_tasks: [u8] = [4, 'a', 1, 0, 'b', 1, 0, 'c', 4, 0, 'd', 10, 4]

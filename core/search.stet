@@ -53,7 +53,7 @@ fn Search.add_job(edit self, id: NodeId) {
 fn Search.reduce_focus<E>(edit self, id: NodeId, still_fails: fn([u8]) -> Bool fails E) fails E {
   match @layout.forms[@tree.nodes[id].form] {
     :array(_) | :bytes | :text | :zero_terminated => @remove_items(still_fails)
-    :link(link) => {
+    :link(link) | :reference(link) => {
       target = @tree.nodes[id].target else return
 
       // A shared object is only tried at its first link.

@@ -24,13 +24,15 @@ pub type Shape =
   | repeat(Size, Shape)  // An array that always has this many elements.
   | record(Text)
   | choice(Choice)
-  | link(Link)  // The offset of an object that's stored on its own.
+  | link(Link)       // The offset of an object that's stored on its own.
+  | reference(Link)  // The offset of a record that's stored elsewhere, as in an array.
 
 // A field whose shape depends on `tag`, which is an earlier number in the same record.
 pub data Choice { tag: Text, cases: List<(Int, Shape)>, otherwise: Shape? = none }
 
 // Links that have the same shape and offset share one object. A count or a size of a link's field
-// measures that object, and may come after the link.
+// measures that object, and may come after the link. A reference doesn't keep its target in the
+// file.
 pub data Link {
   integer: Integer,
   to: Shape,

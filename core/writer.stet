@@ -62,7 +62,7 @@ fn Writer.enter(edit self, id: NodeId) {
       @output.keep(node.start, node.end)
       @fixups.push(id)
     }
-    :count(_) | :size(_, _) | :link(_) => {
+    :count(_) | :size(_, _) | :link(_) | :reference(_) => {
       // A link that was already clear has no target, and nor does its count or size.
       @output.keep(node.start, node.end)
       if node.target is not none { @fixups.push(id) }
@@ -92,7 +92,7 @@ fn Writer.new_value(self, id: NodeId) -> (Integer, Int)? {
       (integer, span.end - span.start + extra)
     }
     :file_size(integer) => (integer, @output.size())
-    :link(link) => (link.integer, try @new_offset(id, link))
+    :link(link) | :reference(link) => (link.integer, try @new_offset(id, link))
     else => panic("only numbers that can change are fixed up")
   }
 }
@@ -100,7 +100,9 @@ fn Writer.new_value(self, id: NodeId) -> (Integer, Int)? {
 fn Writer.new_offset(self, id: NodeId, link: LinkForm) -> Int? {
   if @plan.clears(id) { return 0 }
   base = @tree.base_of(@layout, id, link.base)
-  offset = @spans[@tree.target_of(id)].start - @spans[base].start
+  destination = @spans[@tree.target_of(id)].start
+  if destination & (link.alignment - 1) != 0 { return none }
+  offset = destination - @spans[base].start
 
   // An offset of 0 would turn into a link that's clear.
   if link.is_optional and offset == 0 { none } else { offset }

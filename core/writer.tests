@@ -2,7 +2,8 @@ import ./plan { Change }
 import ./reader
 import ./shape { Link }
 import ./samples {
-  ann_bo_cy, catalog, chain, chunks, nested_chunks, node_at, of_fields, roster, three_items,
+  ann_bo_cy, catalog, chain, chunks, four_tasks, nested_chunks, node_at, of_fields, roster,
+  schedule, three_items,
 }
 
 // Makes a change to the part at `path`, and checks that the result is valid.
@@ -100,4 +101,14 @@ test "a link that's an object of its own can be cleared" {
   inner = Link { integer: :byte, to: :opaque(1), is_optional: true }
   layout = of_fields([("outer", :link(Link { integer: :byte, to: :link(inner) }))])
   expect changed(layout, [1, 2, 'x'], "File", _ => :clear(2)) == [1, 0]
+}
+
+test "references follow their targets" {
+  expect changed(schedule(), four_tasks, "Schedule.tasks", id => :remove_elements(id, 2, 3))
+    == [3, 'a', 1, 0, 'b', 1, 0, 'd', 7, 4]
+}
+
+test "an element takes with it those that need it, and is forgotten by those that mention it" {
+  expect changed(schedule(), four_tasks, "Schedule.tasks", id => :remove_elements(id, 0, 1))
+    == [1, 'd', 1, 0]
 }
