@@ -80,3 +80,10 @@ test "a shared object goes even if none of its links can go alone" {
 test "what a needed element refers to is kept" {
   expect reduce(four_tasks, schedule(), file => file.has('b')).file == [2, 'a', 1, 0, 'b', 1, 0]
 }
+
+test "bytes that the layout doesn't describe are removed, apart from those that matter" {
+  scattered = "a\x06junkb\0trailer".bytes
+  expect reduce(scattered, chain(), file => file.has('b')).file == "a\x02b\0".bytes
+  expect reduce(scattered, chain(), file => file.has('b') and file.has('k') and file.has('l')).file
+    == "a\x03kb\0l".bytes
+}

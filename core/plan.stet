@@ -11,6 +11,7 @@ pub type Change =
   | cut(string: NodeId, from: Size, to: Size)
   | clear(link: NodeId)
   | remove_object(top: NodeId)
+  | cut_gaps(from: Size, to: Size)  // This counts through all the gaps as if they were one string.
 
 // A part is `unreached` if it's inside one that was removed, or if no link leads to it any more.
 type Fate = unreached | kept | removed
@@ -29,7 +30,7 @@ pub fn Plan.new(layout: Layout, tree: Tree, change: Change) -> Plan? {
   }
 
   match change {
-    :nothing | :cut(_, _, _) => {}
+    :nothing | :cut(_, _, _) | :cut_gaps(_, _) => {}
     :remove_elements(array, from, to) => {
       var element = tree.child(array, from)
       for _ in from..to {

@@ -10,6 +10,9 @@ import ./writer
 // A part that's waiting for its turn.
 data Job { node: NodeId, weight: Int }
 
+// What the search is working on. A part is `gone` once a change has removed it.
+type Focus = part(NodeId) | gaps | gone
+
 pub type Search {
   layout: read Layout,
   pub readonly judge: Judge,
@@ -17,7 +20,7 @@ pub type Search {
   weights: List<Int>,
   shared_objects: Set<NodeId>,
   jobs: Heap<Job> = Heap(),
-  focus: NodeId? = none,  // The part whose turn it is, unless that has been removed.
+  focus: Focus = :gone,
   has_progressed: Bool = false,
 }
 
@@ -31,15 +34,21 @@ pub fn Search.new(layout: Layout, take judge: Judge, take tree: Tree) -> Search 
 pub fn Search.run<E>(edit self, still_fails: fn([u8]) -> Bool fails E) fails E {
   loop {
     @has_progressed = false
+
+    // Gaps seldom matter. If they do, they're picked apart last, when the file is small.
+    _ = @attempt(:cut_gaps(0, @tree.bytes_in_gaps()), still_fails)
+
     @add_job(root)
     while not @judge.was_cut_short and @jobs.pop(is_heavier) is some(job) {
-      @focus = job.node
+      @focus = :part(job.node)
       @reduce_focus(job.node, still_fails)
-      if @focus is some(id) {
+      if @focus is :part(id) {
         for child in @tree.children(id) { @add_job(child) }
       }
     }
 
+    @focus = :gaps
+    @remove_items(still_fails)
     if @judge.was_cut_short or not @has_progressed { return }
   }
 }
@@ -84,9 +93,9 @@ fn Search.remove_items<E>(edit self, still_fails: fn([u8]) -> Bool fails E) fail
   }
 }
 
-// How many elements or bytes could be removed from the part in focus.
+// How many elements or bytes could be removed from what's in focus.
 fn Search.item_count(self) -> Size {
-  id = @focus else return 0
+  :part(id) = @focus else return if @focus is :gaps { @tree.bytes_in_gaps() } else { 0 }
   node = @tree.nodes[id]
   match @layout.forms[node.form] {
     :array(_) => @tree.child_count(id)
@@ -97,7 +106,7 @@ fn Search.item_count(self) -> Size {
 }
 
 fn Search.removal(self, from: Size, to: Size) -> Change {
-  id = @focus else panic("a part that has items hasn't been removed")
+  :part(id) = @focus else return :cut_gaps(from, to)
   node = @tree.nodes[id]
   match @layout.forms[node.form] {
     :array(_) => :remove_elements(id, from, to)
@@ -131,7 +140,10 @@ fn Search.move_to(edit self, take tree: Tree, plan: Plan) {
 
   jobs = @jobs.unordered().filter_map(job => Job { ..job, node: try new_ids[job.node] })
   @jobs = Heap.of(jobs, is_heavier)
-  @focus = if @focus is some(id) { new_ids[id] } else { none }
+  if @focus is :part(id) {
+    @focus = if new_ids[id] is some(new_id) { :part(new_id) } else { :gone }
+  }
+
   @weights = tree.weights()
   @shared_objects = tree.shared_objects(@layout)
   @tree = tree

@@ -36,6 +36,12 @@ pub data Tree {
   last_gap: Gap = Gap {},
 }
 
+pub fn Gap.size(self) -> Size { @end - @start }
+
+pub fn Tree.bytes_in_gaps(self) -> Size {
+  @objects.sum(object => object.gap.size()) + @last_gap.size()
+}
+
 pub fn Tree.is_object(self, id: NodeId) -> Bool {
   id == root or @nodes[@nodes[id].parent].after <= id
 }

@@ -5,7 +5,7 @@ import ./integer { Integer }
 import ./layout { Layout, LinkForm }
 import ./plan { Plan }
 import ./shape { Alignment }
-import ./tree { NodeId, Tree }
+import ./tree { Gap, NodeId, Tree }
 
 // Where a part is in the new file. `count` is its elements, or a string's bytes.
 data Span { start: Size = 0, end: Size = 0, count: Size = 0 }
@@ -17,6 +17,7 @@ type Writer {
   output: Output,
   spans: List<Span>,
   fixups: List<NodeId> = [],
+  gap_bytes_passed: Size = 0,
 }
 
 // Returns none if the result can't be expressed, as when a size wouldn't fit its field.
@@ -24,13 +25,13 @@ pub fn build(layout: Layout, file: [u8], tree: Tree, plan: Plan) -> List<u8>? {
   spans = List.filled(tree.nodes.size, Span {})
   var writer = Writer { layout, tree, plan, output: Output { source: file }, spans }
   for object in tree.objects {
-    writer.output.keep(object.gap.start, object.gap.end)
+    writer.write_gap(object.gap)
     if not plan.keeps(object.top) { continue }
     writer.output.pad_to(object.alignment)
     writer.write_part(object.top)
   }
 
-  writer.output.keep(tree.last_gap.start, tree.last_gap.end)
+  writer.write_gap(tree.last_gap)
   writer.output.flush()
   for id in writer.fixups.take() {
     (integer, value) = try writer.new_value(id)
@@ -39,6 +40,13 @@ pub fn build(layout: Layout, file: [u8], tree: Tree, plan: Plan) -> List<u8>? {
   }
 
   take writer.output.bytes
+}
+
+fn Writer.write_gap(edit self, gap: Gap) {
+  (from, to) = if @plan.change is :cut_gaps(a, b) { (a, b) } else { (0, 0) }
+  @output.keep(gap.start, gap.start + (from - @gap_bytes_passed).clamp(0, gap.size()))
+  @output.keep(gap.start + (to - @gap_bytes_passed).clamp(0, gap.size()), gap.end)
+  @gap_bytes_passed += gap.size()
 }
 
 fn Writer.write_part(edit self, top: NodeId) {

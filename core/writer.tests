@@ -112,3 +112,7 @@ test "an element takes with it those that need it, and is forgotten by those tha
   expect changed(schedule(), four_tasks, "Schedule.tasks", id => :remove_elements(id, 0, 1))
     == [1, 'd', 1, 0]
 }
+
+test "a cut may span several gaps" {
+  expect changed(chain(), "a\x0512#b\x00345", "Cell", _ => :cut_gaps(1, 4)) == "a\x031b\x0045".bytes
+}
