@@ -9,7 +9,12 @@ test "the elements and characters that don't matter are removed" {
 }
 
 test "nested sizes follow what's removed" {
-  expect reduce(nested_chunks, chunks(), file => file.has('b')).file == "L\x05D\x03b".bytes
+  expect reduce(nested_chunks, chunks(), file => file.has('b') and file.has('L')).file
+    == "L\x05D\x03b".bytes
+}
+
+test "a nested part is promoted if what's around it doesn't matter" {
+  expect reduce(nested_chunks, chunks(), file => file.has('c')).file == "D\x03c".bytes
 }
 
 test "a string keeps its terminator, and text is cut between characters" {
@@ -68,7 +73,8 @@ test "linked objects are reduced too" {
 }
 
 test "a link is cleared if that only makes the file simpler" {
-  expect reduce([u8('a'), 2, 'b', 0xfe], chain(), file => file.has('b')).file == ['a', 2, 'b', 0]
+  expect reduce([u8('a'), 2, 'b', 0xfe], chain(), file => file.has('a') and file.has('b')).file
+    == ['a', 2, 'b', 0]
 }
 
 test "a shared object goes even if none of its links can go alone" {
@@ -82,8 +88,37 @@ test "what a needed element refers to is kept" {
 }
 
 test "bytes that the layout doesn't describe are removed, apart from those that matter" {
-  scattered = "a\x06junkb\0trailer".bytes
-  expect reduce(scattered, chain(), file => file.has('b')).file == "a\x02b\0".bytes
-  expect reduce(scattered, chain(), file => file.has('b') and file.has('k') and file.has('l')).file
+  scattered = "a\x06junkb\0close".bytes
+  expect reduce(scattered, chain(), file => file.has('a') and file.has('b')).file
+    == "a\x02b\0".bytes
+  expect reduce(scattered, chain(), file => "abkl".bytes.all(letter => file.has(letter))).file
     == "a\x03kb\0l".bytes
+}
+
+test "a long list is cut down to the cells that matter in few tests" {
+  var cells = List.filled_by(4000, at => if at % 2 == 0 { u8('.') } else { 2 })
+  (cells[1200], cells[3000], cells[3999]) = ('x', 'y', 0)
+  reduced = reduce(cells, chain(), file => file.has('x') and file.has('y'))
+  expect reduced.file == ['x', 2, 'y', 0] and reduced.tests_run < 150
+}
+
+test "a shared record is promoted over each of its holders" {
+  operand = Shape.link(Link { integer: :byte, to: :record("Term"), is_optional: true })
+  terms = Layout.new([
+    Record {
+      name: "Term",
+      fields: [("symbol", :opaque(1)), ("left", operand), ("right", operand)],
+    },
+  ])
+
+  // This is -x + x, and the problem needs both operands to end in x.
+  reduced = reduce(['+', 3, 6, '-', 6, 0, 'x', 0, 0], terms, file => {
+    file[0] == '+'
+      and file[1] != 0
+      and file[2] != 0
+      and file[file[2]] == 'x'
+      and (file[1] == file[2] or file[file[1] + 1] == file[2])
+  })
+
+  expect reduced.file == ['+', 3, 3, 'x', 0, 0]
 }

@@ -11,6 +11,7 @@ pub type Change =
   | cut(string: NodeId, from: Size, to: Size)
   | clear(link: NodeId)
   | remove_object(top: NodeId)
+  | promote(part: NodeId, place: NodeId)  // One record takes the place of another of its type.
   | cut_gaps(from: Size, to: Size)  // This counts through all the gaps as if they were one string.
 
 // A part is `unreached` if it's inside one that was removed, or if no link leads to it any more.
@@ -20,7 +21,8 @@ pub type Plan { pub readonly change: Change, fates: List<Fate>, is_cleared: List
 
 pub type Step = enter(NodeId) | leave(NodeId)
 
-// Returns none if the change would take away something that the root can't do without.
+// Returns none if the change would take away something that the root or a promoted part can't do
+// without.
 pub fn Plan.new(layout: Layout, tree: Tree, change: Change) -> Plan? {
   size = tree.nodes.size
   var plan = Plan {
@@ -30,7 +32,7 @@ pub fn Plan.new(layout: Layout, tree: Tree, change: Change) -> Plan? {
   }
 
   match change {
-    :nothing | :cut(_, _, _) | :cut_gaps(_, _) => {}
+    :nothing | :cut(_, _, _) | :cut_gaps(_, _) | :promote(_, _) => {}
     :remove_elements(array, from, to) => {
       var element = tree.child(array, from)
       for _ in from..to {
@@ -45,9 +47,10 @@ pub fn Plan.new(layout: Layout, tree: Tree, change: Change) -> Plan? {
   // Mending a link can remove the last way to some other object, so this goes on until all are
   // whole.
   while plan.fates[root] is not :removed {
-    links = plan.reach(layout, tree)
+    links = try plan.reach(layout, tree)
     if links.all(link => plan.keeps(tree.target_of(link))) { return plan }
     plan.mend(layout, tree, links)
+    if change is :promote(part, place) and not (plan.keeps(part) and plan.keeps(place)) { break }
     for edit fate in plan.fates {
       if fate is :kept { fate = :unreached }
     }
@@ -60,9 +63,19 @@ pub fn Plan.keeps(self, id: NodeId) -> Bool { @fates[id] is :kept }
 
 pub fn Plan.clears(self, link: NodeId) -> Bool { @is_cleared[link] }
 
+// Returns the part that's written where this one was.
+pub fn Plan.content_of(self, id: NodeId) -> NodeId {
+  if @change is :promote(part, place) and place == id { part } else { id }
+}
+
+// Returns the part in whose place this one is written.
+pub fn Plan.place_of(self, id: NodeId) -> NodeId {
+  if @change is :promote(part, place) and part == id { place } else { id }
+}
+
 // Marks all that can still be reached from the root, and returns the links and references in it
-// that are set.
-fn Plan.reach(edit self, layout: Layout, tree: Tree) -> List<NodeId> {
+// that are set. Returns none if a promoted part would be needed in its old place too.
+fn Plan.reach(edit self, layout: Layout, tree: Tree) -> List<NodeId>? {
   var pending: List<NodeId> = [root], links = List<NodeId>()
   while pending.pop() is some(top) {
     if @fates[top] is :kept { continue }
@@ -74,11 +87,21 @@ fn Plan.reach(edit self, layout: Layout, tree: Tree) -> List<NodeId> {
         continue
       }
 
+      if id != top and @place_of(id) != id { return none }
       @fates[id] = :kept
+      if @content_of(id) != id {
+        pending.push(@content_of(id))
+        id = node.after
+        continue
+      }
+
       if node.target is some(target) and not @clears(id) {
         form = layout.forms[node.form]
         if form is :link(_) | :reference(_) { links.push(id) }
-        if form is :link(_) { pending.push(target) }
+        if form is :link(_) {
+          if not tree.is_object(@place_of(target)) { return none }
+          pending.push(@place_of(target))
+        }
       }
 
       id += 1
@@ -131,17 +154,19 @@ fn removable_holder(layout: Layout, tree: Tree, part: NodeId) -> NodeId {
 
 // Visits the parts that remain of `top`, in the order in which they're written.
 pub inline fn Plan.walk(self, tree: Tree, top: NodeId, visit: fn(Step)) {
-  var current = top, next = top + 1
+  var current = @content_of(top), next = current + 1
+  first = current
   visit(:enter(current))
   loop {
     if next == tree.nodes[current].after {
       visit(:leave(current))
-      if current == top { return }
-      current = tree.nodes[current].parent
+      if current == first { return }
+      place = tree.nodes[@place_of(current)]
+      (current, next) = (place.parent, place.after)
     } else if @fates[next] is :removed {
       next = tree.nodes[next].after
     } else {
-      current = next
+      current = @content_of(next)
       next = current + 1
       visit(:enter(current))
     }

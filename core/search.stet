@@ -62,21 +62,69 @@ fn Search.add_job(edit self, id: NodeId) {
 fn Search.reduce_focus<E>(edit self, id: NodeId, still_fails: fn([u8]) -> Bool fails E) fails E {
   match @layout.forms[@tree.nodes[id].form] {
     :array(_) | :bytes | :text | :zero_terminated => @remove_items(still_fails)
-    :link(link) | :reference(link) => {
-      target = @tree.nodes[id].target else return
-
-      // A shared object is only tried at its first link.
-      is_first = @tree.nodes[target].parent == id
-      if is_first
-          and @shared_objects.has(target)
-          and @attempt(:remove_object(target), still_fails) {
-        return
-      }
-
-      if link.is_optional { _ = @attempt(:clear(id), still_fails) }
-    }
+    :link(link) | :reference(link) => @reduce_link(id, link.is_optional, still_fails)
+    :record(_) => @promote_record(still_fails)
     else => {}
   }
+}
+
+fn Search.reduce_link<E>(
+  edit self,
+  id: NodeId,
+  is_optional: Bool,
+  still_fails: fn([u8]) -> Bool fails E,
+) fails E {
+  target = @tree.nodes[id].target else return
+  is_shared = @shared_objects.has(target)
+
+  // A shared object hangs from its first link, so it's only removed from there.
+  is_first = @tree.nodes[target].parent == id
+  if is_shared and is_first and @attempt(:remove_object(target), still_fails) { return }
+  if is_optional and @attempt(:clear(id), still_fails) { return }
+
+  // In its own turn, it will only be promoted over what holds that first link.
+  if is_shared and not is_first { _ = @promote_above(target, id, still_fails) }
+}
+
+// A record is promoted in its own turn, and not its holder's, so that an array has been thinned
+// before each of its elements is tried.
+fn Search.promote_record<E>(edit self, still_fails: fn([u8]) -> Bool fails E) fails E {
+  while @focus is :part(id) and @promote_above(id, id, still_fails) {
+    // Going one level at a time would take a test for each cell of a long list.
+    var levels = 2
+    while @focus is :part(place) and @nested_record(place, levels) is some(part) {
+      if not @attempt(:promote(part, place), still_fails) { break }
+      levels *= 2
+    }
+  }
+}
+
+// Tries a record in the place of the nearest one of its type that's above `below`.
+fn Search.promote_above<E>(
+  edit self,
+  part: NodeId,
+  below: NodeId,
+  still_fails: fn([u8]) -> Bool fails E,
+) -> Bool fails E {
+  form = @tree.nodes[part].form
+  if part == root or @layout.forms[form] is not :record(_) { return false }
+  place = @tree.ancestor_with(form, below) else return false
+  place != part and @attempt(:promote(part, place), still_fails)
+}
+
+// Goes down through the heaviest children, and returns the record of the same type that's `levels`
+// below, or the deepest if there aren't that many.
+fn Search.nested_record(self, record: NodeId, levels: Int) -> NodeId? {
+  var id = record, found: NodeId? = none, passed = 0
+  while passed < levels and @tree.children(id).max_by(child => @weights[child]) is some(child) {
+    id = child
+    if @tree.nodes[id].form == @tree.nodes[record].form {
+      found = id
+      passed += 1
+    }
+  }
+
+  found
 }
 
 // Tries without the whole of an array or a string, then without each half, and so on.
@@ -136,7 +184,10 @@ fn Search.attempt<E>(edit self, change: Change, still_fails: fn([u8]) -> Bool fa
 // Carries the work that's in progress over to the tree of a file that has just been kept.
 fn Search.move_to(edit self, take tree: Tree, plan: Plan) {
   var new_ids = List<NodeId?>.filled(@tree.nodes.size, none)
-  for id, source in plan.sources(@layout, @tree, tree) { new_ids[source] = u32(id) }
+  for id, source in plan.sources(@layout, @tree, tree) {
+    new_ids[source] = u32(id)
+    new_ids[plan.place_of(source)] = u32(id)
+  }
 
   jobs = @jobs.unordered().filter_map(job => Job { ..job, node: try new_ids[job.node] })
   @jobs = Heap.of(jobs, is_heavier)

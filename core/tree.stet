@@ -102,6 +102,17 @@ pub fn Tree.child_count(self, parent: NodeId) -> Size {
   Int(@nodes[last_child].index) + 1
 }
 
+// Returns the nearest part that has the form, and that `id` is in or hangs from.
+pub fn Tree.ancestor_with(self, form: FormId, id: NodeId) -> NodeId? {
+  var ancestor = id
+  while ancestor != root {
+    ancestor = @nodes[ancestor].parent
+    if @nodes[ancestor].form == form { return ancestor }
+  }
+
+  none
+}
+
 // Returns the bytes in each part, along with those of the objects that hang from it.
 pub fn Tree.weights(self) -> List<Int> {
   var weights = List.filled(@nodes.size, 0)

@@ -26,13 +26,17 @@ pub fn build(layout: Layout, file: [u8], tree: Tree, plan: Plan) -> List<u8>? {
   var writer = Writer { layout, tree, plan, output: Output { source: file }, spans }
   for object in tree.objects {
     writer.write_gap(object.gap)
-    if not plan.keeps(object.top) { continue }
+    if not plan.keeps(object.top) or plan.place_of(object.top) != object.top { continue }
     writer.output.pad_to(object.alignment)
     writer.write_part(object.top)
   }
 
   writer.write_gap(tree.last_gap)
   writer.output.flush()
+
+  // Whatever pointed to the replaced part, or measured it, now has the promoted one.
+  if plan.change is :promote(part, place) { writer.spans[place] = writer.spans[part] }
+
   for id in writer.fixups.take() {
     (integer, value) = try writer.new_value(id)
     if not integer.can_hold(value) { return none }
@@ -61,7 +65,7 @@ fn Writer.write_part(edit self, top: NodeId) {
 fn Writer.enter(edit self, id: NodeId) {
   node = @tree.nodes[id]
   @spans[id].start = @output.size()
-  @spans[node.parent].count += 1
+  @spans[@tree.nodes[@plan.place_of(id)].parent].count += 1
 
   match @layout.forms[node.form] {
     :record(_) | :array(_) | :repeat(_, _) => {}

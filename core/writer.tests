@@ -116,3 +116,28 @@ test "an element takes with it those that need it, and is forgotten by those tha
 test "a cut may span several gaps" {
   expect changed(chain(), "a\x0512#b\x00345", "Cell", _ => :cut_gaps(1, 4)) == "a\x031b\x0045".bytes
 }
+
+// A link has the same path as its target, which is the one that's meant here.
+fn promoted(layout: Layout, file: [u8], part: Str, place: Str) -> List<u8>? {
+  found = reader.parse(layout, file)
+  ids = [part, place].map(path => {
+    id = node_at(layout, found, path)
+    found.nodes[id].target else id
+  })
+
+  changed(layout, file, place, _ => :promote(ids[0], ids[1]))
+}
+
+test "a nested record takes the place of its holder" {
+  expect promoted(chunks(), nested_chunks, "File.chunks[0].body[1].body[0]", "File.chunks[0]")
+    == "D\x03cD\x05def".bytes
+}
+
+test "a linked record takes the place of its holder, and its other links follow it" {
+  cells: List<u8> = ['a', 2, 'b', 2, 'c', 2, 'd', 0xfe]
+  expect promoted(chain(), cells, "Cell.next.next", "Cell.next") == ['a', 2, 'c', 2, 'd', 0xfe]
+  expect promoted(chain(), cells, "Cell.next.next", "Cell") == ['c', 2, 'd', 0xfe]
+
+  // This would need a cell to link to itself, but an offset of 0 means no link.
+  expect promoted(chain(), cells, "Cell.next.next.next", "Cell.next.next") is none
+}
