@@ -7,6 +7,7 @@ import ./core/integer
 import ./core/judge
 import ./core/layout
 import ./core/reader
+import ./core/report
 import ./core/search { Search }
 import ./core/shape
 
@@ -27,9 +28,12 @@ pub type Flaw = reader.Flaw
 pub type DoesNotFail = judge.DoesNotFail
 
 pub type TestLimit = judge.TestLimit
+pub type Removal = report.Removal
+pub type Removed = report.Removed
 
 pub data Reduced {
   file: List<u8>,
+  removals: List<Removal>,
   tests_run: Int,       // This includes the test of the original.
   was_cut_short: Bool,  // Whether `max_tests` ended the search before it had tried everything.
 }
@@ -48,6 +52,7 @@ pub fn reduce<E>(
   search.run(still_fails)
   Reduced {
     file: search.judge.best,
+    removals: report.removals(format, tree, search.tree, search.origins),
     tests_run: search.judge.tests_run,
     was_cut_short: search.judge.was_cut_short,
   }

@@ -122,3 +122,57 @@ test "a shared record is promoted over each of its holders" {
 
   expect reduced.file == ['+', 3, 3, 'x', 0, 0]
 }
+
+fn lines(reduced: Reduced) -> List<Text> { reduced.removals.map(removal => "{removal}") }
+
+test "removals are listed by their places in the original" {
+  reduced = reduce(ann_bo_cy, roster(), file => file.has('y'))
+  expect reduced.removals == [
+    Removal { path: "Roster.people", offset: 4, what: :elements(0, 2) },
+    Removal { path: "Roster.people[2].name", offset: 13, what: :bytes(1) },
+  ]
+
+  expect lines(reduced)
+    == ["removed Roster.people[0] to [1]", "cut 1 byte from Roster.people[2].name"]
+  expect reduce(ann_bo_cy, roster(), file => file == ann_bo_cy).removals.is_empty()
+}
+
+test "the list has what a removal took with it" {
+  expect lines(reduce(four_tasks + [7, 7], schedule(), file => file.has('d'))) == [
+    "removed 2 unused bytes",
+    "removed Schedule.tasks[0] to [2]",
+    "cleared Schedule.tasks[3].mentions",
+  ]
+}
+
+test "several promotions are listed as one" {
+  expect lines(reduce(nested_chunks, chunks(), file => file.has('c')))
+    == ["replaced File.chunks[0] with File.chunks[0].body[1].body[0]", "removed File.chunks[1]"]
+}
+
+test "a shared object that's emptied is listed once" {
+  reduced = reduce(three_items, catalog(), file => file[0] == 3 and file[5] != 0 and file[8] != 0)
+  expect lines(reduced) == [
+    "cut 2 bytes from Catalog.items[0].name",
+    "cut 1 byte from Catalog.items[2].name",
+    "cut 3 bytes from Catalog.items[1].blob",
+  ]
+}
+
+test "each record that a link has lost is listed as replaced" {
+  cell = Shape.link(Link { integer: :byte, to: :record("Cell"), is_optional: true })
+  lists = Layout.new([
+    Record { name: "Lists", fields: [("first", cell), ("second", cell)] },
+    Record { name: "Cell", fields: [("letter", :opaque(1)), ("next", cell)] },
+  ])
+
+  reduced = reduce([2, 4, 'a', 4, 'b', 6, 'c', 0], lists, file => {
+    file[0] != 0 and file[1] != 0 and file.has('c')
+  })
+
+  expect reduced.file == [2, 2, 'c', 0]
+  expect lines(reduced) == [
+    "replaced Lists.first with Lists.second.next",
+    "replaced Lists.second with Lists.second.next",
+  ]
+}

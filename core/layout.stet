@@ -66,6 +66,7 @@ pub table Reason    | message: Str {
   length_comes_late | "its count or size has to come before it"
   not_countable     | "only bytes, text and arrays have counts"
   not_a_record      | "a reference has to be to a record"
+  empty_target      | "a reference's target has to take at least one byte"
   no_end            | "nothing says where it ends"
   empty_element     | "an array's element has to take at least one byte"
   no_room_for_links | "it runs to the end of the file, which leaves no room for linked objects"
@@ -243,6 +244,8 @@ fn Layout.inner_problem(self, form: FormId) -> Reason? {
   inner = match @forms[form] {
     :array(element) | :repeat(_, element) => element
     :link(link) => link.to
+    // An empty record has the offset of the next, so a reference to it could mean either.
+    :reference(link) => return if @may_be_empty(link.to, 0) { :empty_target } else { none }
     else => return none
   }
 

@@ -69,6 +69,18 @@ test "a reference is to a record, and needs no room" {
   expect problem([("a", :reference(Link { integer: :byte, to: :opaque(1) }))]) == :not_a_record
 }
 
+test "a reference's target can't be empty" {
+  holder = Record {
+    name: "R",
+    fields: [("a", :reference(Link { integer: :byte, to: :record("S") }))],
+  }
+
+  expect Layout.new([holder, Record { name: "S", fields: [("a", :bytes)] }]) fails BadLayout {
+    place: "R.a",
+    reason: :empty_target,
+  }
+}
+
 test "a failure names the field" {
   _ = of_fields([("name", :text), ("age", :number(:byte))]) catch e {
     expect "{e}" == "the layout is wrong at R.name: nothing says where it ends"

@@ -4,6 +4,7 @@
 import ./judge { Judge }
 import ./layout { Layout }
 import ./plan { Change, Plan }
+import ./report { Origin }
 import ./tree { NodeId, Tree, root }
 import ./writer
 
@@ -16,7 +17,8 @@ type Focus = part(NodeId) | gaps | gone
 pub type Search {
   layout: read Layout,
   pub readonly judge: Judge,
-  tree: Tree,  // This is always the tree of the judge's best file.
+  pub readonly tree: Tree,  // This is always the tree of the judge's best file.
+  pub readonly origins: List<Origin>,
   weights: List<Int>,
   shared_objects: Set<NodeId>,
   jobs: Heap<Job> = Heap(),
@@ -27,7 +29,8 @@ pub type Search {
 pub fn Search.new(layout: Layout, take judge: Judge, take tree: Tree) -> Search {
   weights = tree.weights()
   shared_objects = tree.shared_objects(layout)
-  Search { layout, judge, tree, weights, shared_objects }
+  origins = List.filled_by(tree.nodes.size, id => Origin { place: u32(id), content: u32(id) })
+  Search { layout, judge, tree, origins, weights, shared_objects }
 }
 
 // One removal can make another possible, so this repeats until a whole round has kept nothing.
@@ -80,10 +83,11 @@ fn Search.reduce_link<E>(
   // A shared object hangs from its first link, so it's only removed from there.
   is_first = @tree.nodes[target].parent == id
   if is_shared and is_first and @attempt(:remove_object(target), still_fails) { return }
-  if is_optional and @attempt(:clear(id), still_fails) { return }
 
-  // In its own turn, it will only be promoted over what holds that first link.
-  if is_shared and not is_first { _ = @promote_above(target, id, still_fails) }
+  // In its own turn, it's only promoted over what holds that first link. This comes before
+  // clearing, which would save no bytes and rule the promotion out.
+  if is_shared and not is_first and @promote_above(target, id, still_fails) { return }
+  if is_optional { _ = @attempt(:clear(id), still_fails) }
 }
 
 // A record is promoted in its own turn, and not its holder's, so that an array has been thinned
@@ -183,8 +187,13 @@ fn Search.attempt<E>(edit self, change: Change, still_fails: fn([u8]) -> Bool fa
 
 // Carries the work that's in progress over to the tree of a file that has just been kept.
 fn Search.move_to(edit self, take tree: Tree, plan: Plan) {
+  sources = plan.sources(@layout, @tree, tree)
+  @origins = sources.map(source => {
+    Origin { place: @origins[plan.place_of(source)].place, content: @origins[source].content }
+  })
+
   var new_ids = List<NodeId?>.filled(@tree.nodes.size, none)
-  for id, source in plan.sources(@layout, @tree, tree) {
+  for id, source in sources {
     new_ids[source] = u32(id)
     new_ids[plan.place_of(source)] = u32(id)
   }
