@@ -1,9 +1,10 @@
 // Tries the package on made-up layouts and files, and judges it with the plain reader.
 
 import random { Rng }
-import shrink { Layout, Record }
+import shrink { Choice, Layout, Link, Record, Removal, Shape }
 import ./inventor { invent_records, mutate }
 import ./plain { read_plainly }
+import ./replay { Side, check_removals }
 
 // Climbs to a valid file that has many parts, and checks that both readers agree along the way.
 fn invent_file(edit rng: Rng, records: [Record], layout: Layout) -> List<u8>? {
@@ -34,27 +35,135 @@ fn invent_file(edit rng: Rng, records: [Record], layout: Layout) -> List<u8>? {
 
 fn rank(file: [u8]) -> (Int, Int, List<u8>) { (file.size, file.count(byte => byte != 0), file) }
 
-fn try_seed(seed: Int) {
-  var rng = random.new(seed)
-  records = invent_records(edit rng)
-  layout = Layout.new(records)
-  original = invent_file(edit rng, records, layout) else return
+// Returns what was removed. The test answers at random, so it keeps changes that no real bug would.
+fn reduce_at_random(edit rng: Rng, records: [Record], original: [u8]) -> List<Removal> {
+  chance = [0.05, 0.2, 0.6][rng.below(3)]
+  var seen = Set<List<u8>>(), best = copy original
+  reduced = shrink.reduce(original, Layout.new(records), file => {
+    expect read_plainly(records, file) is not none
+    expect seen.add(file)
+    if seen.size == 1 { return file == original }
+    expect rank(file) < rank(best)
+    is_kept = rng.chance(chance)
+    if is_kept { best = file }
+    is_kept
+  })
 
-  // A test that answers at random keeps changes that no real bug would.
-  for chance in [0.05, 0.2, 0.6] {
-    var seen = Set<List<u8>>(), best = copy original
-    reduced = shrink.reduce(original, layout, file => {
-      expect read_plainly(records, file) is not none
-      expect seen.add(file)
-      if seen.size == 1 { return file == original }
-      expect rank(file) < rank(best)
-      is_kept = rng.chance(chance)
-      if is_kept { best = file }
-      is_kept
-    })
-
-    expect reduced.file == best and reduced.tests_run == seen.size
-  }
+  expect reduced.file == best and reduced.tests_run == seen.size
+  before = read_plainly(records, original) else panic("the original is valid")
+  after = read_plainly(records, best) else panic("every candidate is valid")
+  check_removals(
+    Side { file: original, parts: before },
+    Side { file: best, parts: after },
+    reduced.removals,
+  )
+  reduced.removals
 }
 
-test "every candidate is valid, new and simpler, under any layout" (seed: Int) { try_seed(seed) }
+fn try_records(edit rng: Rng, records: [Record]) -> List<Removal> {
+  original = invent_file(edit rng, records, Layout.new(records)) else return []
+  var removals = List<Removal>()
+  for _ in 0..4 {
+    removals.append(reduce_at_random(edit rng, records, original))
+  }
+
+  removals
+}
+
+test "under any layout, candidates are valid, new and simpler, and the removals add up" (
+  seed: Int,
+) {
+  var rng = random.new(seed)
+  records = invent_records(edit rng)
+  _ = try_records(edit rng, records)
+}
+
+// Made-up layouts seldom have all of these at once: nesting, sharing, cycles and references.
+fn tangle() -> List<Record> {
+  node = Link { integer: :byte, to: :record("Node"), is_optional: true }
+  required = Link { ..node, is_optional: false }
+  cases: List<(Int, Shape)> = [
+    (0, :opaque(0)),
+    (1, :link(required)),
+    (2, :reference(required)),
+    (3, :reference(node)),
+    (4, :link(Link { integer: :byte, to: :zero_terminated, alignment: 2 })),
+  ]
+
+  [
+    Record {
+      name: "Node",
+      fields: [
+        ("tag", :number(:byte)),
+        ("value", :choice(Choice { tag: "tag", cases, otherwise: :link(node) })),
+        ("count", :count_of("children", :byte)),
+        ("children", :array(:record("Node"))),
+      ],
+    },
+  ]
+}
+
+test "the same holds of a tangled graph" (seed: Int) {
+  var rng = random.new(seed)
+  original = invent_tangle(edit rng)
+  _ = reduce_at_random(edit rng, tangle(), original)
+}
+
+// Writes some trees of nodes, and then points each link at one of them and each reference at a
+// node.
+fn invent_tangle(edit rng: Rng) -> List<u8> {
+  var file = List<u8>(), trees = List<u8>(), nodes = List<u8>()
+  for _ in 0..rng.between(1, 5) {
+    trees.push(u8(file.size))
+    add_node(edit rng, edit file, edit nodes, 0)
+  }
+
+  file.grow_to(file.size.round_up(2), 0)
+  name = u8(file.size)
+  file.extend("ab\0")
+
+  // A tree that no link leads to is a gap, so references are only set once that's known.
+  for node in nodes {
+    if file[node] is 1 | 5 { file[node + 1] = trees[rng.below(trees.size)] }
+    if file[node] is 4 { file[node + 1] = name }
+  }
+
+  parts = read_plainly(tangle(), file) else panic("a tangle is valid")
+  reached = parts.filter(part => part.kind is :record(_))
+  for node in nodes {
+    if file[node] is 2 | 3 { file[node + 1] = u8(reached[rng.below(reached.size)].start) }
+  }
+
+  file
+}
+
+fn add_node(edit rng: Rng, edit file: List<u8>, edit nodes: List<u8>, depth: Int) {
+  nodes.push(u8(file.size))
+  tag = u8(rng.below(6))
+  count = rng.below(4 - depth - Int(depth > 0))
+  file.push(tag)
+  if tag != 0 { file.push(0) }
+  file.push(u8(count))
+  for _ in 0..count { add_node(edit rng, edit file, edit nodes, depth + 1) }
+}
+
+test "the made-up layouts lead to every kind of removal" {
+  var counts = [0; 5]
+  for seed in 0..400 {
+    var rng = random.new(seed)
+    records = invent_records(edit rng)
+    for removal in try_records(edit rng, records) {
+      kind = match removal.what {
+        :elements(_, _) => 0
+        :link => 1
+        :bytes(_) => 2
+        :replaced_by(_) => 3
+        :unused_bytes(_) => 4
+      }
+
+      counts[kind] += 1
+    }
+  }
+
+  expect counts.all(count => count >= 20)
+}
