@@ -2,6 +2,7 @@
 
 import ./integer { Integer }
 import ./layout { Field, FormId, Layout, LinkForm, root_form }
+import ./start_index { StartIndex }
 import ./tree { Gap, Node, NodeId, Object, Tree, root }
 
 // `path` names the part that's wrong, and `offset` is where that part starts.
@@ -37,7 +38,7 @@ type Reader {
   at: Size = 0,
   links: List<NodeId> = [],
   references: List<(NodeId, LinkForm)> = [],
-  objects_by_start: Map<(Size, FormId), Size> = Map(),
+  objects_by_start: StartIndex = StartIndex.new(),
   bytes_in_objects: Int = 0,
 }
 
@@ -77,15 +78,15 @@ fn Reader.follow(edit self, id: NodeId) {
 // This comes last, since a reference may be to a record anywhere.
 fn Reader.resolve_references(edit self) {
   if @references.is_empty() { return }
-  var is_wanted = List.filled(@layout.forms.size, false), records = Map<(Size, FormId), NodeId>()
+  var is_wanted = List.filled(@layout.forms.size, false), records = StartIndex.new()
   for (_, link) in @references { is_wanted[link.to] = true }
   for id, node in @tree.nodes {
-    if is_wanted[node.form] { records[(node.start, node.form)] = u32(id) }
+    if is_wanted[node.form] { records.put(node.start, node.form, u32(id)) }
   }
 
   for (id, link) in @references {
     start = @destination(id, link) else continue
-    @tree.nodes[id].target = records.get((start, link.to)) else fail @invalid(id, :dangling)
+    @tree.nodes[id].target = records.get(start, link.to) else fail @invalid(id, :dangling)
   }
 }
 
@@ -106,10 +107,13 @@ fn Reader.object_here(edit self, form: FormId, link: NodeId, extent: Extent) -> 
 
   // An empty object often has the offset of the next one, but it isn't that object.
   is_empty = extent.count == 0 or (extent.must_fill and extent.limit == start)
-  known = if is_empty { position } else { @objects_by_start.get_or_insert((start, form), position) }
-  if known != position {
-    if not @has_extent(@tree.objects[known].top, extent) { fail @invalid(link, :overlap) }
-    return known
+  if not is_empty {
+    if @objects_by_start.get(start, form) is some(known) {
+      if not @has_extent(@tree.objects[known].top, extent) { fail @invalid(link, :overlap) }
+      return known
+    }
+
+    @objects_by_start.put(start, form, u32(position))
   }
 
   top = u32(@tree.nodes.size)
