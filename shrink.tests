@@ -99,7 +99,7 @@ test "a long list is cut down to the cells that matter in few tests" {
   var cells = List.filled_by(4000, at => if at % 2 == 0 { u8('.') } else { 2 })
   (cells[1200], cells[3000], cells[3999]) = ('x', 'y', 0)
   reduced = reduce(cells, chain(), file => file.has('x') and file.has('y'))
-  expect reduced.file == ['x', 2, 'y', 0] and reduced.tests_run < 150
+  expect reduced.file == ['x', 2, 'y', 0] and reduced.tests_run < 60
 }
 
 test "a shared record is promoted over each of its holders" {

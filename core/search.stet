@@ -94,11 +94,12 @@ fn Search.reduce_link<E>(
 // before each of its elements is tried.
 fn Search.promote_record<E>(edit self, still_fails: fn([u8]) -> Bool fails E) fails E {
   while @focus is :part(id) and @promote_above(id, id, still_fails) {
-    // Going one level at a time would take a test for each cell of a long list.
-    var levels = 2
-    while @focus is :part(place) and @nested_record(place, levels) is some(part) {
-      if not @attempt(:promote(part, place), still_fails) { break }
-      levels *= 2
+    // Going one level at a time would take a test for each cell of a long list. So the stride
+    // doubles until it overshoots, and then halves.
+    var levels = 2, has_overshot = false
+    while levels > 0 and @focus is :part(place) and @nested_record(place, levels) is some(part) {
+      if not @attempt(:promote(part, place), still_fails) { has_overshot = true }
+      levels = if has_overshot { levels / 2 } else { levels * 2 }
     }
   }
 }
