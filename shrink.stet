@@ -47,6 +47,14 @@ pub fn reduce<E>(
   still_fails: fn([u8]) -> Bool fails E,
   max_tests: TestLimit? = none,
 ) -> Reduced fails BadFile | DoesNotFail | E {
+  // The test only ever gets valid files.
+  claim before judge.run_test(candidate, _) { judge.is_valid(format, candidate) }
+
+  // The result is a file in which the test found the problem, and it's no longer than the original.
+  claim if succeeds {
+    judge.run_test(result.file, _) returned true and result.file.size <= file.size
+  }
+
   (referee, tree) = judge.start(format, file, max_tests, still_fails)
   var search = Search.new(format, referee, tree)
   search.run(still_fails)

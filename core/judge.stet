@@ -99,6 +99,11 @@ pub fn run_test<E>(file: [u8], still_fails: fn([u8]) -> Bool fails E) -> Bool fa
   still_fails(file)
 }
 
+// The best file is as it was, or else it's one that's no longer and that the test has confirmed.
+pub spec fn is_same_or_better(best: [u8], before: [u8]) -> Bool {
+  best == before or (best.size <= before.size and run_test(best, _) returned true)
+}
+
 // A strict order on files, so a search that only keeps simpler ones can't go round in circles.
 pub fn is_simpler(file: [u8], than: [u8]) -> Bool {
   claim if file.size < than.size { result }

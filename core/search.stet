@@ -1,7 +1,7 @@
 // Chooses the changes to try. It goes down from the root, taking the largest part first, since
 // what's removed early never has to be looked at and makes every later candidate cheaper.
 
-import ./judge { Judge }
+import ./judge { Judge, is_same_or_better }
 import ./layout { Layout }
 import ./plan { Change, Plan }
 import ./report { Origin }
@@ -35,7 +35,11 @@ pub fn Search.new(layout: Layout, take judge: Judge, take tree: Tree) -> Search 
 
 // One removal can make another possible, so this repeats until a whole round has kept nothing.
 pub fn Search.run<E>(edit self, still_fails: fn([u8]) -> Bool fails E) fails E {
+  claim is_same_or_better(@judge.best, old @judge.best)
+
   loop {
+    invariant is_same_or_better(@judge.best, old @judge.best)
+
     @has_progressed = false
 
     // Gaps seldom matter. If they do, they're picked apart last, when the file is small.
@@ -43,6 +47,8 @@ pub fn Search.run<E>(edit self, still_fails: fn([u8]) -> Bool fails E) fails E {
 
     @add_job(root)
     while not @judge.was_cut_short and @jobs.pop(is_heavier) is some(job) {
+      invariant is_same_or_better(@judge.best, old @judge.best)
+
       @focus = :part(job.node)
       @reduce_focus(job.node, still_fails)
       if @focus is :part(id) {
@@ -93,11 +99,17 @@ fn Search.reduce_link<E>(
 // A record is promoted in its own turn, and not its holder's, so that an array has been thinned
 // before each of its elements is tried.
 fn Search.promote_record<E>(edit self, still_fails: fn([u8]) -> Bool fails E) fails E {
+  claim is_same_or_better(@judge.best, old @judge.best)
+
   while @focus is :part(id) and @promote_above(id, id, still_fails) {
+    invariant is_same_or_better(@judge.best, old @judge.best)
+
     // Going one level at a time would take a test for each cell of a long list. So the stride
     // doubles until it overshoots, and then halves.
     var levels = 2, has_overshot = false
     while levels > 0 and @focus is :part(place) and @nested_record(place, levels) is some(part) {
+      invariant is_same_or_better(@judge.best, old @judge.best)
+
       if not @attempt(:promote(part, place), still_fails) { has_overshot = true }
       levels = if has_overshot { levels / 2 } else { levels * 2 }
     }
@@ -134,10 +146,16 @@ fn Search.nested_record(self, record: NodeId, levels: Int) -> NodeId? {
 
 // Tries without the whole of an array or a string, then without each half, and so on.
 fn Search.remove_items<E>(edit self, still_fails: fn([u8]) -> Bool fails E) fails E {
+  claim is_same_or_better(@judge.best, old @judge.best)
+
   var stretch = @item_count()
   while stretch > 0 {
+    invariant is_same_or_better(@judge.best, old @judge.best)
+
     var from = 0
     while from < @item_count() and not @judge.was_cut_short {
+      invariant is_same_or_better(@judge.best, old @judge.best)
+
       to = min(from + stretch, @item_count())
       if not @attempt(@removal(from, to), still_fails) { from = to }
     }
@@ -179,6 +197,8 @@ fn character_boundary(text: [u8], at: Size) -> Size {
 // Returns whether the change was kept.
 fn Search.attempt<E>(edit self, change: Change, still_fails: fn([u8]) -> Bool fails E) -> Bool
     fails E {
+  claim is_same_or_better(@judge.best, old @judge.best)
+
   plan = Plan.new(@layout, @tree, change) else return false
   candidate = writer.build(@layout, @judge.best, @tree, plan) else return false
   tree = @judge.offer(@layout, candidate, still_fails) else return false
