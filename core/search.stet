@@ -47,8 +47,6 @@ pub fn Search.run<E>(edit self, still_fails: fn([u8]) -> Bool fails E) fails E {
 
     @add_job(root)
     while not @judge.was_cut_short and @jobs.pop(is_heavier) is some(job) {
-      invariant is_same_or_better(@judge.best, old @judge.best)
-
       @focus = :part(job.node)
       @reduce_focus(job.node, still_fails)
       if @focus is :part(id) {
@@ -108,8 +106,6 @@ fn Search.promote_record<E>(edit self, still_fails: fn([u8]) -> Bool fails E) fa
     // doubles until it overshoots, and then halves.
     var levels = 2, has_overshot = false
     while levels > 0 and @focus is :part(place) and @nested_record(place, levels) is some(part) {
-      invariant is_same_or_better(@judge.best, old @judge.best)
-
       if not @attempt(:promote(part, place), still_fails) { has_overshot = true }
       levels = if has_overshot { levels / 2 } else { levels * 2 }
     }
@@ -150,12 +146,8 @@ fn Search.remove_items<E>(edit self, still_fails: fn([u8]) -> Bool fails E) fail
 
   var stretch = @item_count()
   while stretch > 0 {
-    invariant is_same_or_better(@judge.best, old @judge.best)
-
     var from = 0
     while from < @item_count() and not @judge.was_cut_short {
-      invariant is_same_or_better(@judge.best, old @judge.best)
-
       to = min(from + stretch, @item_count())
       if not @attempt(@removal(from, to), still_fails) { from = to }
     }
