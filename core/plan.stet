@@ -1,7 +1,7 @@
 // Works out what's left of a tree after a change. The tree itself is never edited, so a change that
 // isn't kept needs no undoing.
 
-import ./layout { Layout }
+import ./layout { Form, Layout }
 import ./tree { NodeId, Tree, root }
 
 // A range includes its start and not its end.
@@ -14,6 +14,36 @@ pub type Change =
   | promote(part: NodeId, place: NodeId)  // One record takes the place of another of its type.
   | cut_gaps(from: Size, to: Size)  // This counts through all the gaps as if they were one string.
 
+// Whether the tree has the parts that a change names, and they're of the kind that it's for.
+fn Change.applies_to(self, layout: Layout, tree: Tree) -> Bool {
+  match self {
+    :nothing => true
+    :remove_elements(array, from, to) => {
+      form_at(layout, tree, array) is some(:array(_)) and from <= to <= tree.child_count(array)
+    }
+    :cut(string, from, to) => {
+      form = form_at(layout, tree, string) else return false
+      size = tree.nodes[string].end - tree.nodes[string].start - Int(form is :zero_terminated)
+      form is :bytes | :text | :zero_terminated and from <= to <= size
+    }
+    :clear(id) =>
+      form_at(layout, tree, id) is some(:link(link) | :reference(link)) and link.is_optional
+    :remove_object(top) => top < tree.nodes.size and tree.is_object(top)
+    :promote(part, place) => {
+      form = form_at(layout, tree, part)
+      form is some(:record(_))
+        and form == form_at(layout, tree, place)
+        and part != place
+        and part != root
+    }
+    :cut_gaps(from, to) => from <= to <= tree.bytes_in_gaps()
+  }
+}
+
+fn form_at(layout: Layout, tree: Tree, id: NodeId) -> read Form? {
+  layout.forms[(try tree.nodes.get(id)).form]
+}
+
 // A part is `unreached` if it's inside one that was removed, or if no link leads to it any more.
 type Fate = unreached | kept | removed
 
@@ -24,6 +54,8 @@ pub type Step = enter(NodeId) | leave(NodeId)
 // Returns none if the change would take away something that the root or a promoted part can't do
 // without.
 pub fn Plan.new(layout: Layout, tree: Tree, change: Change) -> Plan? {
+  require change.applies_to(layout, tree)
+
   size = tree.nodes.size
   var plan = Plan {
     change,

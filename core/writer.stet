@@ -22,6 +22,8 @@ type Writer {
 
 // Returns none if the result can't be expressed, as when a size wouldn't fit its field.
 pub fn build(layout: Layout, file: [u8], tree: Tree, plan: Plan) -> List<u8>? {
+  require file.size == tree.last_gap.end  // The tree has to be this file's.
+
   spans = List.filled(tree.nodes.size, Span {})
   var writer = Writer { layout, tree, plan, output: Output { source: file }, spans }
   for object in tree.objects {
