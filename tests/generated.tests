@@ -2,6 +2,7 @@
 
 import random { Rng }
 import shrink { Choice, Layout, Link, Record, Removal, Shape }
+import xxh
 import ./inventor { invent_records, mutate }
 import ./plain { read_plainly }
 import ./replay { Side, check_removals }
@@ -107,6 +108,15 @@ test "the same holds of a tangled graph" (seed: Int) {
   var rng = random.new(seed)
   original = invent_tangle(edit rng)
   _ = reduce_at_random(edit rng, tangle(), original)
+}
+
+test "reducing a reduced file finds nothing more" (seed: Int) {
+  var rng = random.new(seed)
+  original = invent_tangle(edit rng)
+  layout = Layout.new(tangle())
+  once = shrink.reduce(original, layout, file => file == original or xxh.xxh64(file) % 4 == 0)
+  twice = shrink.reduce(once.file, layout, file => file == original or xxh.xxh64(file) % 4 == 0)
+  expect twice.file == once.file and twice.removals.is_empty()
 }
 
 // Writes some trees of nodes, and then points each link at one of them and each reference at a
