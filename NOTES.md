@@ -2,7 +2,7 @@
 
 ## Open questions
 - SPEC.md doesn't say what "simpler" means. Here, of two files of one length, the simpler has fewer bytes that aren't zero, or as many and sorts first.
-- SPEC.md doesn't say what to do with a file that isn't valid under its layout. It's refused, with the offset and the reason, since no valid candidate could be built from it.
+- SPEC.md doesn't say what to do with a file that isn't valid under its layout. It's refused, with the offset and the reason, since no valid candidate could be built from it. That includes a file whose objects partly overlap, as in a string table that shares suffixes.
 - SPEC.md doesn't say what becomes of a required link to something that's removed. The array element or the object that holds the link is removed too, and if that would be the root, the change isn't tried.
 
 ## Rules that must always hold
@@ -12,3 +12,15 @@
 4. Removing a shared object never leaves a link dangling, or pointing at something else.
 5. My test is never run twice on the same bytes.
 6. The list of removals accounts for what's missing from my file, and nothing else has changed but counts, offsets and padding.
+
+## Other rules
+- The test is run on the original first, and that counts toward `max_tests`.
+- A candidate is recognized by its size and a 64-bit hash. If two ever matched, the second would be skipped.
+- Padding keeps its bytes while its size is unchanged, and is zeros otherwise.
+- Bytes that the layout doesn't describe stay between the same objects until they're removed. The list gives one total for them, at offset 0.
+- Clearing a link sets its count or size to that of an empty target. A link that was already clear keeps whatever it had.
+- A link or a reference to a record that's replaced by a promotion leads to the replacement.
+- A change isn't tried if an offset or a size wouldn't fit its integer, a reference's target would be misaligned, an optional link would need an offset of 0, or a promoted record would be needed in its old place too.
+- A linked object whose count or size is 0 may have any offset in the file, and is never shared. If that offset is inside another object, it moves to that object's end.
+- A root that can run to the end of the file has to, so its layout can have references but no links.
+- A reference can't be to a record that may be empty, and an array's element can't be empty.

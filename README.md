@@ -1,2 +1,95 @@
 # shrink
-Reduces a binary file that triggers a bug, by removing whole structures while keeping its counts, offsets and alignment valid.
+Reduces a binary file that triggers a bug, by removing whole structures while keeping its counts, offsets and alignment valid. You give it the file, its layout and a test that says whether the problem remains. It returns a small file that still has the problem, and a list of what was removed.
+
+Add it to a project with `stet add PATH/TO/THIS/FOLDER local/shrink`.
+
+```stet
+import local/shrink { Layout, Link, Record }
+
+fn main() {
+  layout = Layout.new([
+    Record {
+      name: "Index",
+      fields: [("count", :count_of("entries", :byte)), ("entries", :array(:record("Entry")))],
+    },
+    Record {
+      name: "Entry",
+      fields: [
+        ("id", :number(:u16le)),
+        ("name", :link(Link { integer: :byte, to: :zero_terminated, is_optional: true })),
+      ],
+    },
+  ])
+
+  file = "\x03\x01\0\x0a\x02\0\x0e\x03\0\x0aone\0100%\0".bytes
+  reduced = shrink.reduce(file, layout, candidate => candidate.has('%'))
+
+  Console.print("{file.size} bytes became {reduced.file.size}")
+  for removal in reduced.removals { Console.print("{removal}") }
+}
+```
+```text
+19 bytes became 6
+removed Index.entries[0]
+removed Index.entries[2]
+cut 3 bytes from Index.entries[1].name
+```
+
+demo/main.stet is a longer example, with aligned and shared objects. `stet run demo/main.stet` builds and runs it.
+
+## Calls
+| Call | What it does |
+|-|-|
+| `Layout.new(records)` | Checks a layout, whose first record is the whole file. It fails with `BadLayout`, which names the field. |
+| `reduce(file, layout, still_fails)` | Returns the reduced `file`, the `removals` and `tests_run`. It fails with `BadFile` if the file isn't valid, with `DoesNotFail` if your test passes it, or with your test's own failure. |
+| `reduce(…, max_tests: 500)` | Stops after that many tests with the best file so far, and sets `was_cut_short`. |
+| `validate(file, layout)` | Fails with `BadFile`, which has the path and offset of the part that's wrong. |
+
+Your test may do anything, such as save the candidate and run another program on it. Each file that it returns true for is the best so far, so it can save those as it goes. It should give the same answer for the same bytes, since it's never asked twice.
+
+Each removal has a `path`, an `offset` and `what` was removed, all in terms of the original file. A shared object is named by the first link to it.
+
+## Layouts
+A record is a list of named fields, each with one of these shapes. An integer is `:byte`, `:u16le`, `:u24be`, `:u32le`, `:i32be`, `:u64le` or the like (core/integer.stet).
+
+| Shape | What's in the file |
+|-|-|
+| `:number(integer)`, `:opaque(size)`, `:magic(bytes)` | Bytes that are never changed |
+| `:bytes`, `:text`, `:zero_terminated` | A string, which can be shortened. `:text` is UTF-8, and stays so |
+| `:array(shape)` | Elements, which can be removed |
+| `:repeat(count, shape)` | A fixed number of elements |
+| `:record("Name")` | Another record, or the same one |
+| `:choice(Choice { tag, cases, otherwise })` | One of several shapes, chosen by an earlier number in the record |
+| `:count_of("field", integer)` | How many elements or bytes another field of the record has |
+| `:size_of("field", integer)`, `:size_plus("field", integer, extra)` | How many bytes it takes, plus a constant if the size covers a header too |
+| `:file_size(integer)` | The size of the whole file |
+| `:padding(alignment)` | Bytes up to the next multiple, counting from the start of the file |
+| `:link(Link { integer, to, is_optional, base, alignment })` | The offset of an object that's stored on its own. Several links may share one, and may form a cycle |
+| `:reference(Link { … })` | The offset of a record that's stored elsewhere, such as an element of an array |
+
+- `:bytes`, `:text` and `:array` end where a count or a size says. Without one, they run to the end of the sized part or the file that they come last in.
+- A count or a size comes before its field. If that field is a link, it measures the link's target, and may come after.
+- An offset counts from the start of the file, or with `base` from its `:holder` record or from `:itself`. An optional one is 0 when it's clear.
+
+A layout can't describe checksums, indexes into arrays, one count for several arrays, or objects that partly overlap. If your format has a checksum, work it out again in your test.
+
+## What it tries
+Starting from the root and taking the largest part first, it removes runs of elements, cuts runs of bytes from strings, clears optional links, removes shared objects, and puts a nested record in the place of the one of its type that holds it. It also removes bytes that the layout doesn't describe. It repeats until none of those changes is kept, so the result is small, but may not be the smallest possible.
+
+An object goes with its last link. When a link's target is removed, the link is cleared if it's optional. Otherwise the element or the object that holds it is removed too. What remains keeps its order.
+
+Each candidate takes time in proportion to the best file so far. test/large.stet reduces a 25 MB table of a million linked entries, of which two matter, in 92 tests and about 3 seconds. If most of a file matters, expect a few tests for each element or byte of it, and consider `max_tests`.
+
+## What's proved
+- The file that `reduce` returns is one in which your test found the problem, and is no longer than the original.
+- A candidate is only tested if it's shorter than the best file so far, or equally long and simpler, and if no candidate with its size and hash has been tried. It's kept exactly when your test returns true. That a shorter file counts as simpler and a longer one never does is proved, but the order among files of one length is only tested.
+
+The proofs are about `run_test` in core/judge.stet, which is the one line that calls your test. They're checked for the tests that this project passes to `reduce`.
+
+## What's checked at run time
+Every candidate is read under the layout before your test gets it, and it's proved that none gets past that check. One that was invalid would be a bug in this package, and would panic.
+
+## What's only tested
+- That the reader accepts just the valid files, and that the rebuilt files are valid. Both are compared with a separate, plain reader on made-up layouts and files.
+- That each link still leads to the same object or to its listed replacement, and that the result is the original less exactly what the removals say. The list is replayed against the original.
+- That the search finds a small file, in few tests.
