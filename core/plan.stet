@@ -54,7 +54,7 @@ pub type Step = enter(NodeId) | leave(NodeId)
 // Returns none if the change would take away something that the root or a promoted part can't do
 // without.
 pub fn Plan.new(layout: Layout, tree: Tree, change: Change) -> Plan? {
-  require change.applies_to(layout, tree)
+  if not change.applies_to(layout, tree) { panic("a change should name parts of its own tree") }
 
   size = tree.nodes.size
   var plan = Plan {
