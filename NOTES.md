@@ -4,6 +4,7 @@
 - SPEC.md doesn't say what "simpler" means. Here, of two files of one length, the simpler has fewer bytes that aren't zero, or as many and sorts first.
 - SPEC.md doesn't say what to do with a file that isn't valid under its layout. It's refused, with the offset and the reason, since no valid candidate could be built from it. That includes a file whose objects partly overlap, as in a string table that shares suffixes.
 - SPEC.md doesn't say what becomes of a required link to something that's removed. The array element or the object that holds the link is removed too, and if that would be the root, the change isn't tried.
+- SPEC.md doesn't say how to count bytes that the layout doesn't describe. Padding that's added after them can't be told from them, so the total has each one that's gone and isn't zero, plus however many fewer zeros there are.
 
 ## Rules that must always hold
 1. My test is only ever given files that are valid under my layout.

@@ -7,7 +7,7 @@ import ./core/integer
 import ./core/judge
 import ./core/layout
 import ./core/reader
-import ./core/report
+import ./core/report { Unused }
 import ./core/search { Search }
 import ./core/shape
 
@@ -58,9 +58,10 @@ pub fn reduce<E>(
   (referee, tree) = judge.start(format, file, max_tests, still_fails)
   var search = Search.new(format, referee, tree)
   search.run(still_fails)
+  unused = Unused.in_file(search.judge.best, search.tree).lost_since(Unused.in_file(file, tree))
   Reduced {
     file: search.judge.best,
-    removals: report.removals(format, tree, search.tree, search.origins),
+    removals: report.removals(format, tree, search.tree, search.origins, unused),
     tests_run: search.judge.tests_run,
     was_cut_short: search.judge.was_cut_short,
   }

@@ -145,6 +145,17 @@ test "the list has what a removal took with it" {
   ]
 }
 
+test "an unused byte is listed even if padding has taken its place" {
+  aligned = of_fields([("a", :link(Link { integer: :byte, to: :opaque(1), alignment: 4 }))])
+  reduced = reduce("\x04abcZ", aligned, file => file.has('a') and file.has('c'))
+  expect reduced.file == "\x04ac\0Z".bytes and lines(reduced) == ["removed 1 unused byte"]
+}
+
+test "unused bytes that remain aren't listed, and zeros that went are" {
+  reduced = reduce("a\x07j\0u\0kb\0x\0", chain(), file => file.has('a') and file.contains("u\0kb"))
+  expect lines(reduced) == ["removed 4 unused bytes"]
+}
+
 test "several promotions are listed as one" {
   expect lines(reduce(nested_chunks, chunks(), file => file.has('c')))
     == ["replaced File.chunks[0] with File.chunks[0].body[1].body[0]", "removed File.chunks[1]"]

@@ -2,7 +2,7 @@
 // list has what a change took with it, and has nothing about a part that was removed later on.
 
 import ./layout { Layout }
-import ./tree { NodeId, Tree, root }
+import ./tree { Gap, NodeId, Tree, root }
 
 // Every path, index and offset is the original file's. A shared object is named by its first link.
 pub data Removal { path: Text, offset: Size, what: Removed }
@@ -31,8 +31,30 @@ Removal is Shown {
 // differ after a promotion.
 pub data Origin { place: NodeId, content: NodeId }
 
+// How many bytes are in a file's gaps.
+pub data Unused { zeros: Int, others: Int }
+
+pub fn Unused.in_file(file: [u8], tree: Tree) -> Unused {
+  zeros = tree.objects.sum(object => zeros_in(file, object.gap)) + zeros_in(file, tree.last_gap)
+  Unused { zeros, others: tree.bytes_in_gaps() - zeros }
+}
+
+fn zeros_in(file: [u8], gap: Gap) -> Int { file[gap.start..gap.end].count(byte => byte == 0) }
+
+// Padding that's added after a gap reads back as part of it, so zeros are counted on their own.
+// Otherwise they would hide other bytes that are gone.
+pub fn Unused.lost_since(self, before: Unused) -> Int {
+  before.others - @others + max(before.zeros - @zeros, 0)
+}
+
 // `origins` has an item for each node of `reduced`. The removals are in the order of their offsets.
-pub fn removals(layout: Layout, original: Tree, reduced: Tree, origins: [Origin]) -> List<Removal> {
+pub fn removals(
+  layout: Layout,
+  original: Tree,
+  reduced: Tree,
+  origins: [Origin],
+  unused: Int,
+) -> List<Removal> {
   var found = List<Removal>(), listed = Set<NodeId>(), replacements = Map<NodeId, NodeId>()
   for id, node in reduced.nodes {
     Origin { place, content } = origins[id]
@@ -73,7 +95,6 @@ pub fn removals(layout: Layout, original: Tree, reduced: Tree, origins: [Origin]
     found.push(removal_at(layout, original, place, :replaced_by(original.path(layout, content))))
   }
 
-  unused = original.bytes_in_gaps() - reduced.bytes_in_gaps()
   if unused > 0 {
     found.insert(0, removal_at(layout, original, root, :unused_bytes(unused)))
   }
