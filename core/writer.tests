@@ -1,6 +1,6 @@
 import ./plan { Change }
 import ./reader
-import ./shape { Link }
+import ./shape { Link, Shape }
 import ./samples {
   ann_bo_cy, catalog, chain, chunks, four_tasks, nested_chunks, node_at, of_fields, roster,
   schedule, three_items,
@@ -63,6 +63,18 @@ test "an object goes with its last link, and the others move up and stay aligned
     == "\x02\x07\0\0\x07\x0c\x03ab\0\0\0XYZ".bytes
   expect changed(catalog(), three_items, "Catalog.items", id => :remove_elements(id, 1, 3))
     == "\x01\x04\0\0ab\0".bytes
+}
+
+test "a shared object keeps the largest alignment that its links ask for" {
+  alignments: List<Alignment> = each([8, 2, 1], [1, 8, 2], [2, 1, 8])
+  var fields: List<(Text, Shape)> = [("name", :zero_terminated)]
+  for alignment in alignments {
+    fields.push(("by_{alignment}", :link(Link { integer: :byte, to: :opaque(1), alignment })))
+  }
+
+  file = "abcdef\0\x10\x10\x10\0\0\0\0\0\0X".bytes
+  expect changed(of_fields(fields), file, "File.name", id => :cut(id, 0, 6))
+    == "\0\x08\x08\x08\0\0\0\0X".bytes
 }
 
 test "shortening a shared object mends the size beside each link to it" {

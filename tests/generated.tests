@@ -5,7 +5,7 @@ import shrink { Choice, Layout, Link, Record, Removal, Shape }
 import xxh
 import ./inventor { invent_records, mutate }
 import ./plain { read_plainly }
-import ./replay { Side, check_removals }
+import ./replay { Side, check_one_change, check_removals }
 
 // Climbs to a valid file that has many parts, and checks that both readers agree along the way.
 fn invent_file(edit rng: Rng, records: [Record], layout: Layout) -> List<u8>? {
@@ -61,11 +61,30 @@ fn reduce_at_random(edit rng: Rng, records: [Record], original: [u8]) -> List<Re
   reduced.removals
 }
 
+// Keeps just one of the first candidates, and stops there.
+fn make_one_change(edit rng: Rng, records: [Record], original: [u8]) {
+  chosen = rng.between(2, 12)
+  var calls = 0
+  reduced = shrink.reduce(original, Layout.new(records), _ => {
+    calls += 1
+    calls == 1 or calls == chosen
+  }, max_tests: chosen)
+
+  before = read_plainly(records, original) else panic("the original is valid")
+  after = read_plainly(records, reduced.file) else panic("every candidate is valid")
+  check_one_change(
+    Side { file: original, parts: before },
+    Side { file: reduced.file, parts: after },
+    reduced.removals,
+  )
+}
+
 fn try_records(edit rng: Rng, records: [Record]) -> List<Removal> {
   original = invent_file(edit rng, records, Layout.new(records)) else return []
   var removals = List<Removal>()
   for _ in 0..4 {
     removals.append(reduce_at_random(edit rng, records, original))
+    make_one_change(edit rng, records, original)
   }
 
   removals
@@ -108,6 +127,7 @@ test "the same holds of a tangled graph" (seed: Int) {
   var rng = random.new(seed)
   original = invent_tangle(edit rng)
   _ = reduce_at_random(edit rng, tangle(), original)
+  make_one_change(edit rng, tangle(), original)
 }
 
 test "reducing a reduced file finds nothing more" (seed: Int) {

@@ -3,7 +3,16 @@
 
 import shrink { Integer, Link, Record, Shape }
 
-pub type Kind = fixed | derived | string | array | repeat | record(Text) | link | reference
+pub type Kind =
+  | fixed
+  | padding
+  | derived
+  | string
+  | array
+  | repeat
+  | record(Text)
+  | link
+  | reference
 
 pub data Part {
   kind: Kind,
@@ -12,7 +21,13 @@ pub data Part {
   end: Int = 0,
   children: List<Int> = [],
   target: Int? = none,
+  // Only an object has one, which is the most that any link to it asks for.
+  alignment: Int? = none,
+  length: Length? = none,
 }
+
+// What a count or a size says, and the position in its record of the field that it's about.
+pub data Length { field: Int, value: Int }
 
 data Lengths { count: Int? = none, size: Int? = none }
 data Pointer { part: Int, link: Link, holder: Int, lengths: Lengths = Lengths {} }
@@ -36,6 +51,7 @@ fn Plain.read_all(edit self) {
   root_shape = Shape.record(@records[0].name)
   size = if @may_be_open(root_shape, 0) { some(@file.size) } else { none }
   root = @read(root_shape, @records[0].name, 0, @file.size, 0, Lengths { size })
+  @parts[root].alignment = 1
   var objects: List<Object> = [Object { part: root, shape: root_shape, may_be_shared: true }]
 
   var next = 0
@@ -69,6 +85,7 @@ fn Plain.follow(edit self, pointer: Pointer, edit objects: List<Object>) {
     insist((lengths.count else count) == count)
     insist((lengths.size else part.end - start) == part.end - start)
     @parts[pointer.part].target = object.part
+    @parts[object.part].alignment = max(part.alignment else 1, link.alignment)
     return
   }
 
@@ -80,6 +97,7 @@ fn Plain.follow(edit self, pointer: Pointer, edit objects: List<Object>) {
 
   objects.push(Object { part: id, shape: link.to, may_be_shared })
   @parts[pointer.part].target = id
+  @parts[id].alignment = link.alignment
 }
 
 fn Plain.destination(self, pointer: Pointer) -> Int? {
@@ -182,6 +200,7 @@ fn Plain.read(
 fn kind_of(shape: Shape) -> Kind {
   match shape {
     :number(_) | :opaque(_) | :magic(_) => :fixed
+    :padding(_) => :padding
     :bytes | :text | :zero_terminated => :string
     :array(_) => :array
     :repeat(_, _) => :repeat
@@ -219,6 +238,10 @@ fn Plain.read_fields(edit self, id: Int, fields: [(Text, Shape)], limit: Int) ->
     lengths = if shape is :link(_) { Lengths {} } else { @lengths_of(id, fields, name) }
     child = @read(shape, "{@parts[id].path}.{name}", at, limit, start, lengths)
     @parts[id].children.push(child)
+    if fields.find_where(((other, _)) => measures(shape, other)) is some(field) {
+      @parts[child].length = Length { field, value: @length_at(shape, at) }
+    }
+
     at = @parts[child].end
   }
 
@@ -249,14 +272,17 @@ fn Plain.lengths_of(self, id: Int, fields: [(Text, Shape)], name: Str) -> Length
   var lengths = Lengths {}
   for index, (_, shape) in fields {
     if not measures(shape, name) { continue }
-    at = @parts[@parts[id].children[index]].start
-    match shape {
-      :count_of(_, integer) => lengths.count = @number(integer, at)
-      :size_of(_, integer) => lengths.size = @number(integer, at)
-      :size_plus(_, integer, extra) => lengths.size = @number(integer, at) - extra
-      else => {}
-    }
+    value = @length_at(shape, @parts[@parts[id].children[index]].start)
+    if shape is :count_of(_, _) { lengths.count = value } else { lengths.size = value }
   }
 
   lengths
+}
+
+fn Plain.length_at(self, shape: Shape, at: Int) -> Int {
+  match shape {
+    :count_of(_, integer) | :size_of(_, integer) => @number(integer, at)
+    :size_plus(_, integer, extra) => @number(integer, at) - extra
+    else => panic("a length is a count or a size")
+  }
 }
