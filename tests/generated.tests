@@ -1,8 +1,9 @@
 // Tries the package on made-up layouts and files, and judges it with the plain reader.
 
 import random { Rng }
-import shrink { Choice, Layout, Link, Record, Removal, Shape }
+import shrink { Choice, Integer, Layout, Link, Record, Removal, Shape, TestLimit }
 import xxh
+import ./composer { compose_file, range_of }
 import ./inventor { invent_records, mutate }
 import ./plain { read_plainly }
 import ./replay { Side, check_one_change, check_removals }
@@ -37,7 +38,12 @@ fn invent_file(edit rng: Rng, records: [Record], layout: Layout) -> List<u8>? {
 fn rank(file: [u8]) -> (Int, Int, List<u8>) { (file.size, file.count(byte => byte != 0), file) }
 
 // Returns what was removed. The test answers at random, so it keeps changes that no real bug would.
-fn reduce_at_random(edit rng: Rng, records: [Record], original: [u8]) -> List<Removal> {
+fn reduce_at_random(
+  edit rng: Rng,
+  records: [Record],
+  original: [u8],
+  max_tests: TestLimit? = none,
+) -> List<Removal> {
   chance = [0.05, 0.2, 0.6][rng.below(3)]
   var seen = Set<List<u8>>(), best = copy original
   reduced = shrink.reduce(original, Layout.new(records), file => {
@@ -48,7 +54,7 @@ fn reduce_at_random(edit rng: Rng, records: [Record], original: [u8]) -> List<Re
     is_kept = rng.chance(chance)
     if is_kept { best = file }
     is_kept
-  })
+  }, max_tests)
 
   expect reduced.file == best and reduced.tests_run == seen.size
   before = read_plainly(records, original) else panic("the original is valid")
@@ -96,6 +102,53 @@ test "under any layout, candidates are valid, new and simpler, and the removals 
   var rng = random.new(seed)
   records = invent_records(edit rng)
   _ = try_records(edit rng, records)
+}
+
+// Returns a valid file in which some number is likely to be at the edge of its integer.
+fn compose_valid_file(edit rng: Rng, records: [Record]) -> List<u8>? {
+  for _ in 0..20 {
+    file = compose_file(edit rng, records) else continue
+    if readers_accept(records, file) { return file }
+  }
+
+  none
+}
+
+fn readers_accept(records: [Record], file: [u8]) -> Bool {
+  shrink.validate(file, Layout.new(records)) catch _ {
+    expect read_plainly(records, file) is none
+    return false
+  }
+
+  expect read_plainly(records, file) is not none
+  true
+}
+
+fn try_wide_records(edit rng: Rng, records: [Record], original: [u8]) {
+  _ = reduce_at_random(edit rng, records, original, max_tests: 60)
+  for _ in 0..3 { make_one_change(edit rng, records, original) }
+
+  // A long file that's damaged can read as thousands of nested records. The plain reader keeps a
+  // whole path for each, and would run out of memory.
+  if original.size > 2000 { return }
+
+  // A number that's damaged may be huge or negative, or only just too large.
+  parts = read_plainly(records, original) else panic("the original is valid")
+  for part in rng.sample(parts.filter(part => part.kind is :derived | :link | :reference), 6) {
+    var damaged = copy original
+    edit byte = damaged[rng.between(part.start, part.end - 1)]
+    byte = [byte +% 1, byte -% 1, 0x7f, 0x80, 0xff][rng.below(5)]
+    if readers_accept(records, damaged) { make_one_change(edit rng, records, damaged) }
+  }
+}
+
+test "the same holds of wide integers, large alignments and numbers that only just fit" (
+  seed: Int,
+) {
+  var rng = random.new(seed)
+  records = invent_records(edit rng, :wide)
+  original = compose_valid_file(edit rng, records) else return
+  try_wide_records(edit rng, records, original)
 }
 
 // Made-up layouts seldom have all of these at once: nesting, sharing, cycles and references.
@@ -196,4 +249,26 @@ test "the made-up layouts lead to every kind of removal" {
   }
 
   expect counts.all(count => count >= 20)
+}
+
+// A plain `stet test` tries few seeds, and numbers that outgrow their integers need many.
+test "the wide layouts have every integer, and reach the edges of the narrow ones" {
+  set_time_limit(120s)
+  var used = Set<Integer>(), at_greatest = Set<Integer>(), at_least = Set<Integer>()
+  for seed in 0..3000 {
+    var rng = random.new(seed)
+    records = invent_records(edit rng, :wide)
+    original = compose_valid_file(edit rng, records) else continue
+    try_wide_records(edit rng, records, original)
+    for part in read_plainly(records, original) else panic("the original is valid") {
+      (integer, value) = part.number else continue
+      used.add(integer)
+      if value == range_of(integer).0 { at_least.add(integer) }
+      if value == range_of(integer).1 { at_greatest.add(integer) }
+    }
+  }
+
+  expect used == Set.of(Integer.all)
+  expect at_greatest == Set.of(Integer.all.filter(integer => integer.size <= 2))
+  expect at_least.has(:signed_byte)
 }

@@ -1,19 +1,23 @@
 // Makes up small layouts, and files that are valid under them.
 
 import random { Rng }
-import shrink { Base, Choice, Integer, Layout, Link, Record, Shape }
+import shrink { Alignment, Base, Choice, Integer, Layout, Link, Record, Shape }
 
 const names: List<Text> = ["A", "B", "C"]
 
+// A `small` layout is one that random bytes have a chance of being valid under. A `wide` one has
+// every kind of integer, and large alignments.
+pub type Scale = small | wide
+
+data Scope { record_count: Int, scale: Scale }
+
 // Most made-up layouts are refused, so this goes on until one isn't.
-pub fn invent_records(edit rng: Rng) -> List<Record> {
+pub fn invent_records(edit rng: Rng, scale: Scale = :small) -> List<Record> {
   loop {
-    record_count = rng.between(1, 3)
-    records = names[..record_count].map(name => {
+    scope = Scope { record_count: rng.between(1, 3), scale }
+    records = names[..scope.record_count].map(name => {
       var fields = List<(Text, Shape)>()
-      for index in 0..rng.between(1, 4) {
-        add_field(edit rng, edit fields, "f{index}", record_count)
-      }
+      for index in 0..rng.between(1, 4) { add_field(edit rng, edit fields, "f{index}", scope) }
 
       Record { name, fields }
     })
@@ -23,11 +27,11 @@ pub fn invent_records(edit rng: Rng) -> List<Record> {
   }
 }
 
-fn add_field(edit rng: Rng, edit fields: List<(Text, Shape)>, name: Str, record_count: Int) {
-  var shape = invent_shape(edit rng, record_count)
+fn add_field(edit rng: Rng, edit fields: List<(Text, Shape)>, name: Str, scope: Scope) {
+  var shape = invent_shape(edit rng, scope)
   if rng.chance(0.2) {
-    fields.push(("{name}_tag", :number(:byte)))
-    cases: List<(Int, Shape)> = [(0, invent_shape(edit rng, record_count))]
+    fields.push(("{name}_tag", :number(byte_or_wider(edit rng, scope))))
+    cases: List<(Int, Shape)> = [(0, invent_shape(edit rng, scope))]
     shape = :choice(Choice {
       tag: "{name}_tag",
       cases,
@@ -38,11 +42,18 @@ fn add_field(edit rng: Rng, edit fields: List<(Text, Shape)>, name: Str, record_
   var lengths = List<(Text, Shape)>()
   content = if shape is :link(link) { link.to } else { shape }
   if content is :bytes | :text | :array(_) and rng.chance(0.7) {
-    lengths.push(("{name}_count", :count_of(name, invent_integer(edit rng))))
+    lengths.push(("{name}_count", :count_of(name, invent_integer(edit rng, scope))))
   }
 
   if rng.chance(if lengths.is_empty() { 0.2 } else { 0.05 }) {
-    size: Shape = if rng.chance(0.7) { :size_of(name, :byte) } else { :size_plus(name, :byte, 1) }
+    integer = byte_or_wider(edit rng, scope)
+    extra = if scope.scale is :wide { rng.below(120) } else { 1 }
+    size: Shape = if rng.chance(0.7) {
+      :size_of(name, integer)
+    } else {
+      :size_plus(name, integer, extra)
+    }
+
     lengths.push(("{name}_size", size))
   }
 
@@ -52,7 +63,16 @@ fn add_field(edit rng: Rng, edit fields: List<(Text, Shape)>, name: Str, record_
   )
 }
 
-fn invent_integer(edit rng: Rng) -> Integer {
+fn byte_or_wider(edit rng: Rng, scope: Scope) -> Integer {
+  if scope.scale is :wide { invent_integer(edit rng, scope) } else { :byte }
+}
+
+fn widened(edit rng: Rng, scope: Scope, alignment: Alignment) -> Alignment {
+  if scope.scale is :wide and rng.chance(0.5) { 1 << rng.below(9) } else { alignment }
+}
+
+fn invent_integer(edit rng: Rng, scope: Scope) -> Integer {
+  if scope.scale is :wide and rng.chance(0.7) { return Integer.all[rng.below(Integer.all.size)] }
   match rng.below(12) {
     0 => :u16le
     1 => :i16be
@@ -61,27 +81,30 @@ fn invent_integer(edit rng: Rng) -> Integer {
   }
 }
 
-fn invent_shape(edit rng: Rng, record_count: Int) -> Shape {
-  record = Shape.record(names[rng.below(record_count)])
+fn invent_shape(edit rng: Rng, scope: Scope) -> Shape {
+  record = Shape.record(names[rng.below(scope.record_count)])
   match rng.below(24) {
     0 | 1 => :opaque(rng.below(3))
-    2 => if rng.chance(0.5) { :magic([1]) } else { :file_size(:byte) }
-    3 | 4 => :padding(if rng.chance(0.5) { 2 } else { 4 })
+    2 => if rng.chance(0.5) { :magic([1]) } else { :file_size(byte_or_wider(edit rng, scope)) }
+    3 | 4 => {
+      alignment = if rng.chance(0.5) { 2 } else { 4 }
+      :padding(widened(edit rng, scope, alignment))
+    }
     5 | 6 => :bytes
     7 => :text
     8 => :zero_terminated
-    9..=12 => :array(if rng.chance(0.5) { record } else { invent_shape(edit rng, record_count) })
-    13 => :repeat(rng.below(3), invent_shape(edit rng, record_count))
+    9..=12 => :array(if rng.chance(0.5) { record } else { invent_shape(edit rng, scope) })
+    13 => :repeat(rng.below(3), invent_shape(edit rng, scope))
     14 | 15 => record
-    16..=18 => :link(invent_link(edit rng, record))
-    19..=21 => :link(invent_link(edit rng, invent_shape(edit rng, record_count)))
-    else => :reference(invent_link(edit rng, record))
+    16..=18 => :link(invent_link(edit rng, scope, record))
+    19..=21 => :link(invent_link(edit rng, scope, invent_shape(edit rng, scope)))
+    else => :reference(invent_link(edit rng, scope, record))
   }
 }
 
-fn invent_link(edit rng: Rng, take to: Shape) -> Link {
-  Link {
-    integer: invent_integer(edit rng),
+fn invent_link(edit rng: Rng, scope: Scope, take to: Shape) -> Link {
+  link = Link {
+    integer: invent_integer(edit rng, scope),
     to,
     is_optional: rng.chance(0.7),
     base: Base.all[rng.below(3)],
@@ -91,6 +114,8 @@ fn invent_link(edit rng: Rng, take to: Shape) -> Link {
       else => 1
     },
   }
+
+  Link { ..link, alignment: widened(edit rng, scope, link.alignment) }
 }
 
 // Changes a byte or two to what might be a count or an offset, near `at` if that's given.

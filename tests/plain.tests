@@ -24,12 +24,13 @@ pub data Part {
   // Only an object has one, which is the most that any link to it asks for.
   alignment: Int? = none,
   length: Length? = none,
+  number: (Integer, i128)? = none,  // What a count, a size or an offset is stored as.
 }
 
 // What a count or a size says, and the position in its record of the field that it's about.
-pub data Length { field: Int, value: Int }
+pub data Length { field: Int, value: i128 }
 
-data Lengths { count: Int? = none, size: Int? = none }
+data Lengths { count: i128? = none, size: i128? = none }
 data Pointer { part: Int, link: Link, holder: Int, lengths: Lengths = Lengths {} }
 data Object { part: Int, shape: Shape, may_be_shared: Bool }
 data Invalid {}
@@ -111,17 +112,17 @@ fn Plain.destination(self, pointer: Pointer) -> Int? {
   }
 
   insist(0 <= start <= @file.size and start % pointer.link.alignment == 0)
-  start
+  Int(start)
 }
 
-fn Plain.number(self, integer: Integer, at: Int) -> Int {
+fn Plain.number(self, integer: Integer, at: Int) -> i128 {
   digits = @file.slice(at, at + integer.size) else fail Invalid {}
-  var value = 0
+  var value: i128 = 0
   for digit in if integer.is_big_endian { digits.list() } else { digits.reversed() } {
     value = value * 256 + digit
   }
 
-  span = 1 << (8 * integer.size)
+  span = i128(1) << (8 * integer.size)
   if integer.is_signed and value >= span / 2 { value - span } else { value }
 }
 
@@ -160,8 +161,10 @@ fn Plain.read(
   holder: Int,
   lengths: Lengths,
 ) -> Int fails Invalid {
-  limit = if lengths.size is some(size) { start + size } else { outer_limit }
-  insist(start <= limit <= outer_limit and (lengths.count else 0) >= 0)
+  insist(
+    0 <= (lengths.size else 0) <= outer_limit - start and 0 <= (lengths.count else 0) <= @file.size
+  )
+  limit = if lengths.size is some(size) { start + Int(size) } else { outer_limit }
   id = @parts.size
   @parts.push(Part { kind: kind_of(shape), path, start })
 
@@ -179,7 +182,7 @@ fn Plain.read(
       start + expected.size
     }
     :padding(alignment) => start.round_up(alignment)
-    :bytes | :text => if lengths.count is some(count) { start + count } else { limit }
+    :bytes | :text => if lengths.count is some(count) { start + Int(count) } else { limit }
     :zero_terminated => start + 1 + (@file[start..].find(0) else fail Invalid {})
     :link(link) | :reference(link) => {
       @pointers.push(Pointer { part: id, link, holder })
@@ -193,8 +196,18 @@ fn Plain.read(
 
   insist(if lengths.size is none { end <= limit } else { end == limit })
   if shape is :text { insist(@file[start..end].utf8() is not none) }
+  if integer_of(shape) is some(integer) { @parts[id].number = (integer, @number(integer, start)) }
   @parts[id].end = end
   id
+}
+
+fn integer_of(shape: Shape) -> Integer? {
+  match shape {
+    :count_of(_, integer) | :size_of(_, integer) | :size_plus(_, integer, _) => integer
+    :file_size(integer) => integer
+    :link(link) | :reference(link) => link.integer
+    else => none
+  }
 }
 
 fn kind_of(shape: Shape) -> Kind {
@@ -215,7 +228,7 @@ fn Plain.read_elements(
   edit self,
   id: Int,
   element: Shape,
-  count: Int?,
+  count: i128?,
   limit: Int,
   holder: Int,
 ) -> Int fails Invalid {
@@ -279,7 +292,7 @@ fn Plain.lengths_of(self, id: Int, fields: [(Text, Shape)], name: Str) -> Length
   lengths
 }
 
-fn Plain.length_at(self, shape: Shape, at: Int) -> Int {
+fn Plain.length_at(self, shape: Shape, at: Int) -> i128 {
   match shape {
     :count_of(_, integer) | :size_of(_, integer) => @number(integer, at)
     :size_plus(_, integer, extra) => @number(integer, at) - extra
