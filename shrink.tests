@@ -83,6 +83,23 @@ test "a shared object goes even if none of its links can go alone" {
   expect reduce([2, 2, 'x'], pair, file => file[0] == file[1]).file == [0, 0]
 }
 
+test "a shared object is still removed after other changes have moved it" {
+  link = Shape.link(Link { integer: :byte, to: :opaque(1), is_optional: true })
+  layout = of_fields([
+    ("n", :count_of("junk", :byte)),
+    ("junk", :array(:opaque(1))),
+    ("a", link),
+    ("b", link),
+  ])
+  reduced = reduce([3, 7, 7, 7, 6, 6, 'x'], layout, file => file[file[0] + 1] == file[file[0] + 2])
+  expect reduced.file == [0, 0, 0]
+}
+
+test "an optional reference is cleared even though its target stays" {
+  reduced = reduce(four_tasks, schedule(), file => file[0] == 4)
+  expect lines(reduced) == ["cleared Schedule.tasks[3].mentions"]
+}
+
 test "what a needed element refers to is kept" {
   expect reduce(four_tasks, schedule(), file => file.has('b')).file == [2, 'a', 1, 0, 'b', 1, 0]
 }

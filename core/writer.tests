@@ -52,6 +52,28 @@ test "a change is refused if padding would grow past what a size can hold" {
   expect changed(layout, file, "File.name", id => :cut(id, 0, 1)) is none
 }
 
+// A name, and then a link that counts from itself to an "X" at `target`.
+fn far_link(name: Str, integer: Integer, target: Size) -> List<u8> {
+  var file = concat([name, "\0"])
+  at = file.size
+  file.grow_to(target, 0)
+  integer.store(edit file, at, target - at)
+  file + ['X']
+}
+
+test "an offset may grow to the greatest value of its integer, and no further" {
+  (integer, span) =
+    each((Integer.signed_byte, 128), (:byte, 256), (:i16be, 1 << 15), (:u16le, 1 << 16))
+  link = Link { integer, to: :opaque(1), base: :itself, alignment: 2 * span }
+  layout = of_fields([("name", :zero_terminated), ("far", :link(link))])
+
+  // The target can't move, so each byte that's cut from the name adds one to the offset.
+  file = far_link("a".repeat(span + 1), integer, 2 * span)
+  expect changed(layout, file, "File.name", id => :cut(id, 0, 1))
+    == far_link("a".repeat(span), integer, 2 * span)
+  expect changed(layout, file, "File.name", id => :cut(id, 0, 2)) is none
+}
+
 test "objects keep their order, and the gaps between them" {
   expect changed(catalog(), three_items, "Catalog", _ => :nothing) == three_items
   scattered = "a\x06?c\0?b".bytes + [0xfd, '?']
@@ -123,6 +145,13 @@ test "references follow their targets" {
 test "an element takes with it those that need it, and is forgotten by those that mention it" {
   expect changed(schedule(), four_tasks, "Schedule.tasks", id => :remove_elements(id, 0, 1))
     == [1, 'd', 1, 0]
+}
+
+test "a broken link takes its own element, and no other" {
+  // Task f needs a, and the others need themselves.
+  file: List<u8> = [6, 'a', 1, 0, 'b', 4, 0, 'c', 7, 0, 'd', 10, 0, 'f', 1, 0, 'g', 16, 0]
+  expect changed(schedule(), file, "Schedule.tasks", id => :remove_elements(id, 0, 1))
+    == [4, 'b', 1, 0, 'c', 4, 0, 'd', 7, 0, 'g', 10, 0]
 }
 
 test "a cut may span several gaps" {
