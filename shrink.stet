@@ -55,6 +55,14 @@ pub fn reduce<E>(
     judge.run_test(result.file, _) returned true and result.file.size <= file.size
   }
 
+  // The test is run no more often than the limit allows, and only the limit cuts a search short.
+  claim before judge.run_test(_, _) {
+    if max_tests is some(limit) { judge.run_test.calls.size < limit }
+  }
+
+  claim if succeeds { result.tests_run == judge.run_test.calls.size }
+  claim if succeeds and result.was_cut_short { judge.run_test.calls.size == max_tests }
+
   (referee, tree) = judge.start(format, file, max_tests, still_fails)
   var search = Search.new(format, referee, tree)
   search.run(still_fails)

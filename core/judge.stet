@@ -11,9 +11,12 @@ pub type Judge {
   pub readonly tests_run: Int,
   // Whether the limit on tests has turned away a candidate.
   pub readonly was_cut_short: Bool = false,
-  max_tests: TestLimit?,
+  pub readonly max_tests: TestLimit?,
   tried: Set<Fingerprint> = Set(),
 }
+  // The limit is never passed, and nothing is turned away until it has been reached.
+  claim if @max_tests is some(limit) { @tests_run <= limit }
+  claim if @was_cut_short { @tests_run == @max_tests }
 
 pub type TestLimit = Int where it >= 1
 
@@ -37,6 +40,10 @@ pub fn start<E>(
 ) -> (Judge, Tree) fails BadFile | DoesNotFail | E {
   claim before run_test(file, _) { file == original and is_valid(layout, file) }
   claim if succeeds { result.0.best == original and last run_test returned true }
+  claim run_test.calls.size <= 1
+  claim if succeeds {
+    result.0.tests_run == 1 and run_test.calls.size == 1 and result.0.max_tests == max_tests
+  }
 
   tree = reader.parse(layout, original)
   if not run_test(original, still_fails) { fail DoesNotFail {} }
@@ -67,6 +74,13 @@ pub fn Judge.offer<E>(
       and not (old @tried).has(fingerprint(old candidate)) {
     run_test called or @was_cut_short
   }
+
+  // A test is only run if the limit has room for it. Each one is counted, even if it fails.
+  claim before run_test(_, _) {
+    if old @max_tests is some(limit) { old @tests_run < limit }
+  }
+
+  claim @tests_run == old @tests_run + run_test.calls.size and @max_tests == old @max_tests
 
   // It's kept exactly when the test says that the problem remains.
   claim @best == if run_test returned true { old candidate } else { old @best }
@@ -102,6 +116,11 @@ pub fn run_test<E>(file: [u8], still_fails: fn([u8]) -> Bool fails E) -> Bool fa
 // The best file is as it was, or else it's one that's no longer and that the test has confirmed.
 pub spec fn is_same_or_better(best: [u8], before: [u8]) -> Bool {
   best == before or (best.size <= before.size and run_test(best, _) returned true)
+}
+
+// The judge has counted each test since it was `before`, and has the same limit.
+pub spec fn Judge.has_counted_tests_since(self, before: Judge) -> Bool {
+  @tests_run == before.tests_run + run_test.calls.size and @max_tests == before.max_tests
 }
 
 // A strict order on files, so a search that only keeps simpler ones can't go round in circles.

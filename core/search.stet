@@ -36,9 +36,11 @@ pub fn Search.new(layout: Layout, take judge: Judge, take tree: Tree) -> Search 
 // One removal can make another possible, so this repeats until a whole round has kept nothing.
 pub fn Search.run<E>(edit self, still_fails: fn([u8]) -> Bool fails E) fails E {
   claim is_same_or_better(@judge.best, old @judge.best)
+  claim @judge.has_counted_tests_since(old @judge)
 
   loop {
     invariant is_same_or_better(@judge.best, old @judge.best)
+    invariant @judge.has_counted_tests_since(old @judge)
 
     @has_progressed = false
 
@@ -98,9 +100,11 @@ fn Search.reduce_link<E>(
 // before each of its elements is tried.
 fn Search.promote_record<E>(edit self, still_fails: fn([u8]) -> Bool fails E) fails E {
   claim is_same_or_better(@judge.best, old @judge.best)
+  claim @judge.has_counted_tests_since(old @judge)
 
   while @focus is :part(id) and @promote_above(id, id, still_fails) {
     invariant is_same_or_better(@judge.best, old @judge.best)
+    invariant @judge.has_counted_tests_since(old @judge)
 
     // Going one level at a time would take a test for each cell of a long list. So the stride
     // doubles until it overshoots, and then halves.
@@ -143,6 +147,7 @@ fn Search.nested_record(self, record: NodeId, levels: Int) -> NodeId? {
 // Tries without the whole of an array or a string, then without each half, and so on.
 fn Search.remove_items<E>(edit self, still_fails: fn([u8]) -> Bool fails E) fails E {
   claim is_same_or_better(@judge.best, old @judge.best)
+  claim @judge.has_counted_tests_since(old @judge)
 
   var stretch = @item_count()
   while stretch > 0 {
@@ -190,6 +195,7 @@ fn character_boundary(text: [u8], at: Size) -> Size {
 fn Search.attempt<E>(edit self, change: Change, still_fails: fn([u8]) -> Bool fails E) -> Bool
     fails E {
   claim is_same_or_better(@judge.best, old @judge.best)
+  claim @judge.has_counted_tests_since(old @judge)
 
   plan = Plan.new(@layout, @tree, change) else return false
   candidate = writer.build(@layout, @judge.best, @tree, plan) else return false
