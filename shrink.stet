@@ -50,6 +50,11 @@ pub fn reduce<E>(
   // The test only ever gets valid files.
   claim before judge.run_test(candidate, _) { judge.is_valid(format, candidate) }
 
+  // It never gets the same bytes twice.
+  claim before judge.run_test(candidate, _) {
+    every judge.run_test(earlier, _) returned _ { earlier != candidate }
+  }
+
   // The result is a file in which the test found the problem, and it's no longer than the original.
   claim if succeeds {
     judge.run_test(result.file, _) returned true and result.file.size <= file.size

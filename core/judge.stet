@@ -12,7 +12,7 @@ pub type Judge {
   // Whether the limit on tests has turned away a candidate.
   pub readonly was_cut_short: Bool = false,
   pub readonly max_tests: TestLimit?,
-  tried: Set<Fingerprint> = Set(),
+  tried: Set<Fingerprint>,
 }
   // The limit is never passed, and nothing is turned away until it has been reached.
   claim if @max_tests is some(limit) { @tests_run <= limit }
@@ -45,9 +45,12 @@ pub fn start<E>(
     result.0.tests_run == 1 and run_test.calls.size == 1 and result.0.max_tests == max_tests
   }
 
+  claim if succeeds { result.0.remembers(original) }
+
   tree = reader.parse(layout, original)
   if not run_test(original, still_fails) { fail DoesNotFail {} }
-  (Judge { best: original, tests_run: 1, max_tests }, tree)
+  tried = Set.of([fingerprint(original)])
+  (Judge { best: original, tests_run: 1, max_tests, tried }, tree)
 }
 
 // Returns the candidate's tree if it's kept as the best file so far.
@@ -63,15 +66,14 @@ pub fn Judge.offer<E>(
     file == old candidate
       and is_valid(layout, file)
       and is_simpler(file, old @best)
-      and not (old @tried).has(fingerprint(file))
+      and not (old self).remembers(file)
   }
 
-  claim if run_test called { @tried.has(fingerprint(old candidate)) }
-  claim @tried.has_all(old @tried)
+  claim if run_test called { @remembers(old candidate) }
+  claim @remembers_tests_since(old self)
 
   // Every such candidate is tested, unless the user's limit has been reached.
-  claim if is_simpler(old candidate, old @best)
-      and not (old @tried).has(fingerprint(old candidate)) {
+  claim if is_simpler(old candidate, old @best) and not (old self).remembers(old candidate) {
     run_test called or @was_cut_short
   }
 
@@ -113,25 +115,57 @@ pub fn run_test<E>(file: [u8], still_fails: fn([u8]) -> Bool fails E) -> Bool fa
   still_fails(file)
 }
 
+// What any stretch of the search does to the judge.
+pub spec fn Judge.has_kept_rules_since(self, before: Judge) -> Bool {
+  is_same_or_better(@best, before.best)
+    and @has_counted_tests_since(before)
+    and @remembers_tests_since(before)
+}
+
 // The best file is as it was, or else it's one that's no longer and that the test has confirmed.
-pub spec fn is_same_or_better(best: [u8], before: [u8]) -> Bool {
+spec fn is_same_or_better(best: [u8], before: [u8]) -> Bool {
   best == before or (best.size <= before.size and run_test(best, _) returned true)
 }
 
 // The judge has counted each test since it was `before`, and has the same limit.
-pub spec fn Judge.has_counted_tests_since(self, before: Judge) -> Bool {
+spec fn Judge.has_counted_tests_since(self, before: Judge) -> Bool {
   @tests_run == before.tests_run + run_test.calls.size and @max_tests == before.max_tests
+}
+
+pub spec fn Judge.remembers(self, file: [u8]) -> Bool { @tried.has(fingerprint(file)) }
+
+// The judge remembers each file that was tested since it was `before`, and has forgotten none.
+spec fn Judge.remembers_tests_since(self, before: Judge) -> Bool {
+  @tried.has_all(before.tried) and every run_test(file, _) returned _ { @remembers(file) }
 }
 
 // A strict order on files, so a search that only keeps simpler ones can't go round in circles.
 pub fn is_simpler(file: [u8], than: [u8]) -> Bool {
   claim if file.size < than.size { result }
   claim if result { file.size <= than.size and file != than }
+  claim if file.size == than.size {
+    result
+      == (file.count_of(0) > than.count_of(0)
+        or file.count_of(0) == than.count_of(0) and file < than)
+  }
 
   if file.size != than.size { return file.size < than.size }
   nonzero = file.count(byte => byte != 0)
   other_nonzero = than.count(byte => byte != 0)
+  proof {
+    zeros_and_others(file)
+    zeros_and_others(than)
+  }
+
   if nonzero != other_nonzero { nonzero < other_nonzero } else { file < than }
+}
+
+proof fn zeros_and_others(file: [u8]) {
+  claim file.count_of(0) + file.count(byte => byte != 0) == file.size
+}
+
+pub proof fn simpler_is_transitive(a: [u8], b: [u8], c: [u8]) {
+  claim if is_simpler(a, b) and is_simpler(b, c) { is_simpler(a, c) }
 }
 
 pub fn is_valid(layout: Layout, file: [u8]) -> Bool {

@@ -1,7 +1,7 @@
 // Chooses the changes to try. It goes down from the root, taking the largest part first, since
 // what's removed early never has to be looked at and makes every later candidate cheaper.
 
-import ./judge { Judge, is_same_or_better }
+import ./judge { Judge }
 import ./layout { Layout }
 import ./plan { Change, Plan }
 import ./report { Origin }
@@ -35,12 +35,10 @@ pub fn Search.new(layout: Layout, take judge: Judge, take tree: Tree) -> Search 
 
 // One removal can make another possible, so this repeats until a whole round has kept nothing.
 pub fn Search.run<E>(edit self, still_fails: fn([u8]) -> Bool fails E) fails E {
-  claim is_same_or_better(@judge.best, old @judge.best)
-  claim @judge.has_counted_tests_since(old @judge)
+  claim @judge.has_kept_rules_since(old @judge)
 
   loop {
-    invariant is_same_or_better(@judge.best, old @judge.best)
-    invariant @judge.has_counted_tests_since(old @judge)
+    invariant @judge.has_kept_rules_since(old @judge)
 
     @has_progressed = false
 
@@ -99,12 +97,10 @@ fn Search.reduce_link<E>(
 // A record is promoted in its own turn, and not its holder's, so that an array has been thinned
 // before each of its elements is tried.
 fn Search.promote_record<E>(edit self, still_fails: fn([u8]) -> Bool fails E) fails E {
-  claim is_same_or_better(@judge.best, old @judge.best)
-  claim @judge.has_counted_tests_since(old @judge)
+  claim @judge.has_kept_rules_since(old @judge)
 
   while @focus is :part(id) and @promote_above(id, id, still_fails) {
-    invariant is_same_or_better(@judge.best, old @judge.best)
-    invariant @judge.has_counted_tests_since(old @judge)
+    invariant @judge.has_kept_rules_since(old @judge)
 
     // Going one level at a time would take a test for each cell of a long list. So the stride
     // doubles until it overshoots, and then halves.
@@ -146,13 +142,16 @@ fn Search.nested_record(self, record: NodeId, levels: Int) -> NodeId? {
 
 // Tries without the whole of an array or a string, then without each half, and so on.
 fn Search.remove_items<E>(edit self, still_fails: fn([u8]) -> Bool fails E) fails E {
-  claim is_same_or_better(@judge.best, old @judge.best)
-  claim @judge.has_counted_tests_since(old @judge)
+  claim @judge.has_kept_rules_since(old @judge)
 
   var stretch = @item_count()
   while stretch > 0 {
+    invariant @judge.has_kept_rules_since(old @judge)
+
     var from = 0
     while from < @item_count() and not @judge.was_cut_short {
+      invariant @judge.has_kept_rules_since(old @judge)
+
       to = min(from + stretch, @item_count())
       if not @attempt(@removal(from, to), still_fails) { from = to }
     }
@@ -194,8 +193,7 @@ fn character_boundary(text: [u8], at: Size) -> Size {
 // Returns whether the change was kept.
 fn Search.attempt<E>(edit self, change: Change, still_fails: fn([u8]) -> Bool fails E) -> Bool
     fails E {
-  claim is_same_or_better(@judge.best, old @judge.best)
-  claim @judge.has_counted_tests_since(old @judge)
+  claim @judge.has_kept_rules_since(old @judge)
 
   plan = Plan.new(@layout, @tree, change) else return false
   candidate = writer.build(@layout, @judge.best, @tree, plan) else return false
