@@ -19,9 +19,30 @@ pub table Integer | size: Size | is_big_endian: Bool | is_signed: Bool {
   i64be           | 8          | true                | true
 }
 
+// How many different values an integer has.
+spec fn Integer.span(self) -> Int { 1 << (8 * @size) }
+
+pub spec fn Integer.has_in_range(self, value: Int) -> Bool {
+  if @is_signed { -@span() <= 2 * value < @span() } else { 0 <= value < @span() }
+}
+
+// The number that some bytes stand for.
+pub spec fn Integer.meaning_of(self, digits: [u8]) -> Int {
+  unsigned = if @is_big_endian { big_endian(digits) } else { little_endian(digits) }
+  if @is_signed and 2 * unsigned >= @span() { unsigned - @span() } else { unsigned }
+}
+
+// Whether this number is stored at an offset of a file.
+pub spec fn Integer.is_at(self, file: [u8], at: Int, value: Int) -> Bool {
+  0 <= at <= file.size - @size and @meaning_of(file[at..at + @size]) == value
+}
+
 // Returns none for a u64 that's too large for an Int, and so for any count or offset.
 pub fn Integer.load(self, file: [u8], at: Size) -> Int? {
   require at + @size <= file.size
+
+  spec value = @meaning_of(file[at..at + @size])
+  claim if result is some(loaded) { loaded == value } else { value > Int.max_value() }
 
   // The number goes in the top of a word, so that shifting it down can extend its sign.
   little_endian = file[at..at + @size].load_le64_padded()
@@ -31,12 +52,17 @@ pub fn Integer.load(self, file: [u8], at: Size) -> Int? {
 }
 
 pub fn Integer.can_hold(self, value: Int) -> Bool {
+  claim result == @has_in_range(value)
+
   if not @is_signed { return value >= 0 and value >> (8 * @size - 1) <= 1 }
   -1 <= value >> (8 * @size - 1) <= 0
 }
 
 pub fn Integer.store(self, edit file: [u8], at: Size, value: Int) {
   require at + @size <= file.size, @can_hold(value)
+
+  claim @is_at(file, at, value)
+  claim file[..at] == (old file)[..at] and file[at + @size..] == (old file)[at + @size..]
 
   for index in 0..@size {
     place = if @is_big_endian { @size - 1 - index } else { index }
