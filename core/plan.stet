@@ -49,11 +49,44 @@ type Fate = unreached | kept | removed
 
 pub type Plan { pub readonly change: Change, fates: List<Fate>, is_cleared: List<Bool> }
 
+spec fn Plan.has_fate(self, id: Int, fate: Fate) -> Bool { @fates.get(id) == fate }
+
+// Whether a part remains, and is a link or a reference that's still set.
+spec fn Plan.keeps_link(self, layout: Layout, tree: Tree, id: Int) -> Bool {
+  @has_fate(id, :kept)
+    and @is_cleared.get(id) != true
+    and tree.link_form(layout, id) is not none
+    and tree.nodes[id].target is not none
+}
+
+spec fn Plan.only_clears_optional_links(self, layout: Layout, tree: Tree) -> Bool {
+  every id, is_cleared in @is_cleared {
+    if is_cleared {
+      tree.link_form(layout, id) is some(link) and link.is_optional
+    }
+  }
+}
+
 pub type Step = enter(NodeId) | leave(NodeId)
 
 // Returns none if the change would take away something that the root or a promoted part can't do
 // without.
 pub fn Plan.new(layout: Layout, tree: Tree, change: Change) -> Plan? {
+  // No link dangles: each one that remains is cleared, if it's optional, or its target remains too.
+  claim if result is some(plan) {
+    every id, node in tree.nodes {
+      if plan.keeps_link(layout, tree, id) {
+        node.target is some(target) and plan.has_fate(target, :kept)
+      }
+    }
+  }
+
+  claim if result is some(plan) { plan.only_clears_optional_links(layout, tree) }
+
+  // That isn't done by keeping an object that should go, or by keeping nothing.
+  claim if result is some(plan) and change is :remove_object(top) { plan.has_fate(top, :removed) }
+  claim if result is some(plan) and tree.nodes[root].after > root { plan.has_fate(root, :kept) }
+
   if not change.applies_to(layout, tree) { panic("a change should name parts of its own tree") }
 
   size = tree.nodes.size
@@ -79,6 +112,11 @@ pub fn Plan.new(layout: Layout, tree: Tree, change: Change) -> Plan? {
   // Mending a link can remove the last way to some other object, so this goes on until all are
   // whole.
   while plan.fates[root] is not :removed {
+    invariant every fate in plan.fates { fate is not :kept }
+    invariant plan.only_clears_optional_links(layout, tree)
+    invariant if change is :remove_object(top) { plan.has_fate(top, :removed) }
+    invariant plan.change == change
+
     links = try plan.reach(layout, tree)
     if links.all(link => plan.keeps(tree.target_of(link))) { return plan }
     plan.mend(layout, tree, links)
@@ -105,14 +143,48 @@ pub fn Plan.place_of(self, id: NodeId) -> NodeId {
   if @change is :promote(part, place) and part == id { place } else { id }
 }
 
+spec fn Plan.has_listed(self, layout: Layout, tree: Tree, links: [NodeId]) -> Bool {
+  every id in 0..tree.nodes.size {
+    if @keeps_link(layout, tree, id) {
+      any link in links { link == id }
+    }
+  }
+}
+
+spec fn Plan.restores_nothing(self, before: Plan) -> Bool {
+  every id, fate in before.fates {
+    if fate is :removed { @has_fate(id, :removed) }
+  }
+}
+
 // Marks all that can still be reached from the root, and returns the links and references in it
 // that are set. Returns none if a promoted part would be needed in its old place too.
 fn Plan.reach(edit self, layout: Layout, tree: Tree) -> List<NodeId>? {
+  proved require every fate in @fates { fate is not :kept }
+  proved require if @change is :promote(_, place) { tree.link_form(layout, place) is none }
+
+  spec has_root = not (old self).has_fate(root, :removed)
+    and tree.nodes.get(root) is some(node)
+    and node.after > root
+  claim if result is some(links) { @has_listed(layout, tree, links) }
+  claim if result is not none and has_root { @has_fate(root, :kept) }
+  claim @restores_nothing(old self)
+
   var pending: List<NodeId> = [root], links = List<NodeId>()
   while pending.pop() is some(top) {
+    invariant @has_listed(layout, tree, links) and @restores_nothing(old self)
+    invariant if has_root {
+      @has_fate(root, :kept) or pending == [root] and not @has_fate(root, :removed)
+    }
+
     if @fates[top] is :kept { continue }
     var id = top
     while id < tree.nodes[top].after {
+      invariant @has_listed(layout, tree, links) and @restores_nothing(old self)
+      invariant if has_root {
+        @has_fate(root, :kept) or id == top == root and not @has_fate(root, :removed)
+      }
+
       node = tree.nodes[id]
       if @fates[id] is :removed {
         id = node.after
@@ -146,6 +218,11 @@ fn Plan.reach(edit self, layout: Layout, tree: Tree) -> List<NodeId>? {
 // Deals with each link or reference whose target is gone. An optional one is cleared. A required
 // one takes its element or its object with it, which may break more links.
 fn Plan.mend(edit self, layout: Layout, tree: Tree, links: [NodeId]) {
+  claim @restores_nothing(old self)
+  claim if (old self).only_clears_optional_links(layout, tree) {
+    @only_clears_optional_links(layout, tree)
+  }
+
   var broken = links.filter(link => not @keeps(tree.target_of(link)))
   var by_target = copy links
   by_target.sort_by_int(link => Int(tree.target_of(link)))

@@ -1,6 +1,6 @@
 // What the reader found in a file: where each part is, and how the parts nest.
 
-import ./layout { FormId, Layout }
+import ./layout { FormId, Layout, LinkForm }
 import ./shape { Alignment, Base }
 
 // A position in a tree's nodes.
@@ -48,6 +48,12 @@ pub fn Tree.is_object(self, id: NodeId) -> Bool {
 
 pub fn Tree.target_of(self, id: NodeId) -> NodeId {
   @nodes[id].target else panic("this is only asked of a link that's set, or of a length in use")
+}
+
+// How a part points to another, if it's a link or a reference.
+pub spec fn Tree.link_form(self, layout: Layout, id: Int) -> LinkForm? {
+  node = try @nodes.get(id)
+  if layout.forms.get(node.form) is some(:link(link) | :reference(link)) { link } else { none }
 }
 
 // Returns the objects that more than one link leads to.
