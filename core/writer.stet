@@ -5,7 +5,7 @@ import ./integer { Integer }
 import ./layout { Layout, LinkForm }
 import ./plan { Plan }
 import ./shape { Alignment }
-import ./tree { Gap, NodeId, Tree }
+import ./tree { Gap, Node, NodeId, Tree }
 
 // Where a part is in the new file. `count` is its elements, or a string's bytes.
 data Span { start: Size = 0, end: Size = 0, count: Size = 0 }
@@ -39,13 +39,42 @@ pub fn build(layout: Layout, file: [u8], tree: Tree, plan: Plan) -> List<u8>? {
   // Whatever pointed to the replaced part, or measured it, now has the promoted one.
   if plan.change is :promote(part, place) { writer.spans[place] = writer.spans[part] }
 
-  for id in writer.fixups.take() {
-    (integer, value) = try writer.new_value(id)
-    if not integer.can_hold(value) { return none }
-    integer.store(edit writer.output.bytes, writer.spans[id].start, value)
+  var bytes = writer.output.bytes.take()
+  if writer.fill_in(edit bytes) { bytes } else { none }
+}
+
+// Stores each number that depends on where things ended up. Returns false if one can't be stored.
+fn Writer.fill_in(self, edit bytes: [u8]) -> Bool {
+  // Each count, size and offset is right, and the change is only given up if one couldn't be.
+  claim if result {
+    every id in @fixups { @is_right(bytes, id, bytes.size) }
   }
 
-  take writer.output.bytes
+  claim result or any id in @fixups { not @can_be_right(id, bytes.size) }
+
+  // No other byte is touched.
+  claim every at in 0..bytes.size {
+    bytes[at] == (old bytes)[at] or any id in @fixups { @is_inside(id, at, bytes.size) }
+  }
+
+  var filled_to = 0
+  for index, id in @fixups {
+    invariant 0 <= filled_to <= bytes.size
+    invariant every done in @fixups[..index] { @is_right(bytes[..filled_to], done, bytes.size) }
+
+    invariant every at in 0..bytes.size {
+      bytes[at] == (old bytes)[at] or any other in @fixups { @is_inside(other, at, bytes.size) }
+    }
+
+    (integer, value) = @new_value(id, bytes.size) else return false
+    if not integer.can_hold(value) { return false }
+    at = @spans[id].start
+    if at < filled_to { panic("numbers are written in order, and don't overlap") }
+    integer.store(edit bytes, at, value)
+    filled_to = at + integer.size
+  }
+
+  true
 }
 
 fn Writer.write_gap(edit self, gap: Gap) {
@@ -98,14 +127,16 @@ fn Writer.enter(edit self, id: NodeId) {
   }
 }
 
-fn Writer.new_value(self, id: NodeId) -> (Integer, Int)? {
+fn Writer.new_value(self, id: NodeId, file_size: Size) -> (Integer, Int)? {
+  claim result == @wanted(id, file_size)
+
   match @layout.forms[@tree.nodes[id].form] {
     :count(integer) => (integer, @measured_by(id).count)
     :size(integer, extra) => {
       span = @measured_by(id)
       (integer, span.end - span.start + extra)
     }
-    :file_size(integer) => (integer, @output.size())
+    :file_size(integer) => (integer, file_size)
     :link(link) | :reference(link) => (link.integer, try @new_offset(id, link))
     else => panic("only numbers that can change are fixed up")
   }
@@ -126,6 +157,52 @@ fn Writer.measured_by(self, length: NodeId) -> Span {
   field = @tree.target_of(length)
   if @layout.forms[@tree.nodes[field].form] is not :link(_) { return @spans[field] }
   if @plan.clears(field) { Span {} } else { @spans[@tree.target_of(field)] }
+}
+
+// The integer that a part is stored in, and what it has to say once the file is rebuilt.
+spec fn Writer.wanted(self, id: NodeId, file_size: Int) -> (Integer, Int)? {
+  opaque
+  node = try @tree.nodes.get(id)
+  match try @layout.forms.get(node.form) {
+    :file_size(integer) => (integer, file_size)
+    :count(integer) => (integer, (try @span_measured_by(node)).count)
+    :size(integer, extra) => {
+      span = try @span_measured_by(node)
+      (integer, extra + span.end - span.start)
+    }
+    :link(link) | :reference(link) if @plan.clears(id) => (link.integer, 0)
+    :link(link) | :reference(link) => {
+      target = try @spans.get(try node.target)
+      base = try @spans.get(@tree.base_of(@layout, id, link.base))
+      looks_clear = link.is_optional and target.start == base.start
+      if looks_clear or target.start % link.alignment != 0 { return none }
+      (link.integer, target.start - base.start)
+    }
+    else => none
+  }
+}
+
+spec fn Writer.span_measured_by(self, length: Node) -> Span? {
+  id = try length.target
+  field = try @tree.nodes.get(id)
+  if @layout.forms.get(field.form) is not some(:link(_)) { return @spans.get(id) }
+  if @plan.clears(id) { Span {} } else { @spans.get(try field.target) }
+}
+
+spec fn Writer.is_right(self, bytes: [u8], id: NodeId, file_size: Int) -> Bool {
+  @wanted(id, file_size) is some((integer, value))
+    and @spans.get(id) is some(span)
+    and integer.is_at(bytes, span.start, value)
+}
+
+spec fn Writer.can_be_right(self, id: NodeId, file_size: Int) -> Bool {
+  @wanted(id, file_size) is some((integer, value)) and integer.has_in_range(value)
+}
+
+spec fn Writer.is_inside(self, id: NodeId, at: Int, file_size: Int) -> Bool {
+  @wanted(id, file_size) is some((integer, _))
+    and @spans.get(id) is some(span)
+    and span.start <= at < span.start + integer.size
 }
 
 // The new file is `bytes`, followed by a run of the source that hasn't been copied yet. Neighbors
