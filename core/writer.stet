@@ -208,10 +208,21 @@ spec fn Writer.is_inside(self, id: NodeId, at: Int, file_size: Int) -> Bool {
 // The new file is `bytes`, followed by a run of the source that hasn't been copied yet. Neighbors
 // that both remain extend that run, so most of a file is moved in a few large copies.
 type Output { source: [u8], bytes: List<u8> = [], run_start: Size = 0, run_end: Size = 0 }
+  claim @run_start <= @run_end <= @source.size
 
-fn Output.size(self) -> Size { @bytes.size + @run_end - @run_start }
+spec fn Output.written(self) -> [u8] { @bytes + @source[@run_start..@run_end] }
+
+fn Output.size(self) -> Size {
+  claim result == @written().size
+
+  @bytes.size + @run_end - @run_start
+}
 
 fn Output.keep(edit self, start: Size, end: Size) {
+  require start <= end <= @source.size
+
+  claim @written() == (old self).written() + @source[start..end]
+
   if start == end { return }
   if start != @run_end {
     @flush()
@@ -221,9 +232,18 @@ fn Output.keep(edit self, start: Size, end: Size) {
   @run_end = end
 }
 
-fn Output.padding_for(self, alignment: Alignment) -> Size { -@size() & (alignment - 1) }
+fn Output.padding_for(self, alignment: Alignment) -> Size {
+  claim result < alignment and (@written().size + result) % alignment == 0
+
+  -@size() & (alignment - 1)
+}
 
 fn Output.pad_to(edit self, alignment: Alignment) {
+  spec before = old @written()
+  claim @written().size % alignment == 0
+    and before.size <= @written().size < before.size + alignment
+  claim @written() == before + repeated_byte(0, @written().size - before.size)
+
   count = @padding_for(alignment)
   if count == 0 { return }
   @flush()
@@ -231,6 +251,8 @@ fn Output.pad_to(edit self, alignment: Alignment) {
 }
 
 fn Output.flush(edit self) {
+  claim @bytes == (old self).written() and @run_start == @run_end
+
   @bytes.extend(@source[@run_start..@run_end])
   @run_start = @run_end
 }
