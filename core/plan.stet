@@ -284,6 +284,8 @@ pub inline fn Plan.walk(self, tree: Tree, top: NodeId, visit: fn(Step)) {
 
 // Returns the node of the old tree that each node of the rebuilt file's tree came from.
 pub fn Plan.sources(self, layout: Layout, before: Tree, after: Tree) -> List<NodeId> {
+  claim @has_same_links(layout, before, after, result)
+
   var sources = List.filled(after.nodes.size, root)
   var is_matched = List.filled(after.nodes.size, false)
   var pending: List<(NodeId, NodeId)> = [(root, root)]
@@ -305,5 +307,29 @@ pub fn Plan.sources(self, layout: Layout, before: Tree, after: Tree) -> List<Nod
     })
   }
 
+  if not @has_same_links(layout, before, after, sources) {
+    panic("a rebuilt link should lead to what it did before")
+  }
+
   sources
+}
+
+// Whether each link and reference of the rebuilt file leads to the part that it did before, or to
+// that part's replacement, or else is clear as planned. A file can be valid without that.
+fn Plan.has_same_links(self, layout: Layout, before: Tree, after: Tree, sources: [NodeId]) -> Bool {
+  for id, node in after.nodes {
+    if layout.forms[node.form] is not (:link(_) | :reference(_)) { continue }
+    planned = if @clears(sources[id]) { none } else { before.nodes[sources[id]].target }
+    is_same = match (planned, node.target) {
+      (none, none) => true
+      // Empty objects that end up at one offset are read as one.
+      (some(was), some(now)) =>
+        sources[now] == @content_of(was) or after.nodes[now].start == after.nodes[now].end
+      else => false
+    }
+
+    if not is_same { return false }
+  }
+
+  true
 }
