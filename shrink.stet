@@ -70,6 +70,9 @@ pub fn reduce<E>(
 
   (referee, tree) = judge.start(format, file, max_tests, still_fails)
   var search = Search.new(format, referee, tree)
+
+  // This is why no candidate can be the original again.
+  prove every judge.run_test(earlier, _) returned _ { search.judge.remembers(earlier) }
   search.run(still_fails)
   unused = Unused.in_file(search.judge.best, search.tree).lost_since(Unused.in_file(file, tree))
   Reduced {

@@ -45,7 +45,9 @@ pub fn start<E>(
     result.0.tests_run == 1 and run_test.calls.size == 1 and result.0.max_tests == max_tests
   }
 
-  claim if succeeds { result.0.remembers(original) }
+  claim if succeeds {
+    every run_test(file, _) returned _ { result.0.remembers(file) }
+  }
 
   tree = reader.parse(layout, original)
   if not run_test(original, still_fails) { fail DoesNotFail {} }
@@ -70,7 +72,7 @@ pub fn Judge.offer<E>(
   }
 
   claim if run_test called { @remembers(old candidate) }
-  claim @remembers_tests_since(old self)
+  claim @has_kept_rules_since(old self)
 
   // Every such candidate is tested, unless the user's limit has been reached.
   claim if is_simpler(old candidate, old @best) and not (old self).remembers(old candidate) {
@@ -78,10 +80,7 @@ pub fn Judge.offer<E>(
   }
 
   // A test is only run if the limit has room for it. Each one is counted, even if it fails.
-  claim before run_test(_, _) {
-    if old @max_tests is some(limit) { old @tests_run < limit }
-  }
-
+  claim before run_test(file, _) { (old self).still_allows(file) }
   claim @tests_run == old @tests_run + run_test.calls.size and @max_tests == old @max_tests
 
   // It's kept exactly when the test says that the problem remains.
@@ -130,6 +129,15 @@ spec fn is_same_or_better(best: [u8], before: [u8]) -> Bool {
 // The judge has counted each test since it was `before`, and has the same limit.
 spec fn Judge.has_counted_tests_since(self, before: Judge) -> Bool {
   @tests_run == before.tests_run + run_test.calls.size and @max_tests == before.max_tests
+}
+
+// Whether a file may be tested after the tests that have been run since the judge was like this. It
+// has to be new, and the limit has to have room for it.
+pub spec fn Judge.still_allows(self, file: [u8]) -> Bool {
+  not @remembers(file)
+    and (every run_test(earlier, _) returned _ { earlier != file })
+    and (@max_tests is none
+      or @max_tests is some(limit) and @tests_run + run_test.calls.size < limit)
 }
 
 pub spec fn Judge.remembers(self, file: [u8]) -> Bool { @tried.has(fingerprint(file)) }

@@ -39,31 +39,52 @@ type Reader {
   links: List<NodeId> = [],
   references: List<(NodeId, LinkForm)> = [],
   objects_by_start: StartIndex = StartIndex.new(),
+  links_followed: Size = 0,
+  references_resolved: Size = 0,
   bytes_in_objects: Int = 0,
+}
+  claim if @tree.nodes.first() is some(first) { first.start == 0 } else { @at == 0 }
+  claim @links_followed <= @links.size and @references_resolved <= @references.size
+  claim every (id, link) in @references { @tree.link_form(@layout, id) == link }
+
+  // A link or a reference is waiting for its turn, or else it doesn't dangle.
+  claim every id in 0..@tree.nodes.size {
+    @tree.is_anchored(@layout, @file, id) or @tree.nodes[id].target is none and @is_waiting(id)
+  }
+
+spec fn Reader.is_waiting(self, id: Int) -> Bool {
+  (any at, link in @links { at >= @links_followed and link == id })
+    or (any at, reference in @references { at >= @references_resolved and reference.0 == id })
 }
 
 pub fn parse(layout: Layout, file: [u8]) -> Tree fails BadFile {
+  // A file is only accepted if no link or reference in it dangles.
+  claim if succeeds {
+    every id in 0..result.nodes.size { result.is_anchored(layout, file, id) }
+  }
+
   var reader = Reader { layout, file }
   extent = Extent { limit: file.size, must_fill: layout.is_open_ended(root_form) }
   _ = reader.object_here(root_form, root, extent)
 
   // Each object may add more links.
-  var followed = 0
-  while followed < reader.links.size {
-    reader.follow(reader.links[followed])
-    followed += 1
-  }
+  while reader.links_followed < reader.links.size { reader.follow_next() }
 
   reader.find_gaps()
   reader.resolve_references()
   take reader.tree
 }
 
-fn Reader.follow(edit self, id: NodeId) {
+fn Reader.follow_next(edit self) {
+  id = @links[@links_followed]
   Node { form, parent, index, .. } = @tree.nodes[id]
   :link(link) = @layout.forms[form] else panic("only links are followed")
-  @at = @destination(id, link) else return
+  start = @destination(id, link) else {
+    @links_followed += 1
+    return
+  }
 
+  @at = start
   var extent = Extent { limit: @file.size }
   if @layout.forms[@tree.nodes[parent].form] is :record(record) {
     extent = @measure(parent, @layout.records[record].fields[index], id, @file.size)
@@ -72,11 +93,36 @@ fn Reader.follow(edit self, id: NodeId) {
   position = @object_here(link.to, id, extent)
   edit object = @tree.objects[position]
   object.alignment = max(object.alignment, link.alignment)
-  @tree.nodes[id].target = object.top
+  top = object.top
+  @point(id, link, start, top)
+  @links_followed += 1
+}
+
+// Gives a link or a reference the target that was found at its destination.
+fn Reader.point(edit self, id: NodeId, link: LinkForm, destination: Size, target: NodeId) {
+  require @tree.nodes[target].start == destination and @tree.nodes[target].form == link.to
+  proved require @tree.link_form(@layout, id) == link
+  proved require @tree.points_at(@layout, @file, id, link, destination)
+
+  claim @tree.is_anchored(@layout, @file, id) and @has_grown_from(old self)
+
+  @tree.nodes[id].target = target
+}
+
+// Parts and links have only been added, and no part has moved or changed its form or its parent.
+spec fn Reader.has_grown_from(self, before: Reader) -> Bool {
+  before.links.is_prefix_of(@links)
+    and before.tree.nodes.size <= @tree.nodes.size
+    and every id, was in before.tree.nodes {
+      now = @tree.nodes[id]
+      now.start == was.start and now.form == was.form and now.parent == was.parent
+    }
 }
 
 // This comes last, since a reference may be to a record anywhere.
 fn Reader.resolve_references(edit self) {
+  claim if succeeds { @references_resolved == @references.size }
+
   if @references.is_empty() { return }
   var is_wanted = List.filled(@layout.forms.size, false), records = StartIndex.new()
   for (_, link) in @references { is_wanted[link.to] = true }
@@ -84,14 +130,28 @@ fn Reader.resolve_references(edit self) {
     if is_wanted[node.form] { records.put(node.start, node.form, u32(id)) }
   }
 
-  for (id, link) in @references {
-    start = @destination(id, link) else continue
-    @tree.nodes[id].target = records.get(start, link.to) else fail @invalid(id, :dangling)
+  while @references_resolved < @references.size {
+    (id, link) = @references[@references_resolved]
+    if @destination(id, link) is some(start) {
+      @point(id, link, start, records.get(start, link.to) else fail @invalid(id, :dangling))
+    }
+
+    @references_resolved += 1
   }
 }
 
 // Returns none for an optional link that's clear.
 fn Reader.destination(self, id: NodeId, link: LinkForm) -> Size? {
+  proved require @tree.link_form(@layout, id) == link
+
+  claim if succeeds {
+    if result is some(start) {
+      @tree.points_at(@layout, @file, id, link, start)
+    } else {
+      @tree.is_clear(@file, id, link)
+    }
+  }
+
   offset = @value_of(id, link.integer) else fail @invalid(id, :dangling)
   if link.is_optional and offset == 0 { return none }
   base = @tree.nodes[@tree.base_of(@layout, id, link.base)].start
@@ -102,6 +162,8 @@ fn Reader.destination(self, id: NodeId, link: LinkForm) -> Size? {
 
 // Reads the object at the cursor unless that's been done, and returns its position in the list.
 fn Reader.object_here(edit self, form: FormId, link: NodeId, extent: Extent) -> Size {
+  claim @has_grown_from(old self)
+
   start = @at
   position = @tree.objects.size
 
@@ -161,8 +223,12 @@ fn Reader.find_gaps(edit self) {
 
 // Reads a part and all that's nested in it.
 fn Reader.read_part(edit self, form: FormId, parent: NodeId, extent: Extent) {
+  claim @has_grown_from(old self)
+
   @begin(form, parent, 0, extent)
   while edit @frames.last() is some(top) {
+    invariant @has_grown_from(old self)
+
     frame = top
     top.children_read += 1
     if not @begin_next_child(frame) {
@@ -174,6 +240,8 @@ fn Reader.read_part(edit self, form: FormId, parent: NodeId, extent: Extent) {
 
 // Returns false if the record or the array is complete.
 fn Reader.begin_next_child(edit self, frame: Frame) -> Bool {
+  claim @has_grown_from(old self)
+
   Frame { node, extent, children_read: index } = frame
   var inner = Extent { limit: extent.limit }
   form = match @layout.forms[@tree.nodes[node].form] {
@@ -201,6 +269,8 @@ fn Reader.begin_next_child(edit self, frame: Frame) -> Bool {
 
 // Adds a node. It reads the whole of a leaf, but only starts a record or an array.
 fn Reader.begin(edit self, form: FormId, parent: NodeId, index: u32, extent: Extent) {
+  claim @has_grown_from(old self)
+
   id = u32(@tree.nodes.size)
   @tree.nodes.push(Node { form, parent, index, after: id + 1, start: @at, end: @at })
   rest = @file[@at..extent.limit]

@@ -36,6 +36,7 @@ pub fn Search.new(layout: Layout, take judge: Judge, take tree: Tree) -> Search 
 // One removal can make another possible, so this repeats until a whole round has kept nothing.
 pub fn Search.run<E>(edit self, still_fails: fn([u8]) -> Bool fails E) fails E {
   claim @judge.has_kept_rules_since(old @judge)
+  claim before judge.run_test(file, _) { (old @judge).still_allows(file) }
 
   loop {
     invariant @judge.has_kept_rules_since(old @judge)
@@ -98,6 +99,7 @@ fn Search.reduce_link<E>(
 // before each of its elements is tried.
 fn Search.promote_record<E>(edit self, still_fails: fn([u8]) -> Bool fails E) fails E {
   claim @judge.has_kept_rules_since(old @judge)
+  claim before judge.run_test(file, _) { (old @judge).still_allows(file) }
 
   while @focus is :part(id) and @promote_above(id, id, still_fails) {
     invariant @judge.has_kept_rules_since(old @judge)
@@ -143,6 +145,7 @@ fn Search.nested_record(self, record: NodeId, levels: Int) -> NodeId? {
 // Tries without the whole of an array or a string, then without each half, and so on.
 fn Search.remove_items<E>(edit self, still_fails: fn([u8]) -> Bool fails E) fails E {
   claim @judge.has_kept_rules_since(old @judge)
+  claim before judge.run_test(file, _) { (old @judge).still_allows(file) }
 
   var stretch = @item_count()
   while stretch > 0 {
@@ -194,6 +197,7 @@ fn character_boundary(text: [u8], at: Size) -> Size {
 fn Search.attempt<E>(edit self, change: Change, still_fails: fn([u8]) -> Bool fails E) -> Bool
     fails E {
   claim @judge.has_kept_rules_since(old @judge)
+  claim before judge.run_test(file, _) { (old @judge).still_allows(file) }
 
   plan = Plan.new(@layout, @tree, change) else return false
   candidate = writer.build(@layout, @judge.best, @tree, plan) else return false
@@ -204,6 +208,8 @@ fn Search.attempt<E>(edit self, change: Change, still_fails: fn([u8]) -> Bool fa
 
 // Carries the work that's in progress over to the tree of a file that has just been kept.
 fn Search.move_to(edit self, take tree: Tree, plan: Plan) {
+  claim identical(@judge, old @judge)
+
   sources = plan.sources(@layout, @tree, tree)
   @origins = sources.map(source => {
     Origin { place: @origins[plan.place_of(source)].place, content: @origins[source].content }

@@ -56,6 +56,42 @@ pub spec fn Tree.link_form(self, layout: Layout, id: Int) -> LinkForm? {
   if layout.forms.get(node.form) is some(:link(link) | :reference(link)) { link } else { none }
 }
 
+// Whether a link or a reference is optional, and its bytes say 0.
+pub spec fn Tree.is_clear(self, file: [u8], id: Int, link: LinkForm) -> Bool {
+  link.is_optional and @nodes.get(id) is some(node) and link.integer.is_at(file, node.start, 0)
+}
+
+// Whether the bytes of a link or a reference lead to an offset, which is aligned as it asks. That's
+// left open for one that counts from its holder and isn't a field of it.
+pub spec fn Tree.points_at(
+  self,
+  layout: Layout,
+  file: [u8],
+  id: Int,
+  link: LinkForm,
+  destination: Int,
+) -> Bool {
+  node = @nodes.get(id) else return false
+  if destination % link.alignment != 0 { return false }
+  if link.base is :file { return link.integer.is_at(file, node.start, destination) }
+  if link.base is :itself {
+    return link.integer.is_at(file, node.start, destination - node.start)
+  }
+
+  holder = @nodes.get(node.parent) else return false
+  if layout.forms.get(holder.form) is not some(:record(_)) { return true }
+  link.integer.is_at(file, node.start, destination - holder.start)
+}
+
+// Whether a part is anything but a link or a reference that dangles.
+pub spec fn Tree.is_anchored(self, layout: Layout, file: [u8], id: Int) -> Bool {
+  link = @link_form(layout, id) else return true
+  target = @nodes[id].target else return @is_clear(file, id, link)
+  @nodes.get(target) is some(part)
+    and part.form == link.to
+    and @points_at(layout, file, id, link, part.start)
+}
+
 // Returns the objects that more than one link leads to.
 pub fn Tree.shared_objects(self, layout: Layout) -> Set<NodeId> {
   var found = Set<NodeId>()
@@ -69,13 +105,26 @@ pub fn Tree.shared_objects(self, layout: Layout) -> Set<NodeId> {
 
 // Returns the part whose start a link counts from.
 pub fn Tree.base_of(self, layout: Layout, link: NodeId, base: Base) -> NodeId {
+  claim if base is :holder and @link_form(layout, link) is not none {
+    @nodes[link].parent < @nodes.size
+  }
+
+  claim if base is :holder
+      and @link_form(layout, link) is not none
+      and @nodes.get(@nodes[link].parent) is some(parent)
+      and layout.forms.get(parent.form) is some(:record(_)) {
+    result == @nodes[link].parent
+  }
+
   match base {
     :file => root
     :itself => link
     :holder => {
       var id = link
-      while layout.forms[@nodes[id].form] is not :record(_) and not @is_object(id) {
-        id = @nodes[id].parent
+      while layout.forms[@nodes[id].form] is not :record(_) {
+        parent = @nodes[id].parent
+        if layout.forms[@nodes[parent].form] is :link(_) { break }
+        id = parent
       }
 
       id
