@@ -160,6 +160,8 @@ pub fn is_simpler(file: [u8], than: [u8]) -> Bool {
   if file.size != than.size { return file.size < than.size }
   nonzero = file.count(byte => byte != 0)
   other_nonzero = than.count(byte => byte != 0)
+
+  // Of two files of one length, the one with more zeros has fewer other bytes.
   proof {
     zeros_and_others(file)
     zeros_and_others(than)

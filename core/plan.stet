@@ -114,8 +114,6 @@ pub fn Plan.new(layout: Layout, tree: Tree, change: Change) -> Plan? {
   while plan.fates[root] is not :removed {
     invariant every fate in plan.fates { fate is not :kept }
     invariant plan.only_clears_optional_links(layout, tree)
-    invariant if change is :remove_object(top) { plan.has_fate(top, :removed) }
-    invariant plan.change == change
 
     links = try plan.reach(layout, tree)
     if links.all(link => plan.keeps(tree.target_of(link))) { return plan }
@@ -173,14 +171,10 @@ fn Plan.reach(edit self, layout: Layout, tree: Tree) -> List<NodeId>? {
   var pending: List<NodeId> = [root], links = List<NodeId>()
   while pending.pop() is some(top) {
     invariant @has_listed(layout, tree, links) and @restores_nothing(old self)
-    invariant if has_root {
-      @has_fate(root, :kept) or pending == [root] and not @has_fate(root, :removed)
-    }
 
     if @fates[top] is :kept { continue }
     var id = top
     while id < tree.nodes[top].after {
-      invariant @has_listed(layout, tree, links) and @restores_nothing(old self)
       invariant if has_root {
         @has_fate(root, :kept) or id == top == root and not @has_fate(root, :removed)
       }

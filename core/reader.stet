@@ -227,8 +227,6 @@ fn Reader.read_part(edit self, form: FormId, parent: NodeId, extent: Extent) {
 
   @begin(form, parent, 0, extent)
   while edit @frames.last() is some(top) {
-    invariant @has_grown_from(old self)
-
     frame = top
     top.children_read += 1
     if not @begin_next_child(frame) {

@@ -153,6 +153,7 @@ fn Search.remove_items<E>(edit self, still_fails: fn([u8]) -> Bool fails E) fail
 
     var from = 0
     while from < @item_count() and not @judge.was_cut_short {
+      // Each attempt keeps the rules, so any number of them in a row does.
       invariant @judge.has_kept_rules_since(old @judge)
 
       to = min(from + stretch, @item_count())
