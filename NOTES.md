@@ -13,11 +13,14 @@
 4. Removing a shared object never leaves a link dangling, or pointing at something else.
 5. My test is never run twice on the same bytes.
 6. The list of removals accounts for what's missing from my file, and nothing else has changed but counts, offsets and padding.
+7. My test is run no more than `max_tests` times, and the result only says that it was cut short if that limit was reached.
 
 ## Other rules
 - The test is run on the original first, and that counts toward `max_tests`.
 - A candidate is recognized by its size and a 64-bit hash. If two ever matched, the second would be skipped.
 - Padding keeps its bytes while its size is unchanged, and is zeros otherwise.
+- A shared object keeps the largest alignment that any link to it asks for.
+- What lies just before an object is padding if it's all zeros, and shorter than that object's alignment. Otherwise all of it counts as bytes that the layout doesn't describe.
 - Bytes that the layout doesn't describe stay between the same objects until they're removed. The list gives one total for them, at offset 0.
 - Clearing a link sets its count or size to that of an empty target. A link that was already clear keeps whatever it had.
 - A link or a reference to a record that's replaced by a promotion leads to the replacement.

@@ -81,15 +81,34 @@ An object goes with its last link. When a link's target is removed, the link is 
 Each candidate takes time in proportion to the best file so far. test/large.stet reduces a 25 MB table of a million linked entries, of which two matter, in 92 tests and about 3 seconds. If most of a file matters, expect a few tests for each element or byte of it, and consider `max_tests`.
 
 ## What's proved
+Of the calls to your test:
 - The file that `reduce` returns is one in which your test found the problem, and is no longer than the original.
-- A candidate is only tested if it's shorter than the best file so far, or equally long and simpler, and if no candidate with its size and hash has been tried. It's kept exactly when your test returns true. That a shorter file counts as simpler and a longer one never does is proved, but the order among files of one length is only tested.
+- Your test is never given the same bytes twice.
+- It's run at most `max_tests` times, and `tests_run` is the exact number. `was_cut_short` is only set if it was run exactly `max_tests` times.
+- A candidate that the search proposes is tested exactly when it's shorter than the best file so far, or equally long and simpler, and no file with its size and hash has been tested, and the limit has room. It's kept exactly when your test returns true. Which candidates are proposed is only tested.
+- "Simpler" is the order that NOTES.md gives, and it can't go round in a circle.
 
-The proofs are about `run_test` in core/judge.stet, which is the one line that calls your test. They're checked for the tests that this project passes to `reduce`.
+These are about `run_test` in core/judge.stet, and take it as given that no other line calls your test. They're checked for the tests that this project passes to `reduce`.
+
+Of links, which here include references:
+- The reader accepts no file in which a link that it found dangles. Each is either optional and 0, or holds the offset of an aligned part of the right shape. Finding the links is only tested, and so is the offset of one that counts from its `:holder` without being a field of a record, as in an array of links.
+- Whatever a change removes, each link that it plans to keep has its target kept too, or is optional and is cleared. The plan keeps the root, and never keeps a shared object that it was asked to remove. That a change removes no more than it has to, and isn't given up without need, is only tested.
+- Each count, size and offset that's filled in agrees with where the writer put the part that it's about. An offset's target is aligned, and an optional link that should be set never becomes 0. Filling them in touches no other byte, and only gives up if one can't be stored. That the writer visits just the parts that are kept, notes their places and counts, and finds a link's holder, is only tested.
+
+Of bytes:
+- Each kind of integer is loaded and stored exactly, over its whole range. The exception is a u64 that's too large for an Int, which is loaded as no value.
+- The writer copies exactly the runs of the old file that it's asked to, and pads with the fewest zeros that align.
+
+These proofs are about separate steps. None says that a rebuilt file as a whole is valid, or that `reduce` never panics.
 
 ## What's checked at run time
-Every candidate is read under the layout before your test gets it, and it's proved that none gets past that check. One that was invalid would be a bug in this package, and would panic.
+A failure of any of these would be a bug in this package, and would panic.
+- Every candidate is read under the layout before your test gets it, and it's proved that none gets past that check. Apart from links, what the reader accepts is only tested.
+- When a change is kept, each link is checked to lead to the same part as before, or to its replacement, or to be clear as planned. A link to an empty object isn't compared, since those can't be told apart.
+- The proofs about links rest on two small checks: that the part which the reader looked up has the offset and the shape that it asked for, and that the numbers which the writer fills in don't overlap.
 
 ## What's only tested
-- That the reader accepts just the valid files, and that the rebuilt files are valid. Both are compared with a separate, plain reader on made-up layouts and files.
-- That each link still leads to the same object or to its listed replacement, and that the result is the original less exactly what the removals say. The list is replayed against the original.
+- That the reader accepts just the valid files, and that the rebuilt files are valid. Both are compared with a separate, plain reader on made-up layouts and files. Those have every kind of integer, alignments up to 256, and numbers at the edge of an integer of one or two bytes. No test's file reaches the edge of a wider one.
+- That the result is the original less exactly what the removals say, including the total of unused bytes, and that what was shared still is. The list is replayed against the original.
+- That a change leaves objects in their order and unused bytes between the same objects, and keeps the bytes of padding whose size is unchanged.
 - That the search finds a small file, in few tests.
