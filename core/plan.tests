@@ -6,6 +6,7 @@ import ./shape { Link, Shape }
 fn passes_for(layout: Layout, file: [u8], change: Change, rebuilt: [u8]) -> Bool {
   before = reader.parse(layout, file)
   after = reader.parse(layout, rebuilt)
+  expect after.nodes.size == before.nodes.size
   plan = Plan.new(layout, before, change) else panic("the change is possible")
   plan.has_same_links(layout, before, after, List.filled_by(after.nodes.size, id => u32(id)))
 }
