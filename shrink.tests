@@ -119,6 +119,25 @@ test "a long list is cut down to the cells that matter in few tests" {
   expect reduced.file == ['x', 2, 'y', 0] and reduced.tests_run < 60
 }
 
+test "so is a list whose cells also link back" {
+  cell = Shape.link(Link { integer: :u16le, to: :record("Cell"), is_optional: true })
+  list = Layout.new([
+    Record { name: "List", fields: [("head", cell)] },
+    Record { name: "Cell", fields: [("letter", :opaque(2)), ("previous", cell), ("next", cell)] },
+  ])
+
+  var file: List<u8> = [2, 0]
+  for index in 0..260 {
+    at = file.size
+    file.extend(if index == 190 { "xy" } else { ".." })
+    file.put_le16(if index == 0 { 0 } else { u16(at - 6) })
+    file.put_le16(if index == 259 { 0 } else { u16(at + 6) })
+  }
+
+  reduced = reduce(file, list, candidate => candidate.contains("xy"))
+  expect reduced.file == [2, 0, 'x', 'y', 0, 0, 0, 0] and reduced.tests_run < 60
+}
+
 test "a shared record is promoted over each of its holders" {
   operand = Shape.link(Link { integer: :byte, to: :record("Term"), is_optional: true })
   terms = Layout.new([
