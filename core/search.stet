@@ -105,10 +105,12 @@ fn Search.promote_record<E>(edit self, still_fails: fn([u8]) -> Bool fails E) fa
     invariant @judge.has_kept_rules_since(old @judge)
 
     // Going one level at a time would take a test for each cell of a long list. So the stride
-    // doubles until it overshoots, and then halves.
+    // doubles until it overshoots, and then halves. Running out of records is overshooting too. If
+    // they link back, the deepest still leads to the others, so promoting it removes just one.
     var levels = 2, has_overshot = false
-    while levels > 0 and @focus is :part(place) and @nested_record(place, levels) is some(part) {
-      if not @attempt(:promote(part, place), still_fails) { has_overshot = true }
+    while levels > 0 and @focus is :part(place) {
+      (part, depth) = @nested_record(place, levels) else break
+      if not @attempt(:promote(part, place), still_fails) or depth < levels { has_overshot = true }
       levels = if has_overshot { levels / 2 } else { levels * 2 }
     }
   }
@@ -128,8 +130,8 @@ fn Search.promote_above<E>(
 }
 
 // Goes down through the heaviest children, and returns the record of the same type that's `levels`
-// below, or the deepest if there aren't that many.
-fn Search.nested_record(self, record: NodeId, levels: Int) -> NodeId? {
+// below, or the deepest if there aren't that many, along with how far down it is.
+fn Search.nested_record(self, record: NodeId, levels: Int) -> (NodeId, Int)? {
   var id = record, found: NodeId? = none, passed = 0
   while passed < levels and @tree.children(id).max_by(child => @weights[child]) is some(child) {
     id = child
@@ -139,7 +141,7 @@ fn Search.nested_record(self, record: NodeId, levels: Int) -> NodeId? {
     }
   }
 
-  found
+  (try found, passed)
 }
 
 // Tries without the whole of an array or a string, then without each half, and so on.
