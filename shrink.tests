@@ -206,6 +206,30 @@ test "a shared object that's emptied is listed once" {
   ]
 }
 
+test "so is what's inside a shared record that's emptied" {
+  name = Shape.link(Link { integer: :byte, to: :record("Name") })
+  layout = Layout.new([
+    Record {
+      name: "Pair",
+      fields: [("a", name), ("m", :size_of("a", :byte)), ("b", name), ("n", :size_of("b", :byte))],
+    },
+    Record { name: "Name", fields: [("letters", :text)] },
+  ])
+
+  expect lines(reduce("\x04\x03\x04\x03ann", layout, _ => true))
+    == ["cut 3 bytes from Pair.a.letters"]
+}
+
+test "empty records that end up at one offset haven't replaced each other" {
+  mark = Shape.link(Link { integer: :byte, to: :record("Mark") })
+  layout = Layout.new([
+    Record { name: "Pair", fields: [("a", mark), ("b", mark)] },
+    Record { name: "Mark", fields: [] },
+  ])
+
+  expect lines(reduce([2, 3, '?'], layout, _ => true)) == ["removed 1 unused byte"]
+}
+
 test "each record that a link has lost is listed as replaced" {
   cell = Shape.link(Link { integer: :byte, to: :record("Cell"), is_optional: true })
   lists = Layout.new([
