@@ -4,7 +4,7 @@ import random { Rng }
 import shrink { Choice, Integer, Layout, Link, Record, Removal, Shape, TestLimit }
 import xxh
 import ./composer { compose_file, range_of }
-import ./inventor { invent_records, mutate }
+import ./inventor { invent_records, invent_table, mutate }
 import ./plain { read_plainly }
 import ./replay { Side, check_one_change, check_removals }
 
@@ -149,6 +149,15 @@ test "the same holds of wide integers, large alignments and numbers that only ju
   records = invent_records(edit rng, :wide)
   original = compose_valid_file(edit rng, records) else return
   try_wide_records(edit rng, records, original)
+}
+
+test "the same holds when objects are emptied, and so split or merge" (seed: Int) {
+  var rng = random.new(seed)
+  records = invent_table(edit rng)
+  original = compose_valid_file(edit rng, records) else return
+  for _ in 0..4 {
+    _ = reduce_at_random(edit rng, records, original, max_tests: 60)
+  }
 }
 
 // Made-up layouts seldom have all of these at once: nesting, sharing, cycles and references.

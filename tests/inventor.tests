@@ -27,6 +27,29 @@ pub fn invent_records(edit rng: Rng, scale: Scale = :small) -> List<Record> {
   }
 }
 
+// A table of links to a record that may be empty. Empty objects are the only ones that a change can
+// split or merge, and made-up layouts seldom have several links to them.
+pub fn invent_table(edit rng: Rng) -> List<Record> {
+  loop {
+    scope = Scope { record_count: 3, scale: :small }
+    var entry: List<(Text, Shape)> = [("to", :link(invent_link(edit rng, scope, :record("C"))))]
+    if rng.chance(0.5) { entry.push(("size", :size_of("to", :byte))) }
+
+    var fields = List<(Text, Shape)>()
+    if rng.chance(0.3) { fields.push(("pad", :padding(2))) }
+    if rng.chance(0.7) { fields.push(("rest", invent_shape(edit rng, scope))) }
+
+    records: List<Record> = [
+      Record { name: "A", fields: [("entries", :repeat(3, :record("B")))] },
+      Record { name: "B", fields: entry },
+      Record { name: "C", fields },
+    ]
+
+    _ = Layout.new(records) catch _ { continue }
+    return records
+  }
+}
+
 fn add_field(edit rng: Rng, edit fields: List<(Text, Shape)>, name: Str, scope: Scope) {
   var shape = invent_shape(edit rng, scope)
   if rng.chance(0.2) {

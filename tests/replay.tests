@@ -128,8 +128,24 @@ fn Replay.replacement_of(edit self, id: Int) -> Int {
   part = @before.parts[id]
   if part.kind is not :record(_) { return id }
   what = @removal_of(part, what => what is :replaced_by(_)) else return id
-  @before.parts.find_where(other => other.kind == part.kind and what == :replaced_by(other.path))
-    else panic("a replacement is a record of the same type")
+  replacement = @before.parts.find_where(other => {
+    other.kind == part.kind and what == :replaced_by(other.path)
+  }) else panic("a replacement is a record of the same type")
+
+  expect @before.parts_below(id).has(replacement)
+  replacement
+}
+
+// Returns all that's in a part, or that its links and references lead to.
+fn Side.parts_below(self, top: Int) -> Set<Int> {
+  var found = Set<Int>(), pending: List<Int> = [top]
+  while pending.pop() is some(id) {
+    var next = copy @parts[id].children
+    if @parts[id].target is some(target) { next.push(target) }
+    pending.append(next.filter(other => found.add(other)))
+  }
+
+  found
 }
 
 fn Replay.compare(edit self, place: Int, new_id: Int) {
