@@ -61,14 +61,15 @@ pub fn removals(
     was = original.nodes[content]
     form = layout.forms[node.form]
 
-    // A shared object that has been emptied is read once for each of its links.
-    is_linked = id != root and reduced.is_object(u32(id))
-    if is_linked and not listed.add(content) { continue }
+    // A shared object that has been emptied is read once for each link, and so is all that's in it.
+    if not listed.add(content) { continue }
 
     // A linked object may have replaced several records in turn, so each link says which it had.
+    is_linked = id != root and reduced.is_object(u32(id))
     if not is_linked and place != content { replacements[place] = content }
     if form is :link(link) | :reference(link) and layout.forms[link.to] is :record(_) {
-      if node.target is some(target) {
+      // Empty records that end up at one offset are read as one, but neither was promoted.
+      if node.target is some(target) and origins[target].place != origins[target].content {
         replacements[original.target_of(content)] = origins[target].content
       }
     }
