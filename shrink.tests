@@ -104,6 +104,30 @@ test "what a needed element refers to is kept" {
   expect reduce(four_tasks, schedule(), file => file.has('b')).file == [2, 'a', 1, 0, 'b', 1, 0]
 }
 
+test "a removal that spreads through a long chain of objects is quick" {
+  to_data = Link { integer: :u32le, to: :record("Data") }
+  pack = Layout.new([
+    Record {
+      name: "Pack",
+      fields: [("count", :count_of("deltas", :u32le)), ("deltas", :array(:record("Delta")))],
+    },
+    Record { name: "Delta", fields: [("own", :link(to_data)), ("base", :reference(to_data))] },
+    Record { name: "Data", fields: [("letter", :opaque(1))] },
+  ])
+
+  // Each delta needs the data of the one before.
+  count: u32 = 100_000
+  var file = List<u8>()
+  file.put_le32(count)
+  for index in 0..count {
+    file.put_le32(4 + 8 * count + index)
+    file.put_le32(4 + 8 * count + max(index, 1) - 1)
+  }
+
+  file.grow_by(count, '.')
+  expect reduce(file, pack, candidate => candidate.load_le32(0) >= 3).file.size == 31
+}
+
 test "bytes that the layout doesn't describe are removed, apart from those that matter" {
   scattered = "a\x06junkb\0close".bytes
   expect reduce(scattered, chain(), file => file.has('a') and file.has('b')).file
