@@ -53,3 +53,59 @@ test "one needed cell is found however a list is wired, and mostly in few tests"
   expect reduced.tests_run
     <= if wiring is :halfway_back { 2 * count } else { count.bit_width().pow(2) }
 }
+
+fn words(numbers: [Int]) -> List<u8> {
+  var bytes = List<u8>()
+  for number in numbers { bytes.put_le32(u32(number)) }
+  bytes
+}
+
+fn link_to(take to: Shape) -> Link { Link { integer: :u32le, to } }
+
+// Each entry links to a body, which links to a leaf. This is which of them its neighbor requires.
+table Needed | record: Str {
+  entry      | "Entry"
+  body       | "Body"
+  leaf       | "Leaf"
+}
+
+// Work that grows with the square of the file would pass the limit on a test's steps.
+test "a removal spreads in one pass, whatever it goes through" {
+  needed = each(Needed.all)
+  is_shared = each(false, true)
+  step = each(-1, 1)
+  body = link_to(:record("Body"))
+  layout = Layout.new([
+    Record {
+      name: "Table",
+      fields: [("count", :count_of("entries", :u32le)), ("entries", :array(:record("Entry")))],
+    },
+    Record {
+      name: "Entry",
+      fields: [
+        ("body", :link(body)),
+        ("again", :link(Link { ..body, is_optional: true })),
+        ("needs", :reference(link_to(:record(needed.record)))),
+      ],
+    },
+    Record { name: "Body", fields: [("leaf", :link(link_to(:record("Leaf"))))] },
+    Record { name: "Leaf", fields: [("value", :number(:u32le))] },
+  ])
+
+  count = 30_000
+  (bodies, leaves) = (4 + 12 * count, 4 + 16 * count)
+  var file = words([count])
+  for index in 0..count {
+    neighbor = (index + step).clamp(0, count - 1)
+    needs = match needed {
+      :entry => 4 + 12 * neighbor
+      :body => bodies + 4 * neighbor
+      :leaf => leaves + 4 * neighbor
+    }
+
+    file.append(words([bodies + 4 * index, if is_shared { bodies + 4 * index } else { 0 }, needs]))
+  }
+
+  file.append(words(List.filled_by(count, index => leaves + 4 * index) + List.filled(count, 7)))
+  expect shrink.reduce(file, layout, candidate => candidate.load_le32(0) >= 3).file.size == 64
+}
