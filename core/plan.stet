@@ -109,7 +109,7 @@ pub fn Plan.new(layout: Layout, tree: Tree, change: Change) -> Plan? {
     :remove_object(top) => plan.fates[top] = :removed
   }
 
-  // Mending a link can remove the last way to some other object, so this goes on until all are
+  // Mending a link can cut off objects that still link to each other, so this goes on until all are
   // whole.
   while plan.fates[root] is not :removed {
     invariant every fate in plan.fates { fate is not :kept }
@@ -221,6 +221,11 @@ fn Plan.mend(edit self, layout: Layout, tree: Tree, links: [NodeId]) {
   var by_target = copy links
   by_target.sort_by_int(link => Int(tree.target_of(link)))
 
+  var link_counts = List.filled(tree.nodes.size, u32(0))
+  for link in links {
+    if @linked_object(layout, tree, link) is some(object) { link_counts[object] += 1 }
+  }
+
   while broken.pop() is some(link) {
     if not @keeps(link) { continue }
     if layout.forms[tree.nodes[link].form] is :link(form) | :reference(form) and form.is_optional {
@@ -229,18 +234,53 @@ fn Plan.mend(edit self, layout: Layout, tree: Tree, links: [NodeId]) {
     }
 
     holder = removable_holder(layout, tree, link)
-    after = tree.nodes[holder].after
-    for edit fate in @fates[holder..after] {
-      if fate is :kept { fate = :unreached }
+    for part in @let_go(layout, tree, holder, edit link_counts) {
+      first = by_target.partition_point(other => tree.target_of(other) < part)
+      for other in by_target[first..] {
+        if tree.target_of(other) != part { break }
+        broken.push(other)
+      }
     }
 
     @fates[holder] = :removed
-
-    // The holder's parts are numbered in a row, so the links to them are in a row too.
-    first = by_target.partition_point(other => tree.target_of(other) < holder)
-    end = by_target.partition_point(other => tree.target_of(other) < after)
-    broken.extend(by_target[first..end])
   }
+}
+
+// Marks as unreached all that's in a holder, and each object that loses its last link that way.
+// Returns those parts. Leaving the objects to `reach` would take a round for each step of a chain.
+fn Plan.let_go(
+  edit self,
+  layout: Layout,
+  tree: Tree,
+  holder: NodeId,
+  edit link_counts: [u32],
+) -> List<NodeId> {
+  claim @restores_nothing(old self)
+
+  var lost = List<NodeId>(), pending: List<NodeId> = [holder]
+  while pending.pop() is some(top) {
+    var next = top
+    while next < tree.nodes[top].after {
+      id = next
+      next = if @fates[id] is :removed { tree.nodes[id].after } else { id + 1 }
+      if not @keeps(id) { continue }
+      @fates[id] = :unreached
+      lost.push(id)
+
+      object = @linked_object(layout, tree, id) else continue
+      link_counts[object] -= 1
+      if link_counts[object] == 0 and object != root { pending.push(object) }
+    }
+  }
+
+  lost
+}
+
+// Returns the object that a part keeps in the file, if it's a link that's still set.
+fn Plan.linked_object(self, layout: Layout, tree: Tree, id: NodeId) -> NodeId? {
+  node = tree.nodes[id]
+  if layout.forms[node.form] is not :link(_) or @clears(id) { return none }
+  @place_of(try node.target)
 }
 
 // Returns the innermost element or object that a part is in, which may be the part itself.
