@@ -1,6 +1,9 @@
+import random
+import ../tests/inventor { invent_tangle, tangle }
 import ./reader
 import ./samples { four_tasks, of_fields, schedule }
 import ./shape { Link, Shape }
+import ./tree { Node }
 
 // Whether a file with the same parts, in the same order, would pass as the result of a change.
 fn passes_for(layout: Layout, file: [u8], change: Change, rebuilt: [u8]) -> Bool {
@@ -26,4 +29,52 @@ test "nor does it if a link leads to a twin of its target, or wasn't cleared" {
   expect not passes_for(layout, file, :nothing, [3, 4, 4, 'x', 'x'])
   expect not passes_for(layout, file, :clear(3), file)
   expect passes_for(layout, file, :clear(3), [3, 4, 0, 'x', 'x'])
+}
+
+// A slow model of a removal. It mends one link at a time, and starts again after each.
+fn kept_without(layout: Layout, tree: Tree, part: NodeId) -> Set<NodeId>? {
+  var removed = Set.of([part])
+  while not removed.has(root) {
+    var kept = Set<NodeId>(), pending: List<NodeId> = [root]
+    while pending.pop() is some(id) {
+      if removed.has(id) or not kept.add(id) { continue }
+      pending.append(tree.children(id))
+      if layout.forms[tree.nodes[id].form] is :link(_) and tree.nodes[id].target is some(target) {
+        pending.push(target)
+      }
+    }
+
+    var holder = kept.keys().first_where(id => {
+      layout.forms[tree.nodes[id].form] is :link(link) | :reference(link)
+        and not link.is_optional
+        and not kept.has(tree.target_of(id))
+    }) else return kept
+
+    while holder != root
+        and layout.forms[tree.nodes[tree.nodes[holder].parent].form] is not (:array(_) | :link(_)) {
+      holder = tree.nodes[holder].parent
+    }
+
+    removed.add(holder)
+  }
+
+  none
+}
+
+test "a removal takes with it no more than it has to" (seed: Int) {
+  var rng = random.new(seed)
+  layout = Layout.new(tangle())
+  tree = reader.parse(layout, invent_tangle(edit rng))
+  ids = List.filled_by(tree.nodes.size, id => u32(id))
+  for id in ids[1..] {
+    Node { parent, index, .. } = tree.nodes[id]
+    change: Change = match layout.forms[tree.nodes[parent].form] {
+      :array(_) => :remove_elements(parent, index, index + 1)
+      :link(_) => :remove_object(id)
+      else => continue
+    }
+
+    kept = Plan.new(layout, tree, change).map(plan => Set.of(ids.filter(part => plan.keeps(part))))
+    expect kept == kept_without(layout, tree, id)
+  }
 }

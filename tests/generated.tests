@@ -1,10 +1,10 @@
 // Tries the package on made-up layouts and files, and judges it with the plain reader.
 
 import random { Rng }
-import shrink { Choice, Integer, Layout, Link, Record, Removal, Shape, TestLimit }
+import shrink { Integer, Layout, Record, Removal, TestLimit }
 import xxh
 import ./composer { compose_file, range_of }
-import ./inventor { invent_records, invent_table, mutate }
+import ./inventor { invent_records, invent_table, invent_tangle, mutate, tangle }
 import ./plain { read_plainly }
 import ./replay { Side, check_one_change, check_removals }
 
@@ -160,31 +160,6 @@ test "the same holds when objects are emptied, and so split or merge" (seed: Int
   }
 }
 
-// Made-up layouts seldom have all of these at once: nesting, sharing, cycles and references.
-fn tangle() -> List<Record> {
-  node = Link { integer: :byte, to: :record("Node"), is_optional: true }
-  required = Link { ..node, is_optional: false }
-  cases: List<(Int, Shape)> = [
-    (0, :opaque(0)),
-    (1, :link(required)),
-    (2, :reference(required)),
-    (3, :reference(node)),
-    (4, :link(Link { integer: :byte, to: :zero_terminated, alignment: 2 })),
-  ]
-
-  [
-    Record {
-      name: "Node",
-      fields: [
-        ("tag", :number(:byte)),
-        ("value", :choice(Choice { tag: "tag", cases, otherwise: :link(node) })),
-        ("count", :count_of("children", :byte)),
-        ("children", :array(:record("Node"))),
-      ],
-    },
-  ]
-}
-
 test "the same holds of a tangled graph" (seed: Int) {
   var rng = random.new(seed)
   original = invent_tangle(edit rng)
@@ -199,44 +174,6 @@ test "reducing a reduced file finds nothing more" (seed: Int) {
   once = shrink.reduce(original, layout, file => file == original or xxh.xxh64(file) % 4 == 0)
   twice = shrink.reduce(once.file, layout, file => file == original or xxh.xxh64(file) % 4 == 0)
   expect twice.file == once.file and twice.removals.is_empty()
-}
-
-// Writes some trees of nodes, and then points each link at one of them and each reference at a
-// node.
-fn invent_tangle(edit rng: Rng) -> List<u8> {
-  var file = List<u8>(), trees = List<u8>(), nodes = List<u8>()
-  for _ in 0..rng.between(1, 5) {
-    trees.push(u8(file.size))
-    add_node(edit rng, edit file, edit nodes, 0)
-  }
-
-  file.grow_to(file.size.round_up(2), 0)
-  name = u8(file.size)
-  file.extend("ab\0")
-
-  // A tree that no link leads to is a gap, so references are only set once that's known.
-  for node in nodes {
-    if file[node] is 1 | 5 { file[node + 1] = trees[rng.below(trees.size)] }
-    if file[node] is 4 { file[node + 1] = name }
-  }
-
-  parts = read_plainly(tangle(), file) else panic("a tangle is valid")
-  reached = parts.filter(part => part.kind is :record(_))
-  for node in nodes {
-    if file[node] is 2 | 3 { file[node + 1] = u8(reached[rng.below(reached.size)].start) }
-  }
-
-  file
-}
-
-fn add_node(edit rng: Rng, edit file: List<u8>, edit nodes: List<u8>, depth: Int) {
-  nodes.push(u8(file.size))
-  tag = u8(rng.below(6))
-  count = rng.below(4 - depth - Int(depth > 0))
-  file.push(tag)
-  if tag != 0 { file.push(0) }
-  file.push(u8(count))
-  for _ in 0..count { add_node(edit rng, edit file, edit nodes, depth + 1) }
 }
 
 test "the made-up layouts lead to every kind of removal" {

@@ -2,6 +2,7 @@
 
 import random { Rng }
 import shrink { Alignment, Base, Choice, Integer, Layout, Link, Record, Shape }
+import ./plain { read_plainly }
 
 const names: List<Text> = ["A", "B", "C"]
 
@@ -157,4 +158,67 @@ pub fn mutate(edit rng: Rng, edit file: List<u8>, at: Int?) {
       else => u8(rng.between(0, file.size))
     }
   }
+}
+
+// Made-up layouts seldom have all of these at once: nesting, sharing, cycles and references.
+pub fn tangle() -> List<Record> {
+  node = Link { integer: :byte, to: :record("Node"), is_optional: true }
+  required = Link { ..node, is_optional: false }
+  cases: List<(Int, Shape)> = [
+    (0, :opaque(0)),
+    (1, :link(required)),
+    (2, :reference(required)),
+    (3, :reference(node)),
+    (4, :link(Link { integer: :byte, to: :zero_terminated, alignment: 2 })),
+  ]
+
+  [
+    Record {
+      name: "Node",
+      fields: [
+        ("tag", :number(:byte)),
+        ("value", :choice(Choice { tag: "tag", cases, otherwise: :link(node) })),
+        ("count", :count_of("children", :byte)),
+        ("children", :array(:record("Node"))),
+      ],
+    },
+  ]
+}
+
+// Writes some trees of nodes, and then points each link at one of them and each reference at a
+// node.
+pub fn invent_tangle(edit rng: Rng) -> List<u8> {
+  var file = List<u8>(), trees = List<u8>(), nodes = List<u8>()
+  for _ in 0..rng.between(1, 5) {
+    trees.push(u8(file.size))
+    add_node(edit rng, edit file, edit nodes, 0)
+  }
+
+  file.grow_to(file.size.round_up(2), 0)
+  name = u8(file.size)
+  file.extend("ab\0")
+
+  // A tree that no link leads to is a gap, so references are only set once that's known.
+  for node in nodes {
+    if file[node] is 1 | 5 { file[node + 1] = trees[rng.below(trees.size)] }
+    if file[node] is 4 { file[node + 1] = name }
+  }
+
+  parts = read_plainly(tangle(), file) else panic("a tangle is valid")
+  reached = parts.filter(part => part.kind is :record(_))
+  for node in nodes {
+    if file[node] is 2 | 3 { file[node + 1] = u8(reached[rng.below(reached.size)].start) }
+  }
+
+  file
+}
+
+fn add_node(edit rng: Rng, edit file: List<u8>, edit nodes: List<u8>, depth: Int) {
+  nodes.push(u8(file.size))
+  tag = u8(rng.below(6))
+  count = rng.below(4 - depth - Int(depth > 0))
+  file.push(tag)
+  if tag != 0 { file.push(0) }
+  file.push(u8(count))
+  for _ in 0..count { add_node(edit rng, edit file, edit nodes, depth + 1) }
 }
