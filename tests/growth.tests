@@ -1,7 +1,7 @@
 // Tries the package on large, regular files, where a slip costs time or tests and not correctness.
 
 import random { Rng }
-import shrink { Layout, Link, Record, Shape }
+import shrink { Choice, Layout, Link, Record, Shape }
 
 // Where a cell's second link leads. Its first leads to the next cell.
 type Wiring = nowhere | itself | previous | two_back | two_on | head | halfway_back
@@ -108,4 +108,32 @@ test "a removal spreads in one pass, whatever it goes through" {
 
   file.append(words(List.filled_by(count, index => leaves + 4 * index) + List.filled(count, 7)))
   expect shrink.reduce(file, layout, candidate => candidate.load_le32(0) >= 3).file.size == 64
+}
+
+type Target = long_text | long_array | deep_array | deep_record
+
+test "a shared object is read once, whatever it is and however it's measured" {
+  target = each(Target.all)
+  is_counted = each(false, true) and target is not :deep_record
+  size = 200_000
+  nested = List.filled(size - 1, u8(1)) + [0]
+  flat = List.filled(size, u8(0))
+  nest = Shape.record("Nest")
+  (to, content, count) = match target {
+    :long_text => (Shape.text, flat, size)
+    :long_array => (Shape.array(nest), flat, size)
+    :deep_array => (Shape.array(nest), nested, 1)
+    :deep_record => (nest, nested, 1)
+  }
+
+  length: Shape = if is_counted { :count_of("to", :u32le) } else { :size_of("to", :u32le) }
+  rest = Choice { tag: "tag", cases: [(1, nest), (0, :opaque(0))] }
+  layout = Layout.new([
+    Record { name: "Table", fields: [("entries", :repeat(size, :record("Entry")))] },
+    Record { name: "Entry", fields: [("length", length), ("to", :link(link_to(to)))] },
+    Record { name: "Nest", fields: [("tag", :number(:byte)), ("rest", :choice(rest))] },
+  ])
+
+  entry = words([if is_counted { count } else { size }, 8 * size])
+  expect shrink.validate(entry.repeat(size) + content, layout) succeeds
 }
