@@ -171,7 +171,7 @@ fn Reader.object_here(edit self, form: FormId, link: NodeId, extent: Extent) -> 
   is_empty = extent.count == 0 or (extent.must_fill and extent.limit == start)
   if not is_empty {
     if @objects_by_start.get(start, form) is some(known) {
-      if not @has_extent(@tree.objects[known].top, extent) { fail @invalid(link, :overlap) }
+      if not @has_extent(@tree.objects[known], extent) { fail @invalid(link, :overlap) }
       return known
     }
 
@@ -181,6 +181,8 @@ fn Reader.object_here(edit self, form: FormId, link: NodeId, extent: Extent) -> 
   top = u32(@tree.nodes.size)
   @tree.objects.push(Object { top, alignment: 1 })
   @read_part(form, link, extent)
+  is_array = @layout.forms[form] is :array(_)
+  @tree.objects[position].count = if is_array { @tree.child_count(top) } else { @at - start }
 
   // Stopping here keeps a file of overlapping objects from being read over and over.
   @bytes_in_objects += @at - start
@@ -188,12 +190,9 @@ fn Reader.object_here(edit self, form: FormId, link: NodeId, extent: Extent) -> 
   position
 }
 
-fn Reader.has_extent(self, id: NodeId, extent: Extent) -> Bool {
-  node = @tree.nodes[id]
-  if extent.must_fill and node.end != extent.limit { return false }
-  count = extent.count else return true
-  is_array = @layout.forms[node.form] is :array(_)
-  count == if is_array { @tree.child_count(id) } else { node.end - node.start }
+fn Reader.has_extent(self, object: Object, extent: Extent) -> Bool {
+  if extent.must_fill and @tree.nodes[object.top].end != extent.limit { return false }
+  extent.count is none or extent.count == object.count
 }
 
 // Puts the objects in order, checks that they're apart, and notes what lies between them.

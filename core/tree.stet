@@ -24,6 +24,7 @@ pub data Node {
 pub data Object {
   top: NodeId,
   alignment: Alignment,
+  count: Size = 0,    // Its elements if it's an array, or else its bytes.
   gap: Gap = Gap {},  // What lies between it and the object before, unless that's only padding.
 }
 
