@@ -3,6 +3,7 @@
 import random { Rng }
 import shrink { Integer, Layout, Record, Removal, TestLimit }
 import xxh
+import ../core/neighbors { neighbors_of }
 import ./composer { compose_file, range_of }
 import ./inventor { invent_records, invent_table, invent_tangle, mutate, tangle }
 import ./plain { read_plainly }
@@ -57,6 +58,11 @@ fn reduce_at_random(
   }, max_tests)
 
   expect reduced.file == best and reduced.tests_run == seen.size
+  if not reduced.was_cut_short and best.size <= 500 {
+    expect neighbors_of(Layout.new(records), best)
+      .all(file => seen.has(file) or rank(file) >= rank(best))
+  }
+
   before = read_plainly(records, original) else panic("the original is valid")
   after = read_plainly(records, best) else panic("every candidate is valid")
   check_removals(
