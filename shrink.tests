@@ -51,6 +51,13 @@ test "the search stops at the user's limit, with the best file so far" {
   expect calls == 3 and reduced.tests_run == 3
 }
 
+test "a long run that's all needed doesn't keep the search busy between tests" {
+  // The problem is a buffer that overflows.
+  samples = of_fields([("samples", :array(:number(:u16le)))])
+  reduced = reduce(List.filled(200_000, u8(0)), samples, file => file.size > 65_536, max_tests: 500)
+  expect reduced.file.size == 65_538 and not reduced.was_cut_short
+}
+
 data Stopped {}
 
 test "a failure of the test itself ends the search" {
