@@ -137,3 +137,64 @@ test "a shared object is read once, whatever it is and however it's measured" {
   entry = words([if is_counted { count } else { size }, 8 * size])
   expect shrink.validate(entry.repeat(size) + content, layout) succeeds
 }
+
+// The ways in which a file can hold a row of items.
+type Row = bytes | text | gap | numbers | links | nesting | list
+
+fn Row.layout(self) -> Layout {
+  letter = Shape.link(link_to(:opaque(1)))
+  rest: Shape = if self is :list { :link(link_to(:record("Row"))) } else { :record("Row") }
+  fields: List<(Text, Shape)> = match self {
+    :bytes => [("items", :bytes)]
+    :text => [("items", :text)]
+    :gap => [("after", letter)]
+    :numbers => [("items", :array(:number(:u32le)))]
+    :links => [("count", :count_of("items", :u32le)), ("items", :array(letter))]
+    :nesting | :list => [
+      ("tag", :number(:byte)),
+      ("rest", :choice(Choice { tag: "tag", cases: [(0, :opaque(0))], otherwise: rest })),
+    ]
+  }
+
+  Layout.new([Record { name: "Row", fields }])
+}
+
+// An item is one of two letters.
+fn Row.file(self, items: [Bool]) -> List<u8> {
+  count = items.size
+  letters = items.map(item => if item { u8('b') } else { 'a' })
+  match self {
+    :bytes => letters
+    :text => items.map(item => if item { "€" } else { "é" }).join("").into_bytes()
+    :gap => words([4 + count]) + letters + ['.']
+    :numbers => words(letters.map(letter => Int(letter)))
+    :links => words([count] + List.filled_by(count, index => 4 + 4 * count + index)) + letters
+    :nesting => letters + [0]
+    :list =>
+      List.filled_by(count, index => [letters[index]] + words([5 * index + 5])).join([]) + [0]
+  }
+}
+
+// Rebuilding the file once for each item would pass the limit on a test's steps.
+test "a long row of equal items is only rebuilt a few times, whatever holds it" {
+  row = each(Row.all)
+  count = if row is :bytes | :text | :gap { 1_000_000 } else { 20_000 }
+  needed = row.file(List.filled(count, false))
+  original = row.file(List.filled(count + 100, false))
+  expect shrink.reduce(original, row.layout(), file => file.size >= needed.size).file == needed
+}
+
+test "an item that differs is tried, wherever it is among equal ones" {
+  row = each(Row.all)
+  count = each(1..24)
+  for first in 0..count {
+    for second in first..count {
+      items = List.filled_by(count, index => index == first or index == second)
+      var seen = Set<List<u8>>()
+      _ = shrink.reduce(row.file(items), row.layout(), file => seen.add(file) and seen.size == 1)
+      for index in 0..count {
+        expect seen.has(row.file(items[..index] + items[index + 1..]))
+      }
+    }
+  }
+}
