@@ -58,6 +58,27 @@ test "a long run that's all needed doesn't keep the search busy between tests" {
   expect reduced.file.size == 65_538 and not reduced.was_cut_short
 }
 
+test "an element is still tried when those around it all go together" {
+  // Task x needs itself, and the others need each other in a ring.
+  tasks: List<u8> = [6, 'a', 4, 0, 'b', 7, 0, 'c', 10, 0, 'd', 16, 0, 'x', 13, 0, 'e', 1, 0]
+  expect lines(reduce(tasks, schedule(), file => file.has('a'))) == ["removed Schedule.tasks[4]"]
+}
+
+test "a gap is still tried when padding undoes the cuts in those around it" {
+  link = Shape.link(Link { integer: :byte, to: :opaque(2), alignment: 2 })
+  layout = of_fields([("links", :repeat(3, link)), ("spare", :opaque(1))])
+  original = "\x0a\x0e\x18.\0\0\0\0\0\0AAxyBB\0\0\0\0\0\0\0\0CC".bytes
+  expect not reduce(original, layout, file => file.size == 26 and file.has('y')).file.has('x')
+}
+
+test "a promotion that was a repeat is tried once a change has made it different" {
+  rest = Choice { tag: "tag", cases: [('(', :record("File")), ('.', :opaque(0))] }
+  nest = of_fields([("tag", :number(:byte)), ("name", :zero_terminated), ("rest", :choice(rest))])
+  steps = ["(a\0(a\0(a\0(a\0(a\0.z\0", "(a\0(a\0(a\0(\0(a\0.z\0", "(a\0(a\0(a\0(\0.z\0"]
+  reduced = reduce(steps[0], nest, file => steps.any(step => step.bytes == file))
+  expect reduced.file == steps[2].bytes
+}
+
 data Stopped {}
 
 test "a failure of the test itself ends the search" {

@@ -47,7 +47,12 @@ fn form_at(layout: Layout, tree: Tree, id: NodeId) -> read Form? {
 // A part is `unreached` if it's inside one that was removed, or if no link leads to it any more.
 type Fate = unreached | kept | removed
 
-pub type Plan { pub readonly change: Change, fates: List<Fate>, is_cleared: List<Bool> }
+pub type Plan {
+  pub readonly change: Change,
+  pub readonly has_spread: Bool = false,  // Whether the change broke a link that had to be mended.
+  fates: List<Fate>,
+  is_cleared: List<Bool>,
+}
 
 spec fn Plan.has_fate(self, id: Int, fate: Fate) -> Bool { @fates.get(id) == fate }
 
@@ -118,6 +123,7 @@ pub fn Plan.new(layout: Layout, tree: Tree, change: Change) -> Plan? {
     links = try plan.reach(layout, tree)
     if links.all(link => plan.keeps(tree.target_of(link))) { return plan }
     plan.mend(layout, tree, links)
+    plan.has_spread = true
     if change is :promote(part, place) and not (plan.keeps(part) and plan.keeps(place)) { break }
     for edit fate in plan.fates {
       if fate is :kept { fate = :unreached }

@@ -1,6 +1,7 @@
 // Chooses the changes to try. It goes down from the root, taking the largest part first, since
 // what's removed early never has to be looked at and makes every later candidate cheaper.
 
+import xxh
 import ./judge { Judge }
 import ./layout { Layout }
 import ./plan { Change, Plan }
@@ -24,6 +25,9 @@ pub type Search {
   jobs: Heap<Job> = Heap(),
   focus: Focus = :gone,
   has_progressed: Bool = false,
+  last_hash: u64? = none,
+  is_repeating: Bool = false,           // Whether the last two candidates had the same hash.
+  futile_records: Set<NodeId> = Set(),  // Promoting one would give a file that's been turned down.
 }
 
 pub fn Search.new(layout: Layout, take judge: Judge, take tree: Tree) -> Search {
@@ -91,7 +95,10 @@ fn Search.reduce_link<E>(
 
   // In its own turn, it's only promoted over what holds that first link. This comes before
   // clearing, which would save no bytes and rule the promotion out.
-  if is_shared and not is_first and @promote_above(target, id, still_fails) { return }
+  if is_shared and not is_first and @promotion(target, id) is some(change) {
+    if @attempt(change, still_fails) { return }
+  }
+
   if is_optional { _ = @attempt(:clear(id), still_fails) }
 }
 
@@ -101,8 +108,11 @@ fn Search.promote_record<E>(edit self, still_fails: fn([u8]) -> Bool fails E) fa
   claim @judge.has_kept_rules_since(old @judge)
   claim before judge.run_test(file, _) { (old @judge).still_allows(file) }
 
-  while @focus is :part(id) and @promote_above(id, id, still_fails) {
+  while @focus is :part(id) and not @futile_records.has(id) {
     invariant @judge.has_kept_rules_since(old @judge)
+
+    change = @promotion(id, id) else return
+    if not @attempt(change, still_fails) { return @note_futile_records(id) }
 
     // Going one level at a time would take a test for each cell of a long list. So the stride
     // doubles until it overshoots, and then halves. Running out of records is overshooting too. If
@@ -116,17 +126,26 @@ fn Search.promote_record<E>(edit self, still_fails: fn([u8]) -> Bool fails E) fa
   }
 }
 
-// Tries a record in the place of the nearest one of its type that's above `below`.
-fn Search.promote_above<E>(
-  edit self,
-  part: NodeId,
-  below: NodeId,
-  still_fails: fn([u8]) -> Bool fails E,
-) -> Bool fails E {
+// Puts a record in the place of the nearest one of its type that's above `below`.
+fn Search.promotion(self, part: NodeId, below: NodeId) -> Change? {
   form = @tree.nodes[part].form
-  if part == root or @layout.forms[form] is not :record(_) { return false }
-  place = @tree.ancestor_with(form, below) else return false
-  place != part and @attempt(:promote(part, place), still_fails)
+  if part == root or @layout.forms[form] is not :record(_) { return none }
+  place = try @tree.ancestor_with(form, below)
+  if place == part { none } else { :promote(part, place) }
+}
+
+// Finds the records below one whose promotions would only repeat its own.
+fn Search.note_futile_records(edit self, record: NodeId) {
+  count = @count_repeats(levels => {
+    (part, depth) = if levels == 0 { (record, 0) } else { try @nested_record(record, levels) }
+    if depth == levels { @promotion(part, part) } else { none }
+  })
+
+  var id = record
+  for _ in 0..count {
+    (id, _) = @nested_record(id, 1) else panic("each repeat is a nested record")
+    @futile_records.add(id)
+  }
 }
 
 // Goes down through the heaviest children, and returns the record of the same type that's `levels`
@@ -158,8 +177,8 @@ fn Search.remove_items<E>(edit self, still_fails: fn([u8]) -> Bool fails E) fail
       // Each attempt keeps the rules, so any number of them in a row does.
       invariant @judge.has_kept_rules_since(old @judge)
 
-      to = min(from + stretch, @item_count())
-      if not @attempt(@removal(from, to), still_fails) { from = to }
+      to = @boundary(min(from + stretch, @item_count()))
+      if not @attempt(@removal(from, to), still_fails) { from = @end_of_repeats(from, to) }
     }
 
     stretch = if stretch == 1 { 0 } else { min(stretch, @item_count()).ceil_div(2) }
@@ -180,20 +199,52 @@ fn Search.item_count(self) -> Size {
 
 fn Search.removal(self, from: Size, to: Size) -> Change {
   :part(id) = @focus else return :cut_gaps(from, to)
-  node = @tree.nodes[id]
-  match @layout.forms[node.form] {
-    :array(_) => :remove_elements(id, from, to)
-    :text => {
-      text = @judge.best[node.start..node.end]
-      :cut(id, character_boundary(text, from), character_boundary(text, to))
-    }
-    else => :cut(id, from, to)
-  }
+  if @layout.forms[@tree.nodes[id].form] is :array(_) { return :remove_elements(id, from, to) }
+  :cut(id, @boundary(from), @boundary(to))
 }
 
-// Returns the first place from `at` on that isn't inside a character.
-fn character_boundary(text: [u8], at: Size) -> Size {
-  at + (text[at..].find_where(byte => byte & 0xc0 != 0x80) else text.size - at)
+// Returns the first place from `at` on that's between two items, and not inside a character.
+fn Search.boundary(self, at: Size) -> Size {
+  :part(id) = @focus else return at
+  node = @tree.nodes[id]
+  if @layout.forms[node.form] is not :text { return at }
+  rest = @judge.best[node.start + at..node.end]
+  at + (rest.find_where(byte => byte & 0xc0 != 0x80) else rest.size)
+}
+
+// Returns where to go on after a run of items, past any more whose removal gives the same file.
+fn Search.end_of_repeats(self, from: Size, to: Size) -> Size {
+  width = to - from
+  count = @count_repeats(index => {
+    // Padding can undo a cut in each of two gaps, which says nothing of the gaps between them.
+    limit = if @focus is :gaps { @tree.end_of_gap(from) } else { @item_count() }
+    end = to + index * width
+    if end <= limit { @removal(end - width, end) } else { none }
+  })
+
+  to + count * width
+}
+
+// Returns how many changes in a row, after the first, give the same file as it does. Each takes one
+// piece out of a sequence. If two give the same file, the pieces between them are all alike, so a
+// long run takes only a few rebuilds.
+fn Search.count_repeats(self, change_at: fn(Size) -> Change?) -> Size {
+  if not @is_repeating { return 0 }
+  first = @local_result(change_at(0)) else return 0
+  var end = 1
+  while @local_result(change_at(end)) == first { end *= 2 }
+
+  known = end / 2
+  known + (end - known - 1).partition_point(
+    index => @local_result(change_at(known + 1 + index)) == first
+  )
+}
+
+// Returns the file that a change gives, unless it spreads through links. Changes that do can give
+// the same file without being alike.
+fn Search.local_result(self, change: Change?) -> List<u8>? {
+  plan = try Plan.new(@layout, @tree, try change)
+  if plan.has_spread { none } else { writer.build(@layout, @judge.best, @tree, plan) }
 }
 
 // Returns whether the change was kept.
@@ -204,6 +255,8 @@ fn Search.attempt<E>(edit self, change: Change, still_fails: fn([u8]) -> Bool fa
 
   plan = Plan.new(@layout, @tree, change) else return false
   candidate = writer.build(@layout, @judge.best, @tree, plan) else return false
+  hash = xxh.xxh64(candidate)
+  @is_repeating = replace(edit @last_hash, hash) == hash
   tree = @judge.offer(@layout, candidate, still_fails) else return false
   @move_to(tree, plan)
   true
@@ -232,6 +285,7 @@ fn Search.move_to(edit self, take tree: Tree, plan: Plan) {
 
   @weights = tree.weights()
   @shared_objects = tree.shared_objects(@layout)
+  @futile_records.clear()
   @tree = tree
   @has_progressed = true
 }

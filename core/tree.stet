@@ -43,6 +43,18 @@ pub fn Tree.bytes_in_gaps(self) -> Size {
   @objects.sum(object => object.gap.size()) + @last_gap.size()
 }
 
+// Returns where the gap that has a byte ends. Both count through the gaps as if they were one
+// string.
+pub fn Tree.end_of_gap(self, at: Size) -> Size {
+  var end: Size = 0
+  for object in @objects {
+    end += object.gap.size()
+    if end > at { return end }
+  }
+
+  end + @last_gap.size()
+}
+
 pub fn Tree.is_object(self, id: NodeId) -> Bool {
   id == root or @nodes[@nodes[id].parent].after <= id
 }
