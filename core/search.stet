@@ -26,7 +26,7 @@ pub type Search {
   focus: Focus = :gone,
   has_progressed: Bool = false,
   last_hash: u64? = none,
-  is_repeating: Bool = false,           // Whether the last two candidates had the same hash.
+  is_repeating: Bool = false,           // Whether the last change may be in a run of repeats.
   futile_records: Set<NodeId> = Set(),  // Promoting one would give a file that's been turned down.
 }
 
@@ -253,10 +253,11 @@ fn Search.attempt<E>(edit self, change: Change, still_fails: fn([u8]) -> Bool fa
   claim @judge.has_kept_rules_since(old @judge)
   claim before judge.run_test(file, _) { (old @judge).still_allows(file) }
 
+  @is_repeating = false
   plan = Plan.new(@layout, @tree, change) else return false
   candidate = writer.build(@layout, @judge.best, @tree, plan) else return false
   hash = xxh.xxh64(candidate)
-  @is_repeating = replace(edit @last_hash, hash) == hash
+  @is_repeating = replace(edit @last_hash, hash) == hash and not plan.has_spread
   tree = @judge.offer(@layout, candidate, still_fails) else return false
   @move_to(tree, plan)
   true
