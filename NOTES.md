@@ -1,7 +1,10 @@
 # Notes
 
 ## Open questions
-- SPEC.md doesn't say what "simpler" means. Here, of two files of one length, the simpler has fewer bytes that aren't zero, or as many and sorts first.
+- SPEC.md doesn't say what "simpler" means. Here, of two files of one length, the simpler has fewer bytes that aren't zero, or as many and sorts first. That goes by bytes alone, so an element of zeros stays if padding would take its place and the smaller count would sort later, as 255 does after a little-endian 256. Should fewer elements count as simpler?
+- Should there be a limit on time, or on candidates built? `max_tests` only counts tests, so a ring of 10,000 required references takes 20 s for 2 tests, and the caller can't stop it.
+- Should an empty object whose offset is inside another object stay there? Every candidate moves it to that object's end. So if the bug needs that offset, as with a relative offset of 0, or the new one wouldn't fit, little or nothing is removed. If that offset is 0, making the link optional avoids it.
+- Should a long path be abbreviated, as in `next` 5,000 times? Each is written out, so a removal from every cell of a list of 8,000 takes 160 MB.
 - SPEC.md doesn't say what to do with a file that isn't valid under its layout. It's refused, with the offset and the reason, since no valid candidate could be built from it. That includes a file whose objects partly overlap, as in a string table that shares suffixes.
 - SPEC.md doesn't say what becomes of a required link to something that's removed. The array element or the object that holds the link is removed too, and if that would be the root, the change isn't tried.
 - SPEC.md doesn't say how to count bytes that the layout doesn't describe. Padding that's added after them can't be told from them, so the total has each one that's gone and isn't zero, plus however many fewer zeros there are.

@@ -78,7 +78,12 @@ Starting from the root and taking the largest part first, it removes runs of ele
 
 An object goes with its last link. When a link's target is removed, the link is cleared if it's optional. Otherwise the element or the object that holds it is removed too. What remains keeps its order.
 
-Each candidate takes time in proportion to the best file so far. test/large.stet reduces a 25 MB table of a million linked entries, of which two matter, in 92 tests and about 3 seconds. If most of a file matters, expect a few tests for each element or byte of it, and consider `max_tests`.
+A candidate usually takes time in proportion to the best file so far. test/large.stet reduces a 25 MB table of a million linked entries, of which two matter, in 92 tests and about 3 seconds. A long run of equal items takes only a few tests, even if it's all needed. Otherwise, if most of a file matters, expect a few tests for each element or byte of it, and consider `max_tests`. A graph whose links jump far back can take as many.
+
+`max_tests` limits tests, and not time. These can take time that grows with the square of the file, however few tests they run:
+- Many changes that can't be made, or that all spread to the same parts, as in a ring of required references.
+- A removal that spreads through a long chain of objects, if each is in a cycle of links.
+- Records that nest tens of thousands deep. The list of removals can grow that fast too, since each has its whole path.
 
 ## What's proved
 Of the calls to your test:
@@ -110,5 +115,6 @@ A failure of any of these would be a bug in this package, and would panic.
 ## What's only tested
 - That the reader accepts just the valid files, and that the rebuilt files are valid. Both are compared with a separate, plain reader on made-up layouts and files. Those have every kind of integer, alignments up to 256, and numbers at the edge of an integer of one or two bytes. No test's file reaches the edge of a wider one.
 - That the result is the original less exactly what the removals say, including the total of unused bytes, and that what was shared still is. The list is replayed against the original.
+- That a finished search has tried every smallest change, though it skips runs of changes that give the same file.
 - That a change leaves objects in their order and unused bytes between the same objects, and keeps the bytes of padding whose size is unchanged.
-- That the search finds a small file, in few tests.
+- That the search finds a small file, in few tests and little time.
