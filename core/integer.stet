@@ -51,21 +51,32 @@ pub fn Integer.load(self, file: [u8], at: Size) -> Int? {
   if @is_signed { Int.wrap(word) >> unused_bits } else { Int.of(word >> unused_bits) }
 }
 
-pub fn Integer.can_hold(self, value: Int) -> Bool {
+// Loads any value, since an index may reserve one that's too large for an Int.
+pub fn Integer.load_wide(self, file: [u8], at: Size) -> i128 {
+  require at + @size <= file.size
+
+  claim @is_at(file, at, result)
+
+  if @load(file, at) is some(value) { return value }
+  if @is_big_endian { file.load_be64(at) } else { file.load_le64(at) }
+}
+
+pub fn Integer.can_hold(self, value: i128) -> Bool {
   claim result == @has_in_range(value)
 
   if not @is_signed { return value >= 0 and value >> (8 * @size - 1) <= 1 }
   -1 <= value >> (8 * @size - 1) <= 0
 }
 
-pub fn Integer.store(self, edit file: [u8], at: Size, value: Int) {
+pub fn Integer.store(self, edit file: [u8], at: Size, value: i128) {
   require at + @size <= file.size, @can_hold(value)
 
   claim @is_at(file, at, value)
   claim file[..at] == (old file)[..at] and file[at + @size..] == (old file)[at + @size..]
 
+  word = u64.wrap(value)
   for index in 0..@size {
     place = if @is_big_endian { @size - 1 - index } else { index }
-    file[at + index] = u8.wrap(value >> (8 * place))
+    file[at + index] = u8.wrap(word >> (8 * place))
   }
 }
