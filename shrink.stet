@@ -17,6 +17,7 @@ pub type Record = shape.Record
 pub type Shape = shape.Shape
 pub type Choice = shape.Choice
 pub type Link = shape.Link
+pub type Index = shape.Index
 pub type Base = shape.Base
 pub type Integer = integer.Integer
 pub type Alignment = shape.Alignment

@@ -1,11 +1,12 @@
 // Checks a user's records, and compiles them into tables that are indexed by number.
 
 import ./integer { Integer }
-import ./shape { Alignment, Base, Choice, Link, Record, Shape }
+import ./shape { Alignment, Base, Choice, Index, Link, Record, Shape }
 
 pub type Layout {
   internal readonly forms: List<Form>,
   internal readonly records: List<CompiledRecord>,
+  internal readonly tables: List<TableField>,  // Each one that an index is into, once.
 }
 
 // A position in a layout's forms. Equal shapes get the same one.
@@ -30,6 +31,7 @@ pub type Form =
   | record(Size)
   | link(LinkForm)
   | reference(LinkForm)
+  | index(IndexForm)
 
 pub data LinkForm {
   integer: Integer,
@@ -38,6 +40,16 @@ pub data LinkForm {
   base: Base,
   alignment: Alignment,
 }
+
+pub data IndexForm {
+  integer: Integer,
+  into: TableField,
+  first: i128,
+  reserved: Set<i128>,
+  clear: i128?,
+}
+
+pub data TableField { record: FormId, field: Size }
 
 pub data CompiledRecord { name: Text, fields: List<Field> }
 
@@ -71,6 +83,9 @@ pub table Reason    | message: Str {
   empty_element     | "an array's element has to take at least one byte"
   no_room_for_links | "it runs to the end of the file, which leaves no room for linked objects"
   starts_with_self  | "the record starts with itself"
+  not_a_table       | "an index's table has to be a field that's an array, or a link to one"
+  does_not_fit      | "an index's first, reserved and clear values have to fit its integer"
+  clear_is_reserved | "an index's clear value can't also be reserved"
 }
 
 BadLayout is Shown {
@@ -80,7 +95,7 @@ BadLayout is Shown {
 pub fn Layout.new(records: [Record]) -> Layout fails BadLayout {
   if records.is_empty() { fail BadLayout { place: "its start", reason: :no_records } }
 
-  var compiler = Compiler { forms: [], record_names: Set() }
+  var compiler = Compiler { records, forms: [], record_names: Set() }
   for index, record in records {
     if not compiler.record_names.add(record.name) {
       fail BadLayout { place: record.name, reason: :repeated_name }
@@ -90,7 +105,7 @@ pub fn Layout.new(records: [Record]) -> Layout fails BadLayout {
   }
 
   compiled = records.map(record => compiler.compile_record(record))
-  layout = Layout { forms: compiler.forms, records: compiled }
+  layout = Layout { forms: compiler.forms, records: compiled, tables: compiler.tables }
   layout.check_extents()
   layout
 }
@@ -104,7 +119,12 @@ pub fn Field.forms(self) -> List<FormId> {
 pub fn Field.has_length(self) -> Bool { @count_field is not none or @size_field is not none }
 
 // A record's position in `record_names` is also its FormId.
-type Compiler { forms: List<Form>, record_names: Set<Text> }
+type Compiler {
+  records: [Record],
+  forms: List<Form>,
+  record_names: Set<Text>,
+  tables: List<TableField> = [],
+}
 
 fn Compiler.compile_record(edit self, record: Record) -> CompiledRecord {
   var fields = record.fields.map(((name, _)) => Field { name })
@@ -178,9 +198,8 @@ fn Compiler.compile_shape(edit self, shape: Shape, place: Str) -> FormId {
     :zero_terminated => :zero_terminated
     :array(element) => :array(@compile_shape(element, place))
     :repeat(count, element) => :repeat(count, @compile_shape(element, place))
-    :record(name) => {
-      :record(@record_names.position(name) else fail BadLayout { place, reason: :unknown_record })
-    }
+    :record(name) => :record(@record_named(name, place))
+    :index(index) => :index(@compile_index(index, place))
     :link(link) | :reference(link) => {
       Link { integer, is_optional, base, alignment, .. } = link
       to = @compile_shape(link.to, place)
@@ -195,6 +214,32 @@ fn Compiler.compile_shape(edit self, shape: Shape, place: Str) -> FormId {
   }
 
   @id_of(form)
+}
+
+fn Compiler.record_named(self, name: Str, place: Str) -> Size {
+  @record_names.position(name) else fail BadLayout { place, reason: :unknown_record }
+}
+
+fn Compiler.compile_index(edit self, index: Index, place: Str) -> IndexForm {
+  Index { integer, first, reserved, clear, .. } = index
+  record = @record_named(index.into.0, place)
+  field = @records[record].fields.find_where(((name, shape)) => {
+    name == index.into.1 and shape is :array(_) | :link(Link { to: :array(_), .. })
+  }) else fail BadLayout { place, reason: :not_a_table }
+
+  var numbers = reserved + [first]
+  if clear is some(value) {
+    if reserved.has(value) { fail BadLayout { place, reason: :clear_is_reserved } }
+    numbers.push(value)
+  }
+
+  if not numbers.all(number => integer.can_hold(number)) {
+    fail BadLayout { place, reason: :does_not_fit }
+  }
+
+  into = TableField { record: u32(record), field }
+  @tables.push_unique(into)
+  IndexForm { integer, into, first, reserved: Set.of(reserved), clear }
 }
 
 fn Compiler.id_of(edit self, form: Form) -> FormId {
@@ -279,7 +324,8 @@ fn Layout.may_be_empty(self, form: FormId, depth: Size) -> Bool {
     :plain(size) => size == 0
     :magic(expected) => expected.is_empty()
     :padding(_) | :bytes | :text | :array(_) => true
-    :count(_) | :size(_, _) | :file_size(_) | :zero_terminated | :link(_) | :reference(_) => false
+    :count(_) | :size(_, _) | :file_size(_) | :zero_terminated => false
+    :link(_) | :reference(_) | :index(_) => false
     :repeat(count, element) => count == 0 or @may_be_empty(element, depth)
     :record(index) => {
       record = @records[index]

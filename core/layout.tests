@@ -89,3 +89,65 @@ test "a failure names the field" {
 
   expect false
 }
+
+const into_items = Index { integer: :byte, into: ("R", "items") }
+
+fn index_problem(take items: Shape, take index: Index) -> Reason? {
+  problem([
+    ("tag", :number(:byte)),
+    ("pick", :index(index)),
+    ("size", :size_of("items", :byte)),
+    ("items", items),
+  ])
+}
+
+test "an index's table is an array, or a link to one" {
+  items = Shape.array(:opaque(1))
+  expect index_problem(each(items, link_to(items)), into_items) is none
+  expect index_problem(items, Index { ..into_items, into: ("S", "items") }) == :unknown_record
+  expect index_problem(items, Index { ..into_items, into: ("R", "other") }) == :not_a_table
+  for other in [
+    Shape.bytes,
+    link_to(:text),
+    link_to(link_to(items)),
+    :repeat(2, :opaque(1)),
+    choose([(0, items)]),
+  ] {
+    expect index_problem(other, into_items) == :not_a_table
+  }
+}
+
+test "an index's numbers fit its integer, and its clear value isn't reserved" {
+  items = Shape.array(:opaque(1))
+  (integer, value, reason) = each(
+    (Integer.byte, i128(256), some(Reason.does_not_fit)),
+    (:byte, 255, none),
+    (:byte, -1, :does_not_fit),
+    (:signed_byte, -128, none),
+    (:signed_byte, 128, :does_not_fit),
+    (:u64le, 0xffff_ffff_ffff_ffff, none),
+    (:u64le, 0x1_0000_0000_0000_0000, :does_not_fit),
+  )
+
+  index = Index { ..into_items, integer }
+  expect index_problem(items, Index { ..index, first: value }) == reason
+  expect index_problem(items, Index { ..index, reserved: [1, value] }) == reason
+  expect index_problem(items, Index { ..index, clear: value }) == reason
+  expect index_problem(items, Index { ..index, reserved: [1, 2], clear: 2 }) == :clear_is_reserved
+}
+
+test "a bad index is named by its own field, and not its table's" {
+  points = Index { integer: :byte, into: ("Mesh", "points") }
+  to = each(Index { ..points, into: ("Mesh", "count") }, Index { ..points, clear: 256 })
+  expect Layout.new([
+    Record {
+      name: "Mesh",
+      fields: [
+        ("count", :count_of("points", :byte)),
+        ("points", :array(:opaque(1))),
+        ("edges", :array(:record("Edge"))),
+      ],
+    },
+    Record { name: "Edge", fields: [("from", :index(points)), ("to", :index(to))] },
+  ]) fails BadLayout { place: "Edge.to", .. }
+}

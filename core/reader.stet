@@ -285,6 +285,7 @@ fn Reader.begin(edit self, form: FormId, parent: NodeId, index: u32, extent: Ext
       @references.push((id, link))
       link.integer.size
     }
+    :index(form_of_index) => form_of_index.integer.size
     :bytes | :text => extent.count else rest.size
     :zero_terminated => rest.find_or_end(0) + 1
   }

@@ -26,6 +26,7 @@ pub type Shape =
   | choice(Choice)
   | link(Link)       // The offset of an object that's stored on its own.
   | reference(Link)  // The offset of a record that's stored elsewhere, as in an array.
+  | index(Index)     // The position of an element in a table.
 
 // A field whose shape depends on `tag`, which is an earlier number in the same record.
 pub data Choice { tag: Text, cases: List<(Int, Shape)>, otherwise: Shape? = none }
@@ -46,3 +47,13 @@ pub type Base =
   | file
   | holder  // The record that it's in. In a linked array of links, it's that array.
   | itself
+
+// `into` is the table: a record's name, and one of its fields that's an array or a link to one. The
+// nearest such record that holds the index is meant. An index doesn't keep its element in the file.
+pub data Index {
+  integer: Integer,
+  into: (Text, Text),
+  first: i128 = 0,            // The number of the first element.
+  reserved: List<i128> = [],  // These name no element, and are never changed.
+  clear: i128? = none,        // An index that has a value for "no element" is optional.
+}

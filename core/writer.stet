@@ -100,7 +100,7 @@ fn Writer.enter(edit self, id: NodeId) {
 
   match @layout.forms[node.form] {
     :record(_) | :array(_) | :repeat(_, _) => {}
-    :plain(_) | :magic(_) => @output.keep(node.start, node.end)
+    :plain(_) | :magic(_) | :index(_) => @output.keep(node.start, node.end)
     :file_size(_) => {
       @output.keep(node.start, node.end)
       @fixups.push(id)

@@ -127,6 +127,7 @@ fn Composer.write(edit self, shape: Shape, holder: Label?) -> Written fails Gave
       _ = @add_number(Number { integer })
     }
     :file_size(integer) => _ = @add_number(Number { integer, to: file_end })
+    :index(index) => _ = @add_number(Number { integer: index.integer })
     :opaque(size) => @pieces.push(:bytes(@rng.bytes(size)))
     :magic(expected) => @pieces.push(:bytes(expected))
     :padding(alignment) => @pieces.push(:padding(alignment, if @rng.chance(0.5) { '_' } else { 0 }))

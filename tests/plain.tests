@@ -176,6 +176,7 @@ fn Plain.read(
       insist(@number(integer, start) == @file.size)
       start + integer.size
     }
+    :index(index) => start + index.integer.size
     :opaque(size) => start + size
     :magic(expected) => {
       insist(@file[start..].starts_with(expected))
