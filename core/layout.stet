@@ -116,6 +116,9 @@ pub fn Field.forms(self) -> List<FormId> {
   forms
 }
 
+// Whether an index with this value names no element.
+pub fn IndexForm.is_special(self, value: i128) -> Bool { value == @clear or @reserved.has(value) }
+
 pub fn Field.has_length(self) -> Bool { @count_field is not none or @size_field is not none }
 
 // A record's position in `record_names` is also its FormId.

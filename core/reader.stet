@@ -1,23 +1,27 @@
 // Reads a file into a tree. This is what "valid under the layout" means.
 
 import ./integer { Integer }
-import ./layout { Field, FormId, Layout, LinkForm, root_form }
+import ./layout { Field, FormId, IndexForm, Layout, LinkForm, root_form }
 import ./start_index { StartIndex }
+import ./tables { Table }
 import ./tree { Gap, Node, NodeId, Object, Tree, root }
 
 // `path` names the part that's wrong, and `offset` is where that part starts.
 pub data BadFile { path: Text, offset: Size, flaw: Flaw }
 
-pub table Flaw | message: Str {
-  truncated    | "it runs past the end of the file, or of the sized part that it's in"
-  wrong_magic  | "it doesn't have the expected bytes"
-  bad_length   | "it isn't a possible count or size"
-  wrong_size   | "it doesn't take as many bytes as its size says"
-  unknown_tag  | "the layout has no case for this tag"
-  dangling     | "it doesn't point to a part of the file"
-  misaligned   | "its target isn't aligned"
-  overlap      | "it overlaps another object, and isn't the same one"
-  not_utf8     | "it isn't UTF-8"
+pub table Flaw    | message: Str {
+  truncated       | "it runs past the end of the file, or of the sized part that it's in"
+  wrong_magic     | "it doesn't have the expected bytes"
+  bad_length      | "it isn't a possible count or size"
+  wrong_size      | "it doesn't take as many bytes as its size says"
+  unknown_tag     | "the layout has no case for this tag"
+  dangling        | "it doesn't point to a part of the file"
+  misaligned      | "its target isn't aligned"
+  overlap         | "it overlaps another object, and isn't the same one"
+  not_utf8        | "it isn't UTF-8"
+  no_table        | "no record that holds it has its table"
+  several_tables  | "it's shared by links that lead back to different tables"
+  no_such_element | "its table has no such element"
 }
 
 BadFile is Shown {
@@ -72,6 +76,7 @@ pub fn parse(layout: Layout, file: [u8]) -> Tree fails BadFile {
 
   reader.find_gaps()
   reader.resolve_references()
+  reader.resolve_indexes()
   take reader.tree
 }
 
@@ -119,7 +124,7 @@ spec fn Reader.has_grown_from(self, before: Reader) -> Bool {
     }
 }
 
-// This comes last, since a reference may be to a record anywhere.
+// This comes after the links, since a reference may be to a record anywhere.
 fn Reader.resolve_references(edit self) {
   claim if succeeds { @references_resolved == @references.size }
 
@@ -137,6 +142,29 @@ fn Reader.resolve_references(edit self) {
     }
 
     @references_resolved += 1
+  }
+}
+
+// Gives each index its element, unless it's clear or reserved.
+fn Reader.resolve_indexes(edit self) {
+  if @layout.tables.is_empty() { return }
+  var elements = Map<NodeId, List<NodeId>>()
+  for id, found in tables.find(@layout, @tree, part => part) {
+    :index(index) = @layout.forms[@tree.nodes[id].form] else continue
+    value = index.integer.load_wide(@file, @tree.nodes[id].start)
+    if index.is_special(value) { continue }
+    array = match found {
+      :array(array) => array
+      :empty => fail @invalid(u32(id), :no_such_element)
+      :missing => fail @invalid(u32(id), :no_table)
+      :several => fail @invalid(u32(id), :several_tables)
+      :unknown => panic("every part is reached from the root")
+    }
+
+    listed = elements.get_or_insert_by(array, () => @tree.children(array))
+    position = value - index.first
+    if not 0 <= position < listed.size { fail @invalid(u32(id), :no_such_element) }
+    @tree.nodes[id].target = listed[Int(position)]
   }
 }
 

@@ -1,8 +1,8 @@
 import ./samples {
   ann_bo_cy, catalog, chain, chunks, four_tasks, nested_chunks, of_fields, roster, schedule,
-  three_items,
+  three_items, blocks, counted, index_into, mesh, parts, three_edges, two_blocks, two_parts, views,
 }
-import ./shape { Choice, Link, Record }
+import ./shape { Choice, Index, Link, Record, Shape }
 
 // Lists each string in a file, with its path.
 fn strings(layout: Layout, file: [u8]) -> List<Text> {
@@ -160,4 +160,86 @@ test "a reference has to point to the start of a record of its type" {
     flaw: :dangling,
     ..,
   }
+}
+
+// Lists the first byte of the element that each index names.
+fn named(layout: Layout, file: [u8]) -> List<u8> {
+  found = parse(layout, file)
+  found.nodes
+    .filter(node => layout.forms[node.form] is :index(_))
+    .filter_map(node => file[found.nodes[try node.target].start])
+}
+
+test "an index has to name an element of its table" {
+  expect named(mesh(), three_edges) == [0xaa, 0xbb, 0xbb, 0xdd, 0xcc, 0xdd]
+  expect parse(mesh(), [2, 0xaa, 0xbb, 1, 0, 2]) fails BadFile {
+    path: "Mesh.edges[0].to",
+    offset: 5,
+    flaw: :no_such_element,
+  }
+}
+
+test "reserved and clear values win over positions, and the table may come later" {
+  index = Index {
+    ..index_into("File", "items"),
+    integer: :signed_byte,
+    first: -1,
+    reserved: [0, 9],
+    clear: 1,
+  }
+
+  layout = of_fields([("picks", Shape.repeat(5, :index(index)))] + counted("items"))
+  file: List<u8> = [0xff, 0, 1, 2, 9, 4, 'a', 'b', 'c', 'd']
+  expect named(layout, file) == ['a', 'd']
+  expect parse(layout, with_byte(file, 0, each(0xfe, 3))) fails BadFile {
+    offset: 0,
+    flaw: :no_such_element,
+    ..,
+  }
+}
+
+test "an index's table is in the nearest record that holds it, even through a link" {
+  expect named(blocks(), two_blocks) == [0xbb, 0xdd]
+  expect named(parts(), two_parts) == [0xbb, 0xcc]
+}
+
+test "a shared index has to lead back to one table" {
+  expect parse(parts(), with_byte(two_parts, 9, 10)) fails BadFile {
+    path: "File.parts[0].pick.point",
+    offset: 10,
+    flaw: :several_tables,
+  }
+
+  expect named(views(), [2, 7, 6, 2, 7, 6, 1, 'a', 'b']) == ['b']
+  expect parse(views(), [1, 7, 6, 1, 8, 6, 0, 'a', 'a']) fails BadFile { flaw: :several_tables, .. }
+  expect parse(views(), [1, 7, 6, 1, 8, 6, 0xff, 'a', 'a']) succeeds
+}
+
+test "a table behind a clear link is empty, whatever its count says" {
+  expect parse(views(), [1, 0, 6, 0, 0, 0, 0]) fails BadFile {
+    offset: 6,
+    flaw: :no_such_element,
+    ..,
+  }
+
+  expect parse(views(), [1, 0, 6, 0, 0, 0, 0xff]) succeeds
+}
+
+test "a reference doesn't give its target a table, and nor does a link back to the root" {
+  link = Link { integer: :byte, to: :record("File") }
+  back = each(Shape.reference(link), :link(link))
+  layout = Layout.new([
+    Record {
+      name: "File",
+      fields: [
+        ("pick", :index(Index { ..index_into("Pool", "items"), reserved: [9] })),
+        ("pool", :record("Pool")),
+      ],
+    },
+    Record { name: "Pool", fields: counted("items") + [("back", back)] },
+  ])
+
+  flaw: Flaw = if back is :link(_) { :several_tables } else { :no_table }
+  expect parse(layout, [0, 1, 'a', 0]) fails BadFile { path: "File.pick", offset: 0, flaw }
+  expect parse(layout, [9, 1, 'a', 0]) succeeds
 }

@@ -1,7 +1,7 @@
 // Layouts and files that several modules' tests share.
 
 import ./layout { Layout }
-import ./shape { Choice, Link, Record, Shape }
+import ./shape { Choice, Index, Link, Record, Shape }
 import ./tree { NodeId, Tree }
 
 pub fn of_fields(take fields: List<(Text, Shape)>) -> Layout {
@@ -104,3 +104,73 @@ pub fn schedule() -> Layout {
 
 // Task c needs b, which needs a. Task d needs itself, and mentions b.
 pub const four_tasks: [u8] = [4, 'a', 1, 0, 'b', 1, 0, 'c', 4, 0, 'd', 10, 4]
+
+pub fn index_into(record: Str, field: Str) -> Index {
+  Index { integer: :byte, into: (record, field) }
+}
+
+// A count, and that many items of one byte.
+pub fn counted(name: Str) -> List<(Text, Shape)> {
+  [("{name}_count", :count_of(name, :byte)), (name, :array(:opaque(1)))]
+}
+
+// Each edge requires two points.
+pub fn mesh() -> Layout {
+  point = Shape.index(index_into("Mesh", "points"))
+  Layout.new([
+    Record {
+      name: "Mesh",
+      fields: counted("points")
+        + [("count", :count_of("edges", :byte)), ("edges", :array(:record("Edge")))],
+    },
+    Record { name: "Edge", fields: [("from", point), ("to", point)] },
+  ])
+}
+
+pub const three_edges: [u8] = [4, 0xaa, 0xbb, 0xcc, 0xdd, 3, 0, 1, 1, 3, 2, 3]
+
+// Two parts, each with its own points and a link to a pick, which names one of them.
+pub fn parts() -> Layout {
+  part = Shape.link(Link { integer: :byte, to: :record("Part") })
+  pick = Shape.link(Link { integer: :byte, to: :record("Pick") })
+  Layout.new([
+    Record { name: "File", fields: [("parts", :repeat(2, part))] },
+    Record { name: "Part", fields: counted("points") + [("pick", pick)] },
+    Record { name: "Pick", fields: [("point", :index(index_into("Part", "points")))] },
+  ])
+}
+
+pub const two_parts: [u8] = [2, 6, 2, 0xaa, 0xbb, 10, 2, 0xcc, 0xdd, 11, 1, 0]
+
+// A block uses one of its own constants, and has more blocks in it.
+pub fn blocks() -> Layout {
+  Layout.new([
+    Record {
+      name: "Block",
+      fields: counted("constants") + [
+        ("use", :index(index_into("Block", "constants"))),
+        ("count", :count_of("blocks", :byte)),
+        ("blocks", :array(:record("Block"))),
+      ],
+    },
+  ])
+}
+
+pub const two_blocks: [u8] = [2, 0xaa, 0xbb, 1, 1, 2, 0xcc, 0xdd, 1, 0]
+
+// Two views, each with optional links to its items and to an index into them. Either may be shared.
+pub fn views() -> Layout {
+  items = Link { integer: :byte, to: :array(:opaque(1)), is_optional: true }
+  pick = Link { ..items, to: :index(Index { ..index_into("View", "items"), clear: 0xff }) }
+  Layout.new([
+    Record { name: "File", fields: [("views", :repeat(2, :record("View")))] },
+    Record {
+      name: "View",
+      fields: [
+        ("count", :count_of("items", :byte)),
+        ("items", :link(items)),
+        ("pick", :link(pick)),
+      ],
+    },
+  ])
+}

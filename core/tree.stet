@@ -15,7 +15,7 @@ pub data Node {
   parent: NodeId,  // An object's parent is the first link to it, and the root is its own.
   index: u32,      // Which of its parent's fields or elements it is.
   after: NodeId,
-  target: NodeId? = none,  // What a link or a reference points to, or a length measures.
+  target: NodeId? = none,  // What a link, a reference or an index leads to, or a length measures.
   start: Size,
   end: Size,
 }
