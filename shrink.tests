@@ -1,6 +1,6 @@
 import ./core/samples {
   ann_bo_cy, catalog, chain, chunks, four_tasks, nested_chunks, of_fields, roster, schedule,
-  three_items,
+  three_items, blocks, counted, index_into, mesh, parts, three_edges, two_blocks, two_parts, views,
 }
 
 test "the elements and characters that don't matter are removed" {
@@ -298,4 +298,125 @@ test "each record that a link has lost is listed as replaced" {
     "replaced Lists.first with Lists.second.next",
     "replaced Lists.second with Lists.second.next",
   ]
+}
+
+// Lists the points at the ends of each of a mesh's edges.
+fn edges_of(file: [u8]) -> List<(u8, u8)> {
+  file[2 + file[0]..].chunks(2).map(edge => (file[1 + edge[0]], file[1 + edge[1]]))
+}
+
+test "indexes are renumbered, so that each names the same element" {
+  reduced = reduce(three_edges, mesh(), file => {
+    expect edges_of(file).all(edge => edges_of(three_edges).has(edge))
+    edges_of(file).has((0xbb, 0xdd))
+  })
+
+  expect reduced.file == [2, 0xbb, 0xdd, 1, 0, 1]
+  expect lines(reduced) == [
+    "removed Mesh.points[0]",
+    "removed Mesh.points[2]",
+    "removed Mesh.edges[0]",
+    "removed Mesh.edges[2]",
+  ]
+}
+
+test "an element takes with it, in one change, each element whose index requires it" {
+  smaller: List<u8> = [3, 0xaa, 0xbb, 0xcc, 1, 0, 1]
+  reduced = reduce(three_edges, mesh(), file => file == three_edges or file == smaller)
+  expect reduced.file == smaller
+  expect lines(reduced) == ["removed Mesh.points[3]", "removed Mesh.edges[1] to [2]"]
+}
+
+test "an optional index is cleared when its element goes, and a reserved one is left alone" {
+  index = Index { ..index_into("File", "items"), first: 1, clear: 0, reserved: [0xff] }
+  layout = of_fields(counted("items") + [("picks", :repeat(3, :index(index)))])
+  reduced = reduce([3, 0xaa, 0xbb, 0xcc, 1, 3, 0xff], layout, file => {
+    second = file[file[0] + 2]
+    second != 0 and file[second] == 0xcc
+  })
+
+  expect reduced.file == [1, 0xcc, 0, 1, 0xff]
+  expect reduced.removals == [
+    Removal { path: "File.items", offset: 1, what: :elements(0, 2) },
+    Removal { path: "File.picks[0]", offset: 4, what: :link },
+  ]
+}
+
+test "an index is never renumbered to its clear value, or to a reserved one" {
+  plain = index_into("File", "items")
+  index = each(Index { ..plain, clear: 0 }, Index { ..plain, reserved: [0] })
+  layout = of_fields(counted("items") + [("pick", :index(index))])
+  reduced = reduce([3, 0xaa, 0xbb, 0xcc, 2], layout, file => {
+    expect file != [1, 0xcc, 0]
+    pick = file[file[0] + 1]
+    pick != 0 and file[1 + pick] == 0xcc
+  })
+
+  expect reduced.file == [2, 0xaa, 0xcc, 1] or reduced.file == [2, 0xbb, 0xcc, 1]
+}
+
+test "an index of 64 bits may use its greatest values" {
+  greatest: i128 = 0xffff_ffff_ffff_ffff
+  index = Index {
+    integer: :u64be,
+    into: ("File", "items"),
+    first: greatest - 3,
+    reserved: [greatest - 1],
+    clear: greatest,
+  }
+
+  layout = of_fields(counted("items") + [("picks", :repeat(3, :index(index)))])
+  high = List.filled(7, u8(0xff))
+  original = concat([[2, 'a', 'b'], high, [0xfc], high, [0xfd], high, [0xfe]])
+  expect reduce(original, layout, file => file.has('b')).file
+    == concat([[1, 'b'], high, [0xff], high, [0xfc], high, [0xfe]])
+}
+
+test "each index follows its own table, and a removal that would reach the root isn't tried" {
+  expect reduce(two_parts, parts(), _ => true).file == [2, 5, 1, 0xbb, 8, 1, 0xcc, 9, 0, 0]
+}
+
+test "a promoted record takes its table with it" {
+  reduced = reduce(two_blocks, blocks(), file => {
+    var at = 0, is_used = false
+    while at < file.size {
+      is_used = is_used or file[at + 1 + file[at + 1 + file[at]]] == 0xdd
+      at += file[at] + 3
+    }
+
+    is_used
+  })
+
+  expect reduced.file == [1, 0xdd, 0, 0]
+}
+
+test "an index names the record that has replaced its element" {
+  layout = Layout.new([
+    Record {
+      name: "File",
+      fields: [("pick", :index(index_into("File", "nodes"))), ("nodes", :array(:record("Node")))],
+    },
+    Record {
+      name: "Node",
+      fields: [
+        ("letter", :opaque(1)),
+        ("count", :count_of("inner", :byte)),
+        ("inner", :array(:record("Node"))),
+      ],
+    },
+  ])
+
+  reduced = reduce([1, 'a', 0, 'b', 1, 'c', 0], layout, file => file.has('a') and file.has('c'))
+  expect reduced.file == [1, 'a', 0, 'c', 0]
+  expect lines(reduced) == ["replaced File.nodes[1] with File.nodes[1].inner[0]"]
+}
+
+test "an index is cleared when its whole table goes" {
+  reduced = reduce(
+    [2, 7, 6, 0, 0, 0, 1, 'a', 'b'],
+    views(),
+    file => file[2] != 0 and (file[0] == 2 or file[1] == 0),
+  )
+  expect reduced.file == [0, 0, 6, 0, 0, 0, 0xff]
+  expect reduced.removals.map(removal => (removal.offset, removal.what)) == [(1, :link), (6, :link)]
 }

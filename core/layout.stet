@@ -116,6 +116,17 @@ pub fn Field.forms(self) -> List<FormId> {
   forms
 }
 
+// Whether a part of this form is a link, a reference or an index.
+pub fn Form.is_pointer(self) -> Bool { self is :link(_) | :reference(_) | :index(_) }
+
+pub fn Form.can_be_cleared(self) -> Bool {
+  match self {
+    :link(link) | :reference(link) => link.is_optional
+    :index(index) => index.clear is not none
+    else => false
+  }
+}
+
 // Whether an index with this value names no element.
 pub fn IndexForm.is_special(self, value: i128) -> Bool { value == @clear or @reserved.has(value) }
 

@@ -1,5 +1,6 @@
 // Works out what's left of a tree after a change. The tree itself is never edited, so a change that
-// isn't kept needs no undoing.
+// isn't kept needs no undoing. References and indexes are mended as links are, and count as links
+// here, though they don't keep their targets in the file.
 
 import ./layout { Form, Layout }
 import ./tree { NodeId, Tree, root }
@@ -26,8 +27,7 @@ fn Change.applies_to(self, layout: Layout, tree: Tree) -> Bool {
       size = tree.nodes[string].end - tree.nodes[string].start - Int(form is :zero_terminated)
       form is :bytes | :text | :zero_terminated and from <= to <= size
     }
-    :clear(id) =>
-      form_at(layout, tree, id) is some(:link(link) | :reference(link)) and link.is_optional
+    :clear(id) => form_at(layout, tree, id) is some(form) and form.can_be_cleared()
     :remove_object(top) => top < tree.nodes.size and tree.is_object(top)
     :promote(part, place) => {
       form = form_at(layout, tree, part)
@@ -56,18 +56,19 @@ pub type Plan {
 
 spec fn Plan.has_fate(self, id: Int, fate: Fate) -> Bool { @fates.get(id) == fate }
 
-// Whether a part remains, and is a link or a reference that's still set.
+// Whether a part remains, and is a link, a reference or an index that's still set.
 spec fn Plan.keeps_link(self, layout: Layout, tree: Tree, id: Int) -> Bool {
   @has_fate(id, :kept)
     and @is_cleared.get(id) != true
-    and tree.link_form(layout, id) is not none
+    and (tree.link_form(layout, id) is not none or tree.index_form(layout, id) is not none)
     and tree.nodes[id].target is not none
 }
 
 spec fn Plan.only_clears_optional_links(self, layout: Layout, tree: Tree) -> Bool {
   every id, is_cleared in @is_cleared {
     if is_cleared {
-      tree.link_form(layout, id) is some(link) and link.is_optional
+      (tree.link_form(layout, id) is some(link) and link.is_optional)
+        or (tree.index_form(layout, id) is some(index) and index.clear is not none)
     }
   }
 }
@@ -147,6 +148,17 @@ pub fn Plan.place_of(self, id: NodeId) -> NodeId {
   if @change is :promote(part, place) and part == id { place } else { id }
 }
 
+// Returns each part's position among those that remain of its parent's.
+pub fn Plan.positions(self, tree: Tree) -> List<u32> {
+  var positions = List<u32>(), counts = List.filled(tree.nodes.size, u32(0))
+  for id, node in tree.nodes {
+    positions.push(counts[node.parent])
+    if @keeps(u32(id)) { counts[node.parent] += 1 }
+  }
+
+  positions
+}
+
 spec fn Plan.has_listed(self, layout: Layout, tree: Tree, links: [NodeId]) -> Bool {
   every id in 0..tree.nodes.size {
     if @keeps_link(layout, tree, id) {
@@ -161,11 +173,13 @@ spec fn Plan.restores_nothing(self, before: Plan) -> Bool {
   }
 }
 
-// Marks all that can still be reached from the root, and returns the links and references in it
-// that are set. Returns none if a promoted part would be needed in its old place too.
+// Marks all that can still be reached from the root, and returns the links in it that are set.
+// Returns none if a promoted part would be needed in its old place too.
 fn Plan.reach(edit self, layout: Layout, tree: Tree) -> List<NodeId>? {
   proved require every fate in @fates { fate is not :kept }
-  proved require if @change is :promote(_, place) { tree.link_form(layout, place) is none }
+  proved require if @change is :promote(_, place) {
+    tree.link_form(layout, place) is none and tree.index_form(layout, place) is none
+  }
 
   spec has_root = not (old self).has_fate(root, :removed)
     and tree.nodes.get(root) is some(node)
@@ -201,7 +215,7 @@ fn Plan.reach(edit self, layout: Layout, tree: Tree) -> List<NodeId>? {
 
       if node.target is some(target) and not @clears(id) {
         form = layout.forms[node.form]
-        if form is :link(_) | :reference(_) { links.push(id) }
+        if form.is_pointer() { links.push(id) }
         if form is :link(_) {
           if not tree.is_object(@place_of(target)) { return none }
           pending.push(@place_of(target))
@@ -215,8 +229,8 @@ fn Plan.reach(edit self, layout: Layout, tree: Tree) -> List<NodeId>? {
   links
 }
 
-// Deals with each link or reference whose target is gone. An optional one is cleared. A required
-// one takes its element or its object with it, which may break more links.
+// Deals with each link whose target is gone. An optional one is cleared. A required one
+// takes its element or its object with it, which may break more links.
 fn Plan.mend(edit self, layout: Layout, tree: Tree, links: [NodeId]) {
   claim @restores_nothing(old self)
   claim if (old self).only_clears_optional_links(layout, tree) {
@@ -234,7 +248,7 @@ fn Plan.mend(edit self, layout: Layout, tree: Tree, links: [NodeId]) {
 
   while broken.pop() is some(link) {
     if not @keeps(link) { continue }
-    if layout.forms[tree.nodes[link].form] is :link(form) | :reference(form) and form.is_optional {
+    if layout.forms[tree.nodes[link].form].can_be_cleared() {
       @is_cleared[link] = true
       continue
     }
@@ -354,11 +368,11 @@ pub fn Plan.sources(self, layout: Layout, before: Tree, after: Tree) -> List<Nod
   sources
 }
 
-// Whether each link and reference of the rebuilt file leads to the part that it did before, or to
+// Whether each link of the rebuilt file leads to the part that it did before, or to
 // that part's replacement, or else is clear as planned. A file can be valid without that.
 fn Plan.has_same_links(self, layout: Layout, before: Tree, after: Tree, sources: [NodeId]) -> Bool {
   for id, node in after.nodes {
-    if layout.forms[node.form] is not (:link(_) | :reference(_)) { continue }
+    if not layout.forms[node.form].is_pointer() { continue }
     planned = if @clears(sources[id]) { none } else { before.nodes[sources[id]].target }
     is_same = match (planned, node.target) {
       (none, none) => true

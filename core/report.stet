@@ -9,7 +9,7 @@ pub data Removal { path: Text, offset: Size, what: Removed }
 
 pub type Removed =
   | elements(first: Size, count: Size)
-  | link                       // An optional link or reference was cleared.
+  | link                       // An optional link, reference or index was cleared.
   | bytes(count: Size)         // A string was shortened.
   | replaced_by(path: Text)    // A record gave its place to a nested one.
   | unused_bytes(count: Size)  // These are the bytes that the layout doesn't describe, in total.
@@ -84,7 +84,7 @@ pub fn removals(
       :bytes | :text | :zero_terminated if lost > 0 => {
         found.push(removal_at(layout, original, content, :bytes(lost)))
       }
-      :link(_) | :reference(_) if node.target is none and was.target is not none => {
+      :link(_) | :reference(_) | :index(_) if node.target is none and was.target is not none => {
         found.push(removal_at(layout, original, content, :link))
       }
       else => {}

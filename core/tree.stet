@@ -1,6 +1,6 @@
 // What the reader found in a file: where each part is, and how the parts nest.
 
-import ./layout { FormId, Layout, LinkForm }
+import ./layout { FormId, IndexForm, Layout, LinkForm }
 import ./shape { Alignment, Base }
 
 // A position in a tree's nodes.
@@ -60,13 +60,18 @@ pub fn Tree.is_object(self, id: NodeId) -> Bool {
 }
 
 pub fn Tree.target_of(self, id: NodeId) -> NodeId {
-  @nodes[id].target else panic("this is only asked of a link that's set, or of a length in use")
+  @nodes[id].target else panic("this is only asked of a pointer that's set, or of a length in use")
 }
 
 // How a part points to another, if it's a link or a reference.
 pub spec fn Tree.link_form(self, layout: Layout, id: Int) -> LinkForm? {
   node = try @nodes.get(id)
   if layout.forms.get(node.form) is some(:link(link) | :reference(link)) { link } else { none }
+}
+
+pub spec fn Tree.index_form(self, layout: Layout, id: Int) -> read IndexForm? {
+  node = try @nodes.get(id)
+  if layout.forms.get(node.form) is some(:index(index)) { index } else { none }
 }
 
 // Whether a link or a reference is optional, and its bytes say 0.

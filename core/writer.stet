@@ -2,7 +2,7 @@
 // that depends on where things ended up.
 
 import ./integer { Integer }
-import ./layout { Layout, LinkForm }
+import ./layout { IndexForm, Layout, LinkForm }
 import ./plan { Plan }
 import ./shape { Alignment }
 import ./tree { Gap, Node, NodeId, Tree }
@@ -16,6 +16,7 @@ type Writer {
   plan: read Plan,
   output: Output,
   spans: List<Span>,
+  positions: List<u32>,  // Each element's new position. It's empty if the layout has no indexes.
   fixups: List<NodeId> = [],
   gap_bytes_passed: Size = 0,
 }
@@ -25,7 +26,8 @@ pub fn build(layout: Layout, file: [u8], tree: Tree, plan: Plan) -> List<u8>? {
   require file.size == tree.last_gap.end  // The tree has to be this file's.
 
   spans = List.filled(tree.nodes.size, Span {})
-  var writer = Writer { layout, tree, plan, output: Output { source: file }, spans }
+  positions: List<u32> = if layout.tables.is_empty() { [] } else { plan.positions(tree) }
+  var writer = Writer { layout, tree, plan, output: Output { source: file }, spans, positions }
   for object in tree.objects {
     writer.write_gap(object.gap)
     if not plan.keeps(object.top) or plan.place_of(object.top) != object.top { continue }
@@ -45,7 +47,8 @@ pub fn build(layout: Layout, file: [u8], tree: Tree, plan: Plan) -> List<u8>? {
 
 // Stores each number that depends on where things ended up. Returns false if one can't be stored.
 fn Writer.fill_in(self, edit bytes: [u8]) -> Bool {
-  // Each count, size and offset is right, and the change is only given up if one couldn't be.
+  // Each count, size, offset and index is right, and the change is only given up if one couldn't
+  // be.
   claim if result {
     every id in @fixups { @is_right(bytes, id, bytes.size) }
   }
@@ -100,13 +103,14 @@ fn Writer.enter(edit self, id: NodeId) {
 
   match @layout.forms[node.form] {
     :record(_) | :array(_) | :repeat(_, _) => {}
-    :plain(_) | :magic(_) | :index(_) => @output.keep(node.start, node.end)
+    :plain(_) | :magic(_) => @output.keep(node.start, node.end)
     :file_size(_) => {
       @output.keep(node.start, node.end)
       @fixups.push(id)
     }
-    :count(_) | :size(_, _) | :link(_) | :reference(_) => {
-      // A link that was already clear has no target, and nor does its count or size.
+    :count(_) | :size(_, _) | :link(_) | :reference(_) | :index(_) => {
+      // A link that was already clear has no target, and nor does its count or size, or an index
+      // that's clear or reserved.
       @output.keep(node.start, node.end)
       if node.target is not none { @fixups.push(id) }
     }
@@ -127,7 +131,7 @@ fn Writer.enter(edit self, id: NodeId) {
   }
 }
 
-fn Writer.new_value(self, id: NodeId, file_size: Size) -> (Integer, Int)? {
+fn Writer.new_value(self, id: NodeId, file_size: Size) -> (Integer, i128)? {
   claim result == @wanted(id, file_size)
 
   match @layout.forms[@tree.nodes[id].form] {
@@ -138,6 +142,7 @@ fn Writer.new_value(self, id: NodeId, file_size: Size) -> (Integer, Int)? {
     }
     :file_size(integer) => (integer, file_size)
     :link(link) | :reference(link) => (link.integer, try @new_offset(id, link))
+    :index(index) => (index.integer, try @new_index(id, index))
     else => panic("only numbers that can change are fixed up")
   }
 }
@@ -151,6 +156,17 @@ fn Writer.new_offset(self, id: NodeId, link: LinkForm) -> Int? {
 
   // An offset of 0 would turn into a link that's clear.
   if link.is_optional and offset == 0 { none } else { offset }
+}
+
+fn Writer.new_index(self, id: NodeId, index: IndexForm) -> i128? {
+  if @plan.clears(id) {
+    return index.clear else panic("only an optional index is cleared")
+  }
+
+  value = index.first + @positions[@tree.target_of(id)]
+
+  // A reserved value or the clear one wouldn't name the element.
+  if index.is_special(value) { none } else { value }
 }
 
 fn Writer.measured_by(self, length: NodeId) -> Span {
@@ -177,6 +193,12 @@ spec fn Writer.wanted(self, id: NodeId, file_size: Int) -> (Integer, Int)? {
       looks_clear = link.is_optional and target.start == base.start
       if looks_clear or target.start % link.alignment != 0 { return none }
       (link.integer, target.start - base.start)
+    }
+    :index(index) if @plan.clears(id) => (index.integer, try index.clear)
+    :index(index) => {
+      value = index.first + try @positions.get(try node.target)
+      if value == index.clear or index.reserved.has(value) { return none }
+      (index.integer, value)
     }
     else => none
   }
