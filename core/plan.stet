@@ -3,6 +3,7 @@
 // here, though they don't keep their targets in the file.
 
 import ./layout { Form, Layout }
+import ./tables
 import ./tree { NodeId, Tree, root }
 
 // A range includes its start and not its end.
@@ -76,7 +77,7 @@ spec fn Plan.only_clears_optional_links(self, layout: Layout, tree: Tree) -> Boo
 pub type Step = enter(NodeId) | leave(NodeId)
 
 // Returns none if the change would take away something that the root or a promoted part can't do
-// without.
+// without, or would part an index from its table.
 pub fn Plan.new(layout: Layout, tree: Tree, change: Change) -> Plan? {
   // No link dangles: each one that remains is cleared, if it's optional, or its target remains too.
   claim if result is some(plan) {
@@ -122,7 +123,10 @@ pub fn Plan.new(layout: Layout, tree: Tree, change: Change) -> Plan? {
     invariant plan.only_clears_optional_links(layout, tree)
 
     links = try plan.reach(layout, tree)
-    if links.all(link => plan.keeps(tree.target_of(link))) { return plan }
+    if links.all(link => plan.keeps(tree.target_of(link))) {
+      return if plan.keeps_tables(layout, tree, links) { plan } else { none }
+    }
+
     plan.mend(layout, tree, links)
     plan.has_spread = true
     if change is :promote(part, place) and not (plan.keeps(part) and plan.keeps(place)) { break }
@@ -146,6 +150,23 @@ pub fn Plan.content_of(self, id: NodeId) -> NodeId {
 // Returns the part in whose place this one is written.
 pub fn Plan.place_of(self, id: NodeId) -> NodeId {
   if @change is :promote(part, place) and part == id { place } else { id }
+}
+
+// Whether each of the links that's an index would have just the table that its element is in.
+fn Plan.keeps_tables(self, layout: Layout, tree: Tree, links: [NodeId]) -> Bool {
+  // Other changes only take away ways back to a table, and only clear a link to one that's gone.
+  if layout.tables.is_empty() or @change is not (:promote(_, _) | :clear(_)) { return true }
+
+  found = tables.find(layout, tree, id => if @keeps(id) and not @clears(id) {
+    @content_of(id)
+  } else {
+    none
+  })
+
+  links.all(link => {
+    layout.forms[tree.nodes[link].form] is not :index(_)
+      or found[link] == :array(tree.nodes[tree.target_of(link)].parent)
+  })
 }
 
 // Returns each part's position among those that remain of its parent's.

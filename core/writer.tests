@@ -1,9 +1,9 @@
 import ./plan { Change }
 import ./reader
-import ./shape { Link, Shape }
+import ./shape { Index, Link, Record, Shape }
 import ./samples {
   ann_bo_cy, catalog, chain, chunks, four_tasks, nested_chunks, node_at, of_fields, roster,
-  schedule, three_items,
+  schedule, three_items, index_into, views,
 }
 
 // Makes a change to the part at `path`, and checks that the result is valid.
@@ -181,4 +181,70 @@ test "a linked record takes the place of its holder, and its other links follow 
 
   // This would need a cell to link to itself, but an offset of 0 means no link.
   expect promoted(chain(), cells, "Cell.next.next.next", "Cell.next.next") is none
+}
+
+test "a link to a shared table isn't cleared while an index needs it to find its element" {
+  file: List<u8> = [2, 7, 0, 2, 7, 6, 1, 'a', 'b']
+  expect changed(views(), file, "File.views[0].items", id => :clear(id))
+    == [0, 0, 0, 2, 7, 6, 1, 'a', 'b']
+  expect changed(views(), file, "File.views[1].items", id => :clear(id)) is none
+}
+
+// A node has an index into its scope's items, and may have more scopes in it.
+fn scopes() -> Layout {
+  items = Link { integer: :byte, to: :array(:opaque(1)) }
+  Layout.new([
+    Record {
+      name: "Scope",
+      fields: [
+        ("count", :count_of("items", :byte)),
+        ("items", :link(items)),
+        ("node", :record("Node")),
+      ],
+    },
+    Record {
+      name: "Node",
+      fields: [
+        ("pick", :index(Index { ..index_into("Scope", "items"), clear: 0xff })),
+        ("count", :count_of("scopes", :byte)),
+        ("scopes", :array(:record("Scope"))),
+      ],
+    },
+  ])
+}
+
+test "a promotion out of a table's record depends on what becomes of the table" {
+  (inner, outer) = ("Scope.node.scopes[0].node", "Scope.node")
+
+  // Both scopes have one table.
+  expect promoted(scopes(), [2, 8, 0, 1, 2, 8, 1, 0, 'a', 'b'], inner, outer)
+    == [2, 4, 1, 0, 'a', 'b']
+
+  // The inner table goes.
+  expect promoted(scopes(), [1, 8, 0, 1, 1, 9, 0, 0, 'a', 'b'], inner, outer)
+    == [1, 4, 0xff, 0, 'a']
+
+  // It stays for a third scope, and the index would name the outer table's element.
+  file: List<u8> = [1, 12, 0, 1, 1, 13, 0, 1, 1, 13, 0, 0, 'a', 'b']
+  expect promoted(scopes(), file, inner, outer) is none
+}
+
+test "a record isn't promoted out of its table if an index still names it" {
+  layout = Layout.new([
+    Record {
+      name: "Group",
+      fields: [("count", :count_of("nodes", :byte)), ("nodes", :array(:record("Node")))],
+    },
+    Record {
+      name: "Node",
+      fields: [
+        ("pick", :index(Index { ..index_into("Group", "nodes"), clear: 0xff })),
+        ("group", :record("Group")),
+      ],
+    },
+  ])
+
+  (inner, outer) = ("Group.nodes[0].group.nodes[0]", "Group.nodes[0]")
+  expect promoted(layout, [1, 0, 1, 0, 0], inner, outer) is none
+  expect promoted(layout, [1, 0, 1, 0xff, 0], inner, outer) == [1, 0xff, 0]
 }
