@@ -32,4 +32,4 @@
 - A clear or reserved index is always valid, and those values win over positions. Any other has to have exactly one table, which has its element.
 - When an index's element goes, an optional index is cleared, and listed as a cleared link is. A required one takes its element or its object with it.
 - A change isn't tried if an index would need a reserved value or the clear value to name its element, or if its element would stay but it would have another table, or several, or none. An element stays if it's the record that's promoted, or if another link keeps its array.
-- Clearing an index is a change of its own, which is kept only if it makes the file simpler.
+- Clearing an index is a change of its own, which is only tried if the clear value's bytes are simpler than those that it has.

@@ -420,3 +420,19 @@ test "an index is cleared when its whole table goes" {
   expect reduced.file == [0, 0, 6, 0, 0, 0, 0xff]
   expect reduced.removals.map(removal => (removal.offset, removal.what)) == [(1, :link), (6, :link)]
 }
+
+test "an optional index is cleared though its element stays, if that's simpler" {
+  (clear, expected) = each((0, u8(0)), (1, 1), (0xff, 2))
+  index = Index { ..index_into("File", "items"), clear, reserved: [9] }
+  layout = of_fields(counted("items") + [("picks", :repeat(2, :index(index)))])
+  reduced = reduce([3, 'a', 'b', 'c', 2, 9], layout, file => file[0] == 3)
+  expect reduced.file == [3, 'a', 'b', 'c', expected, 9]
+  expect lines(reduced) == if expected == 2 { [] } else { ["cleared File.picks[0]"] }
+}
+
+test "a long row of indexes that are simpler as they are doesn't keep the search busy" {
+  index = Index { ..index_into("File", "items"), clear: 0xff }
+  layout = of_fields(counted("items") + [("picks", :array(:index(index)))])
+  file = [u8(1), 'a'] + List.filled(50_000, u8(0))
+  expect reduce(file, layout, candidate => candidate == file).tests_run < 50
+}

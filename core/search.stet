@@ -2,8 +2,8 @@
 // what's removed early never has to be looked at and makes every later candidate cheaper.
 
 import xxh
-import ./judge { Judge }
-import ./layout { Layout }
+import ./judge { Judge, is_simpler }
+import ./layout { IndexForm, Layout }
 import ./plan { Change, Plan }
 import ./report { Origin }
 import ./tree { NodeId, Tree, root }
@@ -75,6 +75,7 @@ fn Search.reduce_focus<E>(edit self, id: NodeId, still_fails: fn([u8]) -> Bool f
   match @layout.forms[@tree.nodes[id].form] {
     :array(_) | :bytes | :text | :zero_terminated => @remove_items(still_fails)
     :link(link) | :reference(link) => @reduce_link(id, link.is_optional, still_fails)
+    :index(index) if @is_worth_clearing(id, index) => _ = @attempt(:clear(id), still_fails)
     :record(_) => @promote_record(still_fails)
     else => {}
   }
@@ -100,6 +101,16 @@ fn Search.reduce_link<E>(
   }
 
   if is_optional { _ = @attempt(:clear(id), still_fails) }
+}
+
+// Clearing an index changes only its own bytes. Rebuilding the file to learn that a clear value
+// such as -1 is no simpler would take quadratic time, with no test being run.
+fn Search.is_worth_clearing(self, id: NodeId, index: IndexForm) -> Bool {
+  node = @tree.nodes[id]
+  if node.target is none { return false }
+  var cleared = List.filled(index.integer.size, u8(0))
+  index.integer.store(edit cleared, 0, index.clear else return false)
+  is_simpler(cleared, @judge.best[node.start..node.end])
 }
 
 // A record is promoted in its own turn, and not its holder's, so that an array has been thinned
