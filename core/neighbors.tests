@@ -1,5 +1,6 @@
 // Lists what each smallest change makes of a file, with none of the search's shortcuts.
 
+import ./judge { is_simpler }
 import ./layout { Layout }
 import ./plan { Change, Plan }
 import ./reader
@@ -14,7 +15,11 @@ pub fn neighbors_of(layout: Layout, file: [u8]) -> List<List<u8>> {
     if top != root { changes.push(:remove_object(top)) }
   }
 
-  changes.filter_map(change => writer.build(layout, file, tree, try Plan.new(layout, tree, change)))
+  changes.filter_map(change => result_of(layout, file, tree, change))
+}
+
+fn result_of(layout: Layout, file: [u8], tree: Tree, change: Change) -> List<u8>? {
+  writer.build(layout, file, tree, try Plan.new(layout, tree, change))
 }
 
 fn changes_to(layout: Layout, file: [u8], tree: Tree, id: NodeId) -> List<Change> {
@@ -29,6 +34,12 @@ fn changes_to(layout: Layout, file: [u8], tree: Tree, id: NodeId) -> List<Change
       Change.cut(id, at, at + width)
     })
     :link(link) | :reference(link) if link.is_optional and node.target is not none => [:clear(id)]
+    :index(index) if index.clear is not none and node.target is not none => {
+      // Any rebuild may move an empty object, which isn't a reason to clear an index.
+      cleared = result_of(layout, file, tree, :clear(id)) else return []
+      unchanged = result_of(layout, file, tree, :nothing) else return []
+      if is_simpler(cleared, unchanged) { [:clear(id)] } else { [] }
+    }
     :record(_) if tree.ancestor_with(node.form, id) is some(place) => [:promote(id, place)]
     else => []
   }

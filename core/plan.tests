@@ -1,7 +1,8 @@
 import random
-import ../tests/inventor { invent_tangle, tangle }
+import ../tests/generated { compose_indexed_file }
+import ../tests/inventor { invent_scopes, invent_tangle, tangle }
 import ./reader
-import ./samples { four_tasks, of_fields, schedule }
+import ./samples { four_tasks, mesh, of_fields, schedule, three_edges }
 import ./shape { Link, Shape }
 import ./tree { Node }
 
@@ -31,6 +32,11 @@ test "nor does it if a link leads to a twin of its target, or wasn't cleared" {
   expect passes_for(layout, file, :clear(3), [3, 4, 0, 'x', 'x'])
 }
 
+test "nor does it if an index names another element" {
+  expect passes_for(mesh(), three_edges, :nothing, three_edges)
+  expect not passes_for(mesh(), three_edges, :nothing, three_edges[..11] + [2])
+}
+
 // A slow model of a removal. It mends one link at a time, and starts again after each.
 fn kept_without(layout: Layout, tree: Tree, part: NodeId) -> Set<NodeId>? {
   var removed = Set.of([part])
@@ -45,9 +51,13 @@ fn kept_without(layout: Layout, tree: Tree, part: NodeId) -> Set<NodeId>? {
     }
 
     var holder = kept.keys().first_where(id => {
-      layout.forms[tree.nodes[id].form] is :link(link) | :reference(link)
-        and not link.is_optional
-        and not kept.has(tree.target_of(id))
+      is_required = match layout.forms[tree.nodes[id].form] {
+        :link(link) | :reference(link) => not link.is_optional
+        :index(index) => index.clear is none
+        else => false
+      }
+
+      is_required and tree.nodes[id].target is some(target) and not kept.has(target)
     }) else return kept
 
     while holder != root
@@ -63,8 +73,17 @@ fn kept_without(layout: Layout, tree: Tree, part: NodeId) -> Set<NodeId>? {
 
 test "a removal takes with it no more than it has to" (seed: Int) {
   var rng = random.new(seed)
-  layout = Layout.new(tangle())
-  tree = reader.parse(layout, invent_tangle(edit rng))
+  check_each_removal(Layout.new(tangle()), invent_tangle(edit rng))
+}
+
+test "nor does one that spreads through indexes" (seed: Int) {
+  var rng = random.new(seed)
+  records = invent_scopes(edit rng)
+  check_each_removal(Layout.new(records), compose_indexed_file(edit rng, records) else return)
+}
+
+fn check_each_removal(layout: Layout, file: [u8]) {
+  tree = reader.parse(layout, file)
   ids = List.filled_by(tree.nodes.size, id => u32(id))
   for id in ids[1..] {
     Node { parent, index, .. } = tree.nodes[id]

@@ -45,12 +45,15 @@ type Composer {
 data GaveUp {}
 
 // The file is usually valid, but nothing here makes sure of that.
-pub fn compose_file(edit rng: Rng, records: [Record]) -> List<u8>? {
+pub fn compose_file(edit rng: Rng, records: [Record], is_stretched: Bool) -> List<u8>? {
   var composer = Composer { records, rng: random.new(rng.below(1 << 60)) }
   composer.write_objects() catch _ { return none }
   composer.arrange()
   if not composer.numbers_fit() { return none }
-  composer.stretch(if rng.chance(0.3) { 70_000 } else { 300 })
+  if is_stretched {
+    composer.stretch(if rng.chance(0.3) { 70_000 } else { 300 })
+  }
+
   composer.assemble()
 }
 
@@ -127,7 +130,11 @@ fn Composer.write(edit self, shape: Shape, holder: Label?) -> Written fails Gave
       _ = @add_number(Number { integer })
     }
     :file_size(integer) => _ = @add_number(Number { integer, to: file_end })
-    :index(index) => _ = @add_number(Number { integer: index.integer })
+    :index(index) => {
+      // This is the value that's likeliest to be valid.
+      plus = Int(index.clear else index.reserved.first() else index.first)
+      _ = @add_number(Number { integer: index.integer, plus })
+    }
     :opaque(size) => @pieces.push(:bytes(@rng.bytes(size)))
     :magic(expected) => @pieces.push(:bytes(expected))
     :padding(alignment) => @pieces.push(:padding(alignment, if @rng.chance(0.5) { '_' } else { 0 }))

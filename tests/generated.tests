@@ -5,7 +5,7 @@ import shrink { Integer, Layout, Record, Removal, TestLimit }
 import xxh
 import ../core/neighbors { neighbors_of }
 import ./composer { compose_file, range_of }
-import ./inventor { invent_records, invent_table, invent_tangle, mutate, tangle }
+import ./inventor { invent_records, invent_scopes, invent_table, invent_tangle, mutate, tangle }
 import ./plain { read_plainly }
 import ./replay { Side, check_one_change, check_removals }
 
@@ -111,9 +111,9 @@ test "under any layout, candidates are valid, new and simpler, and the removals 
 }
 
 // Returns a valid file in which some number is likely to be at the edge of its integer.
-fn compose_valid_file(edit rng: Rng, records: [Record]) -> List<u8>? {
+fn compose_valid_file(edit rng: Rng, records: [Record], is_stretched: Bool = true) -> List<u8>? {
   for _ in 0..20 {
-    file = compose_file(edit rng, records) else continue
+    file = compose_file(edit rng, records, is_stretched) else continue
     if readers_accept(records, file) { return file }
   }
 
@@ -171,6 +171,95 @@ test "the same holds of a tangled graph" (seed: Int) {
   original = invent_tangle(edit rng)
   _ = reduce_at_random(edit rng, tangle(), original)
   make_one_change(edit rng, tangle(), original)
+}
+
+// Gives most of a valid file's indexes an element. Both readers judge each value that's tried.
+fn aim_indexes(edit rng: Rng, records: [Record], take file: List<u8>) -> List<u8> {
+  for part in read_plainly(records, file) else panic("the file is valid") {
+    :index(index) = part.kind else continue
+    for position in rng.sample([-1, 0, 1, 2, 3], 4) {
+      value = index.first + position
+      if not index.integer.can_hold(value) or value == index.clear or index.reserved.has(value) {
+        continue
+      }
+
+      var aimed = copy file
+      index.integer.store(edit aimed, part.start, value)
+      if readers_accept(records, aimed) { file = aimed }
+    }
+  }
+
+  file
+}
+
+// The tests of the plan use this too.
+pub fn compose_indexed_file(edit rng: Rng, records: [Record]) -> List<u8>? {
+  file = try compose_valid_file(edit rng, records, is_stretched: false)
+  aim_indexes(edit rng, records, file)
+}
+
+// Replays each candidate against the original, even those that aren't kept. A candidate's removals
+// come from running the same search again, and keeping it as the last.
+fn check_every_candidate(edit rng: Rng, records: [Record], original: [u8]) -> List<Removal> {
+  before = Side {
+    file: original,
+    parts: read_plainly(records, original) else panic("the original is valid"),
+  }
+
+  answers = List.filled_by(20, call => call == 0 or rng.chance(0.15))
+  var removals = List<Removal>()
+  for last in 2..=answers.size {
+    var calls = 0
+    reduced = shrink.reduce(original, Layout.new(records), _ => {
+      calls += 1
+      calls == last or answers[calls - 1]
+    }, max_tests: last)
+
+    after = read_plainly(records, reduced.file) else panic("every candidate is valid")
+    check_removals(before, Side { file: reduced.file, parts: after }, reduced.removals)
+    removals.extend(reduced.removals)
+    if not reduced.was_cut_short { break }
+  }
+
+  removals
+}
+
+test "the same holds of layouts with indexes" (seed: Int) {
+  var rng = random.new(seed)
+  records = invent_records(edit rng, has_indexes: true)
+  _ = try_records(edit rng, records)
+}
+
+test "the same holds of tables that nest and are shared" (seed: Int) {
+  var rng = random.new(seed)
+  records = invent_scopes(edit rng)
+  original = compose_indexed_file(edit rng, records) else return
+  _ = reduce_at_random(edit rng, records, original)
+}
+
+test "the same holds of wide indexes" (seed: Int) {
+  var rng = random.new(seed)
+  records = invent_records(edit rng, :wide, has_indexes: true)
+  original = compose_indexed_file(edit rng, records) else return
+  try_wide_records(edit rng, records, original)
+}
+
+test "in every candidate, each index names its own element, however its tables nest" {
+  set_time_limit(120s)
+  var named = 0, cleared = 0, promoted = 0
+  for seed in 0..300 {
+    var rng = random.new(seed)
+    records = invent_scopes(edit rng)
+    original = compose_indexed_file(edit rng, records) else continue
+    parts = read_plainly(records, original) else panic("the original is valid")
+    named += parts.count(part => part.kind is :index(_) and part.target is not none)
+    for removal in check_every_candidate(edit rng, records, original) {
+      cleared += Int(removal.what is :link and removal.path.ends_with(".pick"))
+      promoted += Int(removal.what is :replaced_by(_))
+    }
+  }
+
+  expect named >= 300 and cleared >= 100 and promoted >= 100
 }
 
 test "reducing a reduced file finds nothing more" (seed: Int) {

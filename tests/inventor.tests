@@ -1,7 +1,7 @@
 // Makes up small layouts, and files that are valid under them.
 
 import random { Rng }
-import shrink { Alignment, Base, Choice, Integer, Layout, Link, Record, Shape }
+import shrink { Alignment, Base, Choice, Index, Integer, Layout, Link, Record, Shape }
 import ./plain { read_plainly }
 
 const names: List<Text> = ["A", "B", "C"]
@@ -10,14 +10,22 @@ const names: List<Text> = ["A", "B", "C"]
 // every kind of integer, and large alignments.
 pub type Scale = small | wide
 
-data Scope { record_count: Int, scale: Scale }
+data Scope { record_count: Int, scale: Scale, has_indexes: Bool = false }
 
 // Most made-up layouts are refused, so this goes on until one isn't.
-pub fn invent_records(edit rng: Rng, scale: Scale = :small) -> List<Record> {
+pub fn invent_records(
+  edit rng: Rng,
+  scale: Scale = :small,
+  has_indexes: Bool = false,
+) -> List<Record> {
   loop {
-    scope = Scope { record_count: rng.between(1, 3), scale }
+    scope = Scope { record_count: rng.between(1, 3), scale, has_indexes }
     records = names[..scope.record_count].map(name => {
       var fields = List<(Text, Shape)>()
+      if has_indexes and name == names[scope.record_count - 1] {
+        fields.push(("pick", invent_index(edit rng, scope)))
+      }
+
       for index in 0..rng.between(1, 4) { add_field(edit rng, edit fields, "f{index}", scope) }
 
       Record { name, fields }
@@ -106,6 +114,7 @@ fn invent_integer(edit rng: Rng, scope: Scope) -> Integer {
 }
 
 fn invent_shape(edit rng: Rng, scope: Scope) -> Shape {
+  if scope.has_indexes and rng.chance(0.1) { return invent_index(edit rng, scope) }
   record = Shape.record(names[rng.below(scope.record_count)])
   match rng.below(24) {
     0 | 1 => :opaque(rng.below(3))
@@ -124,6 +133,63 @@ fn invent_shape(edit rng: Rng, scope: Scope) -> Shape {
     19..=21 => :link(invent_link(edit rng, scope, invent_shape(edit rng, scope)))
     else => :reference(invent_link(edit rng, scope, record))
   }
+}
+
+fn invent_index(edit rng: Rng, scope: Scope) -> Shape {
+  integer = invent_integer(edit rng, scope)
+  into = (names[rng.below(scope.record_count)], "f{rng.below(2)}")
+  :index(with_numbers(edit rng, Index { integer, into }))
+}
+
+// Reserved and clear values are often among the positions.
+fn with_numbers(edit rng: Rng, take index: Index) -> Index {
+  lowest = -Int(index.integer.is_signed)
+  values = rng.sample([lowest, lowest + 1, lowest + 2, 100, 101], 2)
+  Index {
+    ..index,
+    first: lowest + rng.below(2),
+    reserved: if rng.chance(0.8) { [values[0]] } else { [] },
+    clear: if rng.chance(0.5) { values[1] } else { none },
+  }
+}
+
+// Scopes and nodes that hold each other in many ways, so that tables are shared, hidden by nearer
+// ones, and left behind by promotions.
+pub fn invent_scopes(edit rng: Rng) -> List<Record> {
+  nodes = Shape.array(:record("Node"))
+  to_node = Link { integer: :u16le, to: :record("Node"), is_optional: rng.chance(0.7) }
+  item = Shape.index(with_numbers(edit rng, Index { integer: :byte, into: ("Scope", "items") }))
+  var fields: List<(Text, Shape)> = [("pick", item)]
+  for position, shape in rng.sample(
+    [
+      Shape.record("Scope"),
+      :link(Link { ..to_node, to: :record("Scope") }),
+      :link(to_node),
+      :reference(to_node),
+      :link(Link { ..to_node, to: item }),
+      :index(with_numbers(edit rng, Index { integer: :byte, into: ("Scope", "items") })),
+    ],
+    3,
+  ) {
+    fields.push(("tag{position}", :number(:byte)))
+    fields.push(
+      (
+        "f{position}",
+        :choice(Choice { tag: "tag{position}", cases: [(0, :opaque(0)), (1, shape)] }),
+      )
+    )
+  }
+
+  var scope: List<(Text, Shape)> = [
+    ("count", :count_of("items", :byte)),
+    ("items", if rng.chance(0.3) { nodes } else { :link(Link { ..to_node, to: nodes }) }),
+  ]
+
+  if rng.chance(0.7) {
+    scope.push(("node", if rng.chance(0.5) { to_node.to } else { :link(to_node) }))
+  }
+
+  [Record { name: "Scope", fields: scope }, Record { name: "Node", fields }]
 }
 
 fn invent_link(edit rng: Rng, scope: Scope, take to: Shape) -> Link {

@@ -1,7 +1,7 @@
 // A slow and obvious reader. It works straight from the user's records, and shares no code with the
 // package, so that the package's candidates can be judged by something other than itself.
 
-import shrink { Integer, Link, Record, Shape }
+import shrink { Index, Integer, Link, Record, Shape }
 
 pub type Kind =
   | fixed
@@ -13,6 +13,7 @@ pub type Kind =
   | record(Text)
   | link
   | reference
+  | index(Index)
 
 pub data Part {
   kind: Kind,
@@ -24,7 +25,7 @@ pub data Part {
   // Only an object has one, which is the most that any link to it asks for.
   alignment: Int? = none,
   length: Length? = none,
-  number: (Integer, i128)? = none,  // What a count, a size or an offset is stored as.
+  number: (Integer, i128)? = none,  // What a count, a size, an offset or an index is stored as.
 }
 
 // What a count or a size says, and the position in its record of the field that it's about.
@@ -70,6 +71,40 @@ fn Plain.read_all(edit self) {
       part.start == start and part.kind == :record(name)
     }) else fail Invalid {}
   }
+
+  for id in 0..@parts.size {
+    :index(index) = @parts[id].kind else continue
+    value = @number(index.integer, @parts[id].start)
+    if value == index.clear or index.reserved.has(value) { continue }
+    [found] = @tables_of(id, index).keys() else fail Invalid {}
+    elements = @parts[found else fail Invalid {}].children
+    insist(0 <= value - index.first < elements.size)
+    @parts[id].target = elements[Int(value - index.first)]
+  }
+}
+
+// Follows every way back from an index. One that ends at the root, or at a clear link to the table,
+// gives none.
+fn Plain.tables_of(self, start: Int, index: Index) -> Set<Int?> {
+  (record, field) = index.into
+  var found = Set<Int?>(), seen = Set.of([start]), pending: List<Int> = [start]
+  while pending.pop() is some(id) {
+    if @parts[id].kind == :record(record) {
+      position =
+        @fields_of(record).find_where(((name, _)) => name == field) else panic("the field exists")
+      child = @parts[id].children[position]
+      found.add(if @parts[child].kind is :link { @parts[child].target } else { child })
+      continue
+    }
+
+    if id == 0 { found.add(none) }
+    for other, part in @parts {
+      leads_here = part.children.has(id) or (part.kind is :link and part.target == id)
+      if leads_here and seen.add(other) { pending.push(other) }
+    }
+  }
+
+  found
 }
 
 fn Plain.follow(edit self, pointer: Pointer, edit objects: List<Object>) {
@@ -207,6 +242,7 @@ fn integer_of(shape: Shape) -> Integer? {
     :count_of(_, integer) | :size_of(_, integer) | :size_plus(_, integer, _) => integer
     :file_size(integer) => integer
     :link(link) | :reference(link) => link.integer
+    :index(index) => index.integer
     else => none
   }
 }
@@ -221,6 +257,7 @@ fn kind_of(shape: Shape) -> Kind {
     :record(name) => :record(name)
     :link(_) => :link
     :reference(_) => :reference
+    :index(index) => :index(index)
     else => :derived
   }
 }

@@ -1,5 +1,5 @@
 // Checks that a reduced file is the original less exactly what its list of removals says, and that
-// each link still leads to what it did, or to the replacement that the list names.
+// each link or index still leads to what it did, or to the replacement that the list names.
 
 import shrink { Removal, Removed }
 import ./plain { Part }
@@ -18,8 +18,8 @@ type Replay {
   removals: [Removal],
   used: Set<Int> = Set(),
   pairs: Set<(Int, Int)> = Set(),
-  places: Map<Int, Int> = Map(),  // The old part whose place each new one has.
-  references: List<(Int, Int)> = [],
+  places: Map<Int, Int> = Map(),      // The old part whose place each new one has.
+  references: List<(Int, Int)> = [],  // The old and new targets of references and indexes.
 }
 
 pub fn check_removals(before: Side, after: Side, removals: [Removal]) {
@@ -168,10 +168,15 @@ fn Replay.compare(edit self, place: Int, new_id: Int) {
       expect if lost == 0 { listed is none } else { listed == :bytes(lost) }
       expect is_subsequence(new_bytes, old_bytes)
     }
-    :link | :reference => {
+    :link | :reference | :index(_) => {
       is_cleared = @removal_of(was, what => what is :link) is not none
       expect (now.target is none) == (was.target is none or is_cleared)
       expect was.target is not none or not is_cleared
+      if was.target is none { expect new_bytes == old_bytes }
+      if is_cleared and was.kind is :index(index) {
+        expect now.number.map(number => number.1) == index.clear
+      }
+
       if was.target is some(old_target) and now.target is some(new_target) {
         if was.kind is :link {
           @compare(old_target, new_target)
