@@ -1,6 +1,6 @@
 // Reduces large files of several shapes, checks the results exactly, and prints how long each took.
 
-import shrink { Choice, Layout, Link, Record }
+import shrink { Choice, Index, Layout, Link, Record, Shape }
 
 data Unexpected { case: Text }
 
@@ -87,6 +87,65 @@ fn chain_of_references(count: Int) {
   check("references", file, layout, file[..12], candidate => candidate.size >= 12)
 }
 
+// Each entry has a value, and requires the entry before it. The fifth is needed.
+fn chain_of_indexes(count: Int) {
+  layout = Layout.new([
+    Record {
+      name: "File",
+      fields: [("count", :count_of("entries", :u32le)), ("entries", :array(:record("Entry")))],
+    },
+    Record {
+      name: "Entry",
+      fields: [
+        ("value", :number(:u32le)),
+        ("previous", :index(Index { integer: :u32le, into: ("File", "entries") })),
+      ],
+    },
+  ])
+
+  entries = List.filled_by(count, index => words([1000 + index, max(index - 1, 0)])).join([])
+  check("indexes", words([count]) + entries, layout, words([5]) + entries[..40], candidate => {
+    candidate[4..].chunks(8).any(entry => entry.le32(0) == 1004)
+  })
+}
+
+// There are two triangles for each point, and one triangle is needed.
+fn mesh(count: Int) {
+  corner = Shape.index(Index { integer: :u32le, into: ("Mesh", "points") })
+  layout = Layout.new([
+    Record {
+      name: "Mesh",
+      fields: [
+        ("point_count", :count_of("points", :u32le)),
+        ("points", :array(:opaque(12))),
+        ("triangle_count", :count_of("triangles", :u32le)),
+        ("triangles", :array(:repeat(3, corner))),
+      ],
+    },
+  ])
+
+  var file = words([count])
+  for point in 0..count { file.append(words([point, 0, 0])) }
+  file.put_le32(u32(2 * count))
+  for at in 0..2 * count {
+    file.append(words([at / 2, (at + 1) % count, 7 * at % count]))
+  }
+
+  needed = [count / 3, 2 * (count / 3) + 1, 14 * (count / 3) % count]
+  points = needed.sorted()
+  expected = [3]
+    + points.flat_map(point => [point, 0, 0].list())
+    + [1]
+    + needed.map(point => points.count(other => other < point))
+  check("mesh", file, layout, words(expected), candidate => {
+    candidate[8 + 12 * Int(candidate.load_le32(0))..].chunks(12).any(triangle => {
+      [0, 1, 2].all(
+        at => candidate.load_le32(4 + 12 * Int(triangle.load_le32(4 * at))) == needed[at]
+      )
+    })
+  })
+}
+
 fn long_string(size: Int) {
   layout = Layout.new([Record { name: "Blob", fields: [("bytes", :bytes)] }])
   var file = List.filled_by(size, at => u8(at % 31))
@@ -99,5 +158,7 @@ fn main() {
   linked_list(1_000_000)
   deep_nesting(1_000_000)
   chain_of_references(1_000_000)
+  chain_of_indexes(1_000_000)
+  mesh(300_000)
   long_string(64 << 20)
 }

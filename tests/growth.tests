@@ -1,7 +1,7 @@
 // Tries the package on large, regular files, where a slip costs time or tests and not correctness.
 
 import random { Rng }
-import shrink { Choice, Layout, Link, Record, Shape }
+import shrink { Choice, Index, Layout, Link, Record, Shape }
 
 // Where a cell's second link leads. Its first leads to the next cell.
 type Wiring = nowhere | itself | previous | two_back | two_on | head | halfway_back
@@ -110,6 +110,83 @@ test "a removal spreads in one pass, whatever it goes through" {
   expect shrink.reduce(file, layout, candidate => candidate.load_le32(0) >= 3).file.size == 64
 }
 
+test "a removal spreads along a chain of indexes in one pass, and takes few tests" {
+  is_linked = each(false, true)
+  entry = Shape.record("Entry")
+  layout = Layout.new([
+    Record {
+      name: "Table",
+      fields: [
+        ("count", :count_of("entries", :u32le)),
+        ("entries", :array(if is_linked { :link(link_to(entry)) } else { entry })),
+      ],
+    },
+    Record {
+      name: "Entry",
+      fields: [
+        ("value", :number(:u32le)),
+        ("previous", :index(Index { integer: :u32le, into: ("Table", "entries") })),
+      ],
+    },
+  ])
+
+  reduced = shrink.reduce(
+    chain_of_indexes(200_000, is_linked),
+    layout,
+    candidate => candidate.contains(words([1_000_000_004, 3])),
+  )
+  expect reduced.file == chain_of_indexes(5, is_linked) and reduced.tests_run < 200
+}
+
+fn chain_of_indexes(count: Int, is_linked: Bool) -> List<u8> {
+  var file = words([count])
+  if is_linked {
+    file.append(words(List.filled_by(count, index => 4 + 4 * count + 8 * index)))
+  }
+
+  for index in 0..count {
+    file.append(words([1_000_000_000 + index, max(index - 1, 0)]))
+  }
+
+  file
+}
+
+test "indexes find their table in one pass, however far it is and however many ways lead back" {
+  link = Shape.link(Link { ..link_to(:record("Cell")), is_optional: true })
+  layout = Layout.new([
+    Record {
+      name: "List",
+      fields: [
+        ("count", :count_of("items", :u32le)),
+        ("items", :array(:opaque(4))),
+        ("head", link),
+      ],
+    },
+    Record {
+      name: "Cell",
+      fields: [
+        ("item", :index(Index { integer: :u32le, into: ("List", "items") })),
+        ("next", link),
+        ("other", link),
+      ],
+    },
+  ])
+
+  wiring = each(Wiring.all)
+  count = 100_000
+  head = 8 + 4 * count
+  var file = words([count] + List.filled(count, 7) + [head])
+  for index in 0..count {
+    offsets = [some(index + 1), wiring.target(index)].map(target => {
+      if target is some(cell) and 0 <= cell < count { head + 12 * cell } else { 0 }
+    })
+
+    file.append(words([index] + offsets))
+  }
+
+  expect shrink.validate(file, layout) succeeds
+}
+
 type Target = long_text | long_array | deep_array | deep_record
 
 test "a shared object is read once, whatever it is and however it's measured" {
@@ -139,7 +216,7 @@ test "a shared object is read once, whatever it is and however it's measured" {
 }
 
 // The ways in which a file can hold a row of items.
-type Row = bytes | text | gap | numbers | links | nesting | list
+type Row = bytes | text | gap | numbers | links | indexes | nesting | list
 
 fn Row.layout(self) -> Layout {
   letter = Shape.link(link_to(:opaque(1)))
@@ -150,13 +227,16 @@ fn Row.layout(self) -> Layout {
     :gap => [("after", letter)]
     :numbers => [("items", :array(:number(:u32le)))]
     :links => [("count", :count_of("items", :u32le)), ("items", :array(letter))]
+    :indexes => [("items", :array(:record("Item")))]
     :nesting | :list => [
       ("tag", :number(:byte)),
       ("rest", :choice(Choice { tag: "tag", cases: [(0, :opaque(0))], otherwise: rest })),
     ]
   }
 
-  Layout.new([Record { name: "Row", fields }])
+  itself = Shape.index(Index { integer: :u32le, into: ("Row", "items") })
+  item = Record { name: "Item", fields: [("letter", :opaque(1)), ("itself", itself)] }
+  Layout.new([Record { name: "Row", fields }] + if self is :indexes { [item] } else { [] })
 }
 
 // An item is one of two letters.
@@ -169,6 +249,7 @@ fn Row.file(self, items: [Bool]) -> List<u8> {
     :gap => words([4 + count]) + letters + ['.']
     :numbers => words(letters.map(letter => Int(letter)))
     :links => words([count] + List.filled_by(count, index => 4 + 4 * count + index)) + letters
+    :indexes => List.filled_by(count, index => [letters[index]] + words([index])).join([])
     :nesting => letters + [0]
     :list =>
       List.filled_by(count, index => [letters[index]] + words([5 * index + 5])).join([]) + [0]
