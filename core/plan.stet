@@ -171,13 +171,30 @@ fn Plan.keeps_tables(self, layout: Layout, tree: Tree, links: [NodeId]) -> Bool 
 
 // Returns each part's position among those that remain of its parent's.
 pub fn Plan.positions(self, tree: Tree) -> List<u32> {
+  claim result.size == tree.nodes.size
+  claim every id, position in result { position == @kept_before(tree, id, tree.nodes[id].parent) }
+
   var positions = List<u32>(), counts = List.filled(tree.nodes.size, u32(0))
   for id, node in tree.nodes {
+    invariant positions.size == id and counts.size == tree.nodes.size
+    invariant every done, position in positions {
+      position == @kept_before(tree, done, tree.nodes[done].parent)
+    }
+
+    invariant every parent, count in counts { count == @kept_before(tree, id, parent) }
+
     positions.push(counts[node.parent])
     if @keeps(u32(id)) { counts[node.parent] += 1 }
   }
 
   positions
+}
+
+// How many of a part's children come before a node, and remain.
+spec fn Plan.kept_before(self, tree: Tree, id: Int, parent: Int) -> Int {
+  range_list(0, id).count(other => {
+    @has_fate(other, :kept) and tree.nodes.get(other) is some(node) and node.parent == parent
+  })
 }
 
 spec fn Plan.has_listed(self, layout: Layout, tree: Tree, links: [NodeId]) -> Bool {

@@ -67,6 +67,11 @@ pub fn parse(layout: Layout, file: [u8]) -> Tree fails BadFile {
     every id in 0..result.nodes.size { result.is_anchored(layout, file, id) }
   }
 
+  // Each index that isn't clear or reserved leads to the element that has its number.
+  claim if succeeds and not layout.tables.is_empty() {
+    every id in 0..result.nodes.size { result.is_numbered(layout, file, id) }
+  }
+
   var reader = Reader { layout, file }
   extent = Extent { limit: file.size, must_fill: layout.is_open_ended(root_form) }
   _ = reader.object_here(root_form, root, extent)
@@ -145,27 +150,45 @@ fn Reader.resolve_references(edit self) {
   }
 }
 
-// Gives each index its element, unless it's clear or reserved.
 fn Reader.resolve_indexes(edit self) {
+  claim if succeeds and not @layout.tables.is_empty() {
+    every id in 0..@tree.nodes.size { @tree.is_numbered(@layout, @file, id) }
+  }
+
   if @layout.tables.is_empty() { return }
   var elements = Map<NodeId, List<NodeId>>()
   for id, found in tables.find(@layout, @tree, part => part) {
-    :index(index) = @layout.forms[@tree.nodes[id].form] else continue
-    value = index.integer.load_wide(@file, @tree.nodes[id].start)
-    if index.is_special(value) { continue }
-    array = match found {
-      :array(array) => array
-      :empty => fail @invalid(u32(id), :no_such_element)
-      :missing => fail @invalid(u32(id), :no_table)
-      :several => fail @invalid(u32(id), :several_tables)
-      :unknown => panic("every part is reached from the root")
-    }
+    invariant every done in 0..id { @tree.is_numbered(@layout, @file, done) }
 
-    listed = elements.get_or_insert_by(array, () => @tree.children(array))
-    position = value - index.first
-    if not 0 <= position < listed.size { fail @invalid(u32(id), :no_such_element) }
-    @tree.nodes[id].target = listed[Int(position)]
+    :index(index) = @layout.forms[@tree.nodes[id].form] else continue
+    @tree.nodes[id].target = @named_element(u32(id), index, found, edit elements)
   }
+}
+
+// Returns none for an index that's clear or reserved. `elements` has the tables listed so far.
+fn Reader.named_element(
+  self,
+  id: NodeId,
+  index: IndexForm,
+  found: Table,
+  edit elements: Map<NodeId, List<NodeId>>,
+) -> NodeId? {
+  value = index.integer.load_wide(@file, @tree.nodes[id].start)
+  if index.is_special(value) { return none }
+  array = match found {
+    :array(array) => array
+    :empty => fail @invalid(id, :no_such_element)
+    :missing => fail @invalid(id, :no_table)
+    :several => fail @invalid(id, :several_tables)
+    :unknown => panic("every part is reached from the root")
+  }
+
+  listed = elements.get_or_insert_by(array, () => @tree.children(array))
+  position = value - index.first
+  if not 0 <= position < listed.size { fail @invalid(id, :no_such_element) }
+  element = listed[Int(position)]
+  if @tree.nodes[element].index != position { panic("an array's elements are listed in order") }
+  element
 }
 
 // Returns none for an optional link that's clear.

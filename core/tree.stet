@@ -110,6 +110,18 @@ pub spec fn Tree.is_anchored(self, layout: Layout, file: [u8], id: Int) -> Bool 
     and @points_at(layout, file, id, link, part.start)
 }
 
+// Whether a part is anything but an index whose bytes disagree with its target. One that has no
+// target is clear or reserved. Any other is neither, and has the number of its target's position.
+pub spec fn Tree.is_numbered(self, layout: Layout, file: [u8], id: Int) -> Bool {
+  index = @index_form(layout, id) else return true
+  node = @nodes[id]
+  digits = file.slice(node.start, node.start + index.integer.size) else return false
+  value = index.integer.meaning_of(digits)
+  is_special = value == index.clear or index.reserved.has(value)
+  target = node.target else return is_special
+  not is_special and @nodes.get(target) is some(element) and value == index.first + element.index
+}
+
 // Returns the objects that more than one link leads to.
 pub fn Tree.shared_objects(self, layout: Layout) -> Set<NodeId> {
   var found = Set<NodeId>()
