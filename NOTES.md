@@ -28,8 +28,8 @@
 - A linked object whose count or size is 0 may have any offset in the file, and is never shared. If that offset is inside another object, it moves to that object's end.
 - A root that can run to the end of the file has to, so its layout can have references but no links.
 - A reference can't be to a record that may be empty, and an array's element can't be empty.
-- An index's table is that of the nearest record of the given name that holds it, going outward and back through links, but not references. Behind a clear link it's empty, and records that link to one shared array have the same table.
-- A clear or reserved index is always valid, and those values win over positions. Any other has to have exactly one table, which has its element.
-- When an index's element goes, an optional index is cleared, and listed as a cleared link is. A required one takes its element or its object with it.
+- The way back from an index to its table never goes through a reference. Behind a clear link a table is empty, and records that link to one shared array have the same table.
+- A clear or reserved index is always valid. Any other has to have exactly one table, which has its element.
+- A cleared index is listed among the removals as a cleared link is.
 - A change isn't tried if an index would need a reserved value or the clear value to name its element, or if its element would stay but it would have another table, or several, or none. An element stays if it's the record that's promoted, or if another link keeps its array.
 - Clearing an index is a change of its own, which is only tried if the clear value's bytes are simpler than those that it has.

@@ -35,6 +35,46 @@ removed Index.entries[2]
 cut 3 bytes from Index.entries[1].name
 ```
 
+If a format names things by position, say so with `:index`, and they're renumbered as others go.
+
+```stet
+import codec
+import local/shrink { Index, Layout, Record, Shape }
+
+fn main() {
+  point = Shape.index(Index { integer: :byte, into: ("Mesh", "points") })
+  layout = Layout.new([
+    Record {
+      name: "Mesh",
+      fields: [
+        ("point_count", :count_of("points", :byte)),
+        ("points", :array(:opaque(1))),
+        ("edge_count", :count_of("edges", :byte)),
+        ("edges", :array(:record("Edge"))),
+      ],
+    },
+    Record { name: "Edge", fields: [("from", point), ("to", point)] },
+  ])
+
+  // The problem needs an edge from bb to dd.
+  file: List<u8> = [4, 0xaa, 0xbb, 0xcc, 0xdd, 3, 0, 1, 1, 3, 2, 3]
+  reduced = shrink.reduce(file, layout, mesh => {
+    edges = mesh[2 + mesh[0]..].chunks(2)
+    edges.any(edge => mesh[1 + edge[0]] == 0xbb and mesh[1 + edge[1]] == 0xdd)
+  })
+
+  Console.print(codec.hex(reduced.file))
+  for removal in reduced.removals { Console.print("{removal}") }
+}
+```
+```text
+02bbdd010001
+removed Mesh.points[0]
+removed Mesh.points[2]
+removed Mesh.edges[0]
+removed Mesh.edges[2]
+```
+
 demo/main.stet is a longer example, with aligned and shared objects. `stet run demo/main.stet` builds and runs it.
 
 ## Calls
@@ -66,22 +106,27 @@ A record is a list of named fields, each with one of these shapes. An integer is
 | `:padding(alignment)` | Bytes up to the next multiple, counting from the start of the file |
 | `:link(Link { integer, to, is_optional, base, alignment })` | The offset of an object that's stored on its own. Several links may share one, and may form a cycle |
 | `:reference(Link { … })` | The offset of a record that's stored elsewhere, such as an element of an array |
+| `:index(Index { integer, into, first, reserved, clear })` | The position of an element in a table |
 
 - `:bytes`, `:text` and `:array` end where a count or a size says. Without one, they run to the end of the sized part or the file that they come last in.
 - A count or a size comes before its field. If that field is a link, it measures the link's target, and may come after.
 - An offset counts from the start of the file, or with `base` from its `:holder` record or from `:itself`. An optional one is 0 when it's clear.
+- An index is `into` a table, given as a record's name and one of its fields, which is an `:array` or a link to one. The nearest record of that name that holds the index is meant, going outward and back through links. The table may come before or after the index.
+- `first` is the number of a table's first element, and is 0 by default. `reserved` values name no element, and are never changed. An index is optional if it has a `clear` value. Reserved and clear values win over positions.
 
-A layout can't describe checksums, indexes into arrays, one count for several arrays, or objects that partly overlap. If your format has a checksum, work it out again in your test.
+A layout can't describe checksums, one count for several arrays, or objects that partly overlap. If your format has a checksum, work it out again in your test.
 
 ## What it tries
-Starting from the root and taking the largest part first, it removes runs of elements, cuts runs of bytes from strings, clears optional links, removes shared objects, and puts a nested record in the place of the one of its type that holds it. It also removes bytes that the layout doesn't describe. It repeats until none of those changes is kept, so the result is small, but may not be the smallest possible.
+Starting from the root and taking the largest part first, it removes runs of elements, cuts runs of bytes from strings, clears optional links and indexes, removes shared objects, and puts a nested record in the place of the one of its type that holds it. It also removes bytes that the layout doesn't describe. It repeats until none of those changes is kept, so the result is small, but may not be the smallest possible.
 
 An object goes with its last link. When a link's target is removed, the link is cleared if it's optional. Otherwise the element or the object that holds it is removed too. What remains keeps its order.
 
-A candidate usually takes time in proportion to the best file so far. test/large.stet reduces a 25 MB table of a million linked entries, of which two matter, in 92 tests and about 3 seconds. A long run of equal items takes only a few tests, even if it's all needed. Otherwise, if most of a file matters, expect a few tests for each element or byte of it, and consider `max_tests`. A graph whose links jump far back can take as many.
+An index doesn't keep its element in the file. If the element goes, the index is cleared or takes its holder with it, as a link does. Otherwise it's renumbered to name the same element, or the record that was promoted in its place. Renumbering isn't listed among the removals.
+
+A candidate usually takes time in proportion to the best file so far, with a pass over it for each table that the layout's indexes are into. test/large.stet reduces a 25 MB table of a million linked entries, of which two matter, in 92 tests and about 3 seconds. A long run of equal items takes only a few tests, even if it's all needed. Otherwise, if most of a file matters, expect a few tests for each element or byte of it, and consider `max_tests`. A graph whose links jump far back can take as many.
 
 `max_tests` limits tests, and not time. These can take time that grows with the square of the file, however few tests they run:
-- Many changes that can't be made, or that all spread to the same parts, as in a ring of required references.
+- Many changes that can't be made, or that all spread to the same parts, as in a ring of required references or indexes.
 - A removal that spreads through a long chain of objects, if each is in a cycle of links.
 - Records that nest tens of thousands deep. The list of removals can grow that fast too, since each has its whole path.
 
@@ -100,21 +145,27 @@ Of links, which here include references:
 - Whatever a change removes, each link that it plans to keep has its target kept too, or is optional and is cleared. The plan keeps the root, and never keeps a shared object that it was asked to remove. That a change removes no more than it has to, and isn't given up without need, is only tested.
 - Each count, size and offset that's filled in agrees with where the writer put the part that it's about. An offset's target is aligned, and an optional link that should be set never becomes 0. Filling them in touches no other byte, and only gives up if one can't be stored. That the writer visits just the parts that are kept, notes their places and counts, and finds a link's holder, is only tested.
 
+Of indexes:
+- In a file that the reader accepts, each index that it found is clear or reserved, or else leads to an element whose position has its number. Finding the indexes and their tables, and that the element is in the right one, is only tested.
+- Whatever a change removes, each index that it plans to keep has its element kept too, or is optional and is cleared.
+- An element's new position is the number of those before it that are kept. Each index that's filled in has its clear value if the plan clears it. Otherwise it has the number of the position that the writer was given for its element, which is never a reserved value or the clear one. That the index still has the same table is only tested.
+
 Of bytes:
-- Each kind of integer is loaded and stored exactly, over its whole range. The exception is a u64 that's too large for an Int, which is loaded as no value.
+- Each kind of integer is loaded and stored exactly, over its whole range. The exception is a u64 that's too large for an Int, which is loaded as no value unless it's an index.
 - The writer copies exactly the runs of the old file that it's asked to, and pads with the fewest zeros that align.
 
 These proofs are about separate steps. None says that a rebuilt file as a whole is valid, or that `reduce` never panics.
 
 ## What's checked at run time
 A failure of any of these would be a bug in this package, and would panic.
-- Every candidate is read under the layout before your test gets it, and it's proved that none gets past that check. Apart from links, what the reader accepts is only tested.
-- When a change is kept, each link is checked to lead to the same part as before, or to its replacement, or to be clear as planned. A link to an empty object isn't compared, since those can't be told apart.
-- The proofs about links rest on two small checks: that the part which the reader looked up has the offset and the shape that it asked for, and that the numbers which the writer fills in don't overlap.
+- Every candidate is read under the layout before your test gets it, and it's proved that none gets past that check. Apart from links and indexes, what the reader accepts is only tested.
+- When a change is kept, each link and index is checked to lead to the same part as before, or to its replacement, or to be clear as planned. A link to an empty object isn't compared, since those can't be told apart.
+- The proofs about links and indexes rest on small checks: that the part which the reader looked up has the offset and the shape, or the position, that it asked for, and that the numbers which the writer fills in don't overlap.
 
 ## What's only tested
-- That the reader accepts just the valid files, and that the rebuilt files are valid. Both are compared with a separate, plain reader on made-up layouts and files. Those have every kind of integer, alignments up to 256, and numbers at the edge of an integer of one or two bytes. No test's file reaches the edge of a wider one.
+- That the reader accepts just the valid files, and that the rebuilt files are valid. Both are compared with a separate, plain reader on made-up layouts and files. Those have every kind of integer, alignments up to 256, and numbers at the edge of an integer of one or two bytes. No count, size or offset in a test reaches the edge of a wider one.
 - That the result is the original less exactly what the removals say, including the total of unused bytes, and that what was shared still is. The list is replayed against the original.
+- That in every candidate, kept or not, each index names the element that it did in the original or its replacement, or keeps its reserved value, or is clear.
 - That a finished search has tried every smallest change, though it skips runs of changes that give the same file.
 - That a change leaves objects in their order and unused bytes between the same objects, and keeps the bytes of padding whose size is unchanged.
 - That the search finds a small file, in few tests and little time.
