@@ -64,8 +64,10 @@ pub fn Integer.load_wide(self, file: [u8], at: Size) -> i128 {
 pub fn Integer.can_hold(self, value: i128) -> Bool {
   claim result == @has_in_range(value)
 
-  if not @is_signed { return value >= 0 and value >> (8 * @size - 1) <= 1 }
-  -1 <= value >> (8 * @size - 1) <= 0
+  // Shifting an i128 would slow down every count and offset.
+  narrow = Int.of(value) else return @size == 8 and not @is_signed and 0 <= value <= u64.max_value()
+  if not @is_signed { return narrow >= 0 and narrow >> (8 * @size - 1) <= 1 }
+  -1 <= narrow >> (8 * @size - 1) <= 0
 }
 
 pub fn Integer.store(self, edit file: [u8], at: Size, value: i128) {

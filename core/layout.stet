@@ -31,7 +31,7 @@ pub type Form =
   | record(Size)
   | link(LinkForm)
   | reference(LinkForm)
-  | index(IndexForm)
+  | index(Frozen<IndexForm>)  // Holding it inline would slow down layouts that have no indexes.
 
 pub data LinkForm {
   integer: Integer,
@@ -213,7 +213,7 @@ fn Compiler.compile_shape(edit self, shape: Shape, place: Str) -> FormId {
     :array(element) => :array(@compile_shape(element, place))
     :repeat(count, element) => :repeat(count, @compile_shape(element, place))
     :record(name) => :record(@record_named(name, place))
-    :index(index) => :index(@compile_index(index, place))
+    :index(index) => :index(Frozen.of(@compile_index(index, place)))
     :link(link) | :reference(link) => {
       Link { integer, is_optional, base, alignment, .. } = link
       to = @compile_shape(link.to, place)
