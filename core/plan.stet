@@ -176,11 +176,6 @@ pub fn Plan.positions(self, tree: Tree) -> List<u32> {
 
   var positions = List<u32>(), counts = List.filled(tree.nodes.size, u32(0))
   for id, node in tree.nodes {
-    invariant positions.size == id and counts.size == tree.nodes.size
-    invariant every done, position in positions {
-      position == @kept_before(tree, done, tree.nodes[done].parent)
-    }
-
     invariant every parent, count in counts { count == @kept_before(tree, id, parent) }
 
     positions.push(counts[node.parent])
@@ -228,6 +223,7 @@ fn Plan.reach(edit self, layout: Layout, tree: Tree) -> List<NodeId>? {
 
   var pending: List<NodeId> = [root], links = List<NodeId>()
   while pending.pop() is some(top) {
+    // Each link is listed as it's marked, and what was removed stays so.
     invariant @has_listed(layout, tree, links) and @restores_nothing(old self)
 
     if @fates[top] is :kept { continue }

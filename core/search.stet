@@ -181,6 +181,7 @@ fn Search.remove_items<E>(edit self, still_fails: fn([u8]) -> Bool fails E) fail
 
   var stretch = @item_count()
   while stretch > 0 {
+    // A pass with one stretch keeps the rules, so all the passes do.
     invariant @judge.has_kept_rules_since(old @judge)
 
     var from = 0
