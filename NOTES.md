@@ -1,8 +1,8 @@
 # Notes
 
 ## Open questions
-- May an index's table be a `:repeat`, or a choice whose cases are arrays? The ticket says "an array or a link to an array", so only `:array` is taken, and those layouts are refused.
-- Is an index valid if one way back from it finds a table, and another finds none? It's refused, as if those were different tables, since a reader that came the second way couldn't look it up. The start of the file counts as a way to the root, so a link back to the root can't give it a table.
+- Is an object that a marked part links to "in" that part? It's taken not to be, since it's stored on its own. So it's still reduced, as far as that leaves the marked part's bytes alone, unless it's marked too.
+- What if one link marks an object, and another link to it doesn't? It's taken as marked, and stays so after the link that marked it has gone, since it's still the same part of the original.
 
 ## Rules that must always hold
 1. My test is only ever given files that are valid under my layout.
@@ -13,6 +13,8 @@
 6. The list of removals accounts for what's missing from my file, and nothing else has changed but counts, offsets, padding and the numbering of indexes.
 7. My test is run no more than `max_tests` times, and the result only says that it was cut short if that limit was reached.
 8. In every file that my test is given, each index names the element that it named in my original (or its replacement), or keeps its reserved value, or is clear. It never names another element.
+9. In every file that my test is given, each marked part is either gone altogether, or is byte for byte as in my original.
+10. Marks don't change which files are valid, or how they're read. A layout with no marks pays nothing for them, in candidates or in time.
 
 ## Other rules
 - Of two files of one length, the simpler has fewer bytes that aren't zero, or as many and sorts first. That goes by bytes alone, so an element of zeros stays if padding would take its place and the smaller count would sort later.
@@ -29,7 +31,12 @@
 - A root that can run to the end of the file has to, so its layout can have references but no links.
 - A reference can't be to a record that may be empty, and an array's element can't be empty.
 - The way back from an index to its table never goes through a reference. Behind a clear link a table is empty, and records that link to one shared array have the same table.
-- A clear or reserved index is always valid. Any other has to have exactly one table, which has its element.
+- A table has to be an `:array` or a link to one, and not a `:repeat` or a choice.
+- A clear or reserved index is always valid. Any other has to have exactly one table, which has its element. It's invalid if one way back finds a table and another finds none. The start of the file counts as a way to the root, so a link back to the root can't give it a table.
 - A cleared index is listed among the removals as a cleared link is.
 - A change isn't tried if an index would need a reserved value or the clear value to name its element, or if its element would stay but it would have another table, or several, or none. An element stays if it's the record that's promoted, or if another link keeps its array.
 - Clearing an index is a change of its own, which is only tried if the clear value's bytes are simpler than those that it has.
+- A `:repeat` can be marked, as an array can. A reference can mark its target, as a link can. A mark on anything but a string, an array or a record is refused.
+- A change isn't tried if a marked part would stay, but an offset, an index, a count, a size or padding in it would have to change.
+- A link, a reference or an index in a marked part counts as required. If its target goes, so does the innermost element or object that has the whole of the marked part.
+- A promotion passes over marked records, to the nearest one of its type that isn't marked.
