@@ -15,7 +15,8 @@ pub type FormId = u32
 // The first record describes the whole file.
 pub const root_form: FormId = 0
 
-// A shape with its names looked up. A choice isn't one, since it belongs to its field.
+// A shape with its names looked up. A choice isn't one, since it belongs to its field. It has no
+// marks, so that a part is read, shared and referred to just as it would be without them.
 pub type Form =
   | plain(Size)
   | magic(List<u8>)
@@ -86,6 +87,7 @@ pub table Reason    | message: Str {
   not_a_table       | "an index's table has to be a field that's an array, or a link to one"
   does_not_fit      | "an index's first, reserved and clear values have to fit its integer"
   clear_is_reserved | "an index's clear value can't also be reserved"
+  cannot_be_whole   | "only strings, arrays and records can be marked as whole"
 }
 
 BadLayout is Shown {
@@ -213,13 +215,17 @@ fn Compiler.compile_shape(edit self, shape: Shape, place: Str) -> FormId {
     :array(element) => :array(@compile_shape(element, place))
     :repeat(count, element) => :repeat(count, @compile_shape(element, place))
     :record(name) => :record(@record_named(name, place))
+    :whole(part) => {
+      if not can_be_whole(part) { fail BadLayout { place, reason: :cannot_be_whole } }
+      return @compile_shape(part, place)
+    }
     :index(index) => :index(Frozen.of(@compile_index(index, place)))
     :link(link) | :reference(link) => {
       Link { integer, is_optional, base, alignment, .. } = link
       to = @compile_shape(link.to, place)
       compiled = LinkForm { integer, to, is_optional, base, alignment }
       if shape is :link(_) { return @id_of(:link(compiled)) }
-      if link.to is not :record(_) { fail BadLayout { place, reason: :not_a_record } }
+      if unmarked(link.to) is not :record(_) { fail BadLayout { place, reason: :not_a_record } }
       :reference(compiled)
     }
     :count_of(_, _) | :size_of(_, _) | :size_plus(_, _, _) | :choice(_) => {
@@ -230,6 +236,14 @@ fn Compiler.compile_shape(edit self, shape: Shape, place: Str) -> FormId {
   @id_of(form)
 }
 
+fn can_be_whole(shape: Shape) -> Bool {
+  shape is :bytes | :text | :zero_terminated | :array(_) | :repeat(_, _) | :record(_)
+}
+
+fn unmarked(shape: Shape) -> read Shape {
+  if shape is :whole(part) { part } else { shape }
+}
+
 fn Compiler.record_named(self, name: Str, place: Str) -> Size {
   @record_names.position(name) else fail BadLayout { place, reason: :unknown_record }
 }
@@ -238,7 +252,8 @@ fn Compiler.compile_index(edit self, index: Index, place: Str) -> IndexForm {
   Index { integer, first, reserved, clear, .. } = index
   record = @record_named(index.into.0, place)
   field = @records[record].fields.find_where(((name, shape)) => {
-    name == index.into.1 and shape is :array(_) | :link(Link { to: :array(_), .. })
+    name == index.into.1
+      and unmarked(if shape is :link(link) { link.to } else { shape }) is :array(_)
   }) else fail BadLayout { place, reason: :not_a_table }
 
   var numbers = reserved + [first]

@@ -151,3 +151,29 @@ test "a bad index is named by its own field, and not its table's" {
     Record { name: "Edge", fields: [("from", :index(points)), ("to", :index(to))] },
   ]) fails BadLayout { place: "Edge.to", .. }
 }
+
+test "any string, array or record can be marked, and has the form that it would have had" {
+  part = each(Shape.bytes, :text, :zero_terminated, :array(:opaque(1)), :repeat(2, :opaque(1)))
+  size = Shape.size_of("a", :byte)
+  expect of_fields([("n", size), ("a", :whole(part))]).forms
+    == of_fields([("n", size), ("a", part)]).forms
+  expect of_fields([("n", size), ("a", link_to(:array(link_to(:whole(:record("R"))))))]).forms
+    == of_fields([("n", size), ("a", link_to(:array(link_to(:record("R")))))]).forms
+}
+
+test "nothing else can be marked" {
+  other = each(Shape.number(:byte), :padding(2), link_to(:zero_terminated), choose([(0, :bytes)]))
+  expect of_fields([("tag", :number(:byte)), ("a", :whole(other))]) fails BadLayout {
+    place: "R.a",
+    reason: :cannot_be_whole,
+  }
+}
+
+test "a marked part may be a table or a reference's target, and still needs an end" {
+  items = Shape.whole(:array(:opaque(1)))
+  expect index_problem(each(items, link_to(items)), into_items) is none
+  expect index_problem(:whole(:bytes), into_items) == :not_a_table
+  expect problem([("a", :reference(Link { integer: :byte, to: :whole(:record("R")) }))]) is none
+  expect problem([("a", :reference(Link { integer: :byte, to: items }))]) == :not_a_record
+  expect problem([("a", items), ("b", :opaque(1))]) == :no_end
+}

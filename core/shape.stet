@@ -27,6 +27,7 @@ pub type Shape =
   | link(Link)       // The offset of an object that's stored on its own.
   | reference(Link)  // The offset of a record that's stored elsewhere, as in an array.
   | index(Index)     // The position of an element in a table.
+  | whole(Shape)     // A string, an array or a record that either goes, or stays byte for byte.
 
 // A field whose shape depends on `tag`, which is an earlier number in the same record.
 pub data Choice { tag: Text, cases: List<(Int, Shape)>, otherwise: Shape? = none }

@@ -165,6 +165,7 @@ fn Composer.write(edit self, shape: Shape, holder: Label?) -> Written fails Gave
       if shape is :link(_) { @links.push(pointer) } else { @references.push(pointer) }
     }
     :choice(_) => panic("a choice is made by its record")
+    :whole(_) => panic("a file is composed before its layout is marked")
   }
 
   part = Written { shape, start, end: @add_label(), elements }

@@ -228,6 +228,7 @@ fn Plain.read(
     :repeat(count, element) => @read_elements(id, element, count, limit, holder)
     :record(name) => @read_fields(id, @fields_of(name), limit)
     :choice(_) => panic("a choice is made by its record")
+    :whole(_) => panic("a file is read without its marks")
   }
 
   insist(if lengths.size is none { end <= limit } else { end == limit })
