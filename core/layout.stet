@@ -7,6 +7,7 @@ pub type Layout {
   internal readonly forms: List<Form>,
   internal readonly records: List<CompiledRecord>,
   internal readonly tables: List<TableField>,  // Each one that an index is into, once.
+  internal readonly marks: List<Mark>,
 }
 
 // A position in a layout's forms. Equal shapes get the same one.
@@ -51,6 +52,10 @@ pub data IndexForm {
 }
 
 pub data TableField { record: FormId, field: Size }
+
+// Where a layout says `whole`. It's `depth` steps below a field, each to an element or to a target.
+// `case` is none for a choice's `otherwise`, and for a field that isn't a choice.
+pub data Mark { record: FormId, field: Size, case: Int?, depth: Size }
 
 pub data CompiledRecord { name: Text, fields: List<Field> }
 
@@ -107,7 +112,8 @@ pub fn Layout.new(records: [Record]) -> Layout fails BadLayout {
   }
 
   compiled = records.map(record => compiler.compile_record(record))
-  layout = Layout { forms: compiler.forms, records: compiled, tables: compiler.tables }
+  marks = marks_in(records)
+  layout = Layout { forms: compiler.forms, records: compiled, tables: compiler.tables, marks }
   layout.check_extents()
   layout
 }
@@ -275,6 +281,35 @@ fn Compiler.id_of(edit self, form: Form) -> FormId {
   if @forms.find(form) is some(index) { return u32(index) }
   @forms.push(form)
   u32(@forms.size - 1)
+}
+
+fn marks_in(records: [Record]) -> List<Mark> {
+  var marks = List<Mark>()
+  for index, record in records {
+    for field, (_, shape) in record.fields {
+      add_marks(edit marks, shape, Mark { record: u32(index), field, case: none, depth: 0 })
+    }
+  }
+
+  marks
+}
+
+// allow(may-not-terminate): it goes one level into a shape that the user wrote out.
+fn add_marks(edit marks: List<Mark>, shape: Shape, here: Mark) {
+  below = Mark { ..here, depth: here.depth + 1 }
+  match shape {
+    :whole(part) => {
+      marks.push(here)
+      add_marks(edit marks, part, here)
+    }
+    :array(element) | :repeat(_, element) => add_marks(edit marks, element, below)
+    :link(link) | :reference(link) => add_marks(edit marks, link.to, below)
+    :choice(choice) => {
+      for (tag, case) in choice.cases { add_marks(edit marks, case, Mark { ..here, case: tag }) }
+      if choice.otherwise is some(case) { add_marks(edit marks, case, here) }
+    }
+    else => {}
+  }
 }
 
 // Refuses a layout under which a reader couldn't tell where a part ends, or would never finish.

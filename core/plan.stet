@@ -41,6 +41,15 @@ fn Change.applies_to(self, layout: Layout, tree: Tree) -> Bool {
   }
 }
 
+// Whether a change is aimed at something that has to stay as it is.
+fn Change.touches_whole_part(self, tree: Tree) -> Bool {
+  match self {
+    :remove_elements(id, _, _) | :cut(id, _, _) | :clear(id) => tree.is_whole(id)
+    :promote(part, place) => tree.is_whole(part) or tree.is_whole(place)
+    :nothing | :remove_object(_) | :cut_gaps(_, _) => false
+  }
+}
+
 fn form_at(layout: Layout, tree: Tree, id: NodeId) -> read Form? {
   layout.forms[(try tree.nodes.get(id)).form]
 }
@@ -77,7 +86,7 @@ spec fn Plan.only_clears_optional_links(self, layout: Layout, tree: Tree) -> Boo
 pub type Step = enter(NodeId) | leave(NodeId)
 
 // Returns none if the change would take away something that the root or a promoted part can't do
-// without, or would part an index from its table.
+// without, would part an index from its table, or would pick apart something that's whole.
 pub fn Plan.new(layout: Layout, tree: Tree, change: Change) -> Plan? {
   // No link dangles: each one that remains is cleared, if it's optional, or its target remains too.
   claim if result is some(plan) {
@@ -95,6 +104,7 @@ pub fn Plan.new(layout: Layout, tree: Tree, change: Change) -> Plan? {
   claim if result is some(plan) and tree.nodes[root].after > root { plan.has_fate(root, :kept) }
 
   if not change.applies_to(layout, tree) { panic("a change should name parts of its own tree") }
+  if change.touches_whole_part(tree) { return none }
 
   size = tree.nodes.size
   var plan = Plan {

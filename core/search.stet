@@ -4,6 +4,7 @@
 import xxh
 import ./judge { Judge, is_simpler }
 import ./layout { IndexForm, Layout }
+import ./marks
 import ./plan { Change, Plan }
 import ./report { Origin }
 import ./tree { NodeId, Tree, root }
@@ -31,6 +32,7 @@ pub type Search {
 }
 
 pub fn Search.new(layout: Layout, take judge: Judge, take tree: Tree) -> Search {
+  marks.apply(layout, judge.best, edit tree)
   weights = tree.weights()
   shared_objects = tree.shared_objects(layout)
   origins = List.filled_by(tree.nodes.size, id => Origin { place: u32(id), content: u32(id) })
@@ -73,8 +75,10 @@ fn Search.add_job(edit self, id: NodeId) {
 
 fn Search.reduce_focus<E>(edit self, id: NodeId, still_fails: fn([u8]) -> Bool fails E) fails E {
   match @layout.forms[@tree.nodes[id].form] {
-    :array(_) | :bytes | :text | :zero_terminated => @remove_items(still_fails)
+    // Even a link that's in a whole part may lead to something that can go, or be promoted.
     :link(link) | :reference(link) => @reduce_link(id, link.is_optional, still_fails)
+    _ if @tree.is_whole(id) => {}
+    :array(_) | :bytes | :text | :zero_terminated => @remove_items(still_fails)
     :index(index) if @is_worth_clearing(id, index) => _ = @attempt(:clear(id), still_fails)
     :record(_) => @promote_record(still_fails)
     else => {}
@@ -160,12 +164,13 @@ fn Search.note_futile_records(edit self, record: NodeId) {
 }
 
 // Goes down through the heaviest children, and returns the record of the same type that's `levels`
-// below, or the deepest if there aren't that many, along with how far down it is.
+// below, or the deepest if there aren't that many, along with how far down it is. Whole ones don't
+// count.
 fn Search.nested_record(self, record: NodeId, levels: Int) -> (NodeId, Int)? {
   var id = record, found: NodeId? = none, passed = 0
   while passed < levels and @tree.children(id).max_by(child => @weights[child]) is some(child) {
     id = child
-    if @tree.nodes[id].form == @tree.nodes[record].form {
+    if @tree.nodes[id].form == @tree.nodes[record].form and not @tree.is_whole(id) {
       found = id
       passed += 1
     }
@@ -280,6 +285,7 @@ fn Search.move_to(edit self, take tree: Tree, plan: Plan) {
   claim identical(@judge, old @judge)
 
   sources = plan.sources(@layout, @tree, tree)
+  marks.carry(@layout, @tree, edit tree, sources)
   @origins = sources.map(source => {
     Origin { place: @origins[plan.place_of(source)].place, content: @origins[source].content }
   })

@@ -35,6 +35,7 @@ pub data Tree {
   nodes: List<Node> = [],
   objects: List<Object> = [],  // In the order that they have in the file.
   last_gap: Gap = Gap {},
+  whole: List<Bool> = [],  // The reader leaves this empty, as does a layout with no marks.
 }
 
 pub fn Gap.size(self) -> Size { @end - @start }
@@ -58,6 +59,11 @@ pub fn Tree.end_of_gap(self, at: Size) -> Size {
 pub fn Tree.is_object(self, id: NodeId) -> Bool {
   id == root or @nodes[@nodes[id].parent].after <= id
 }
+
+pub fn Tree.has_marks(self) -> Bool { not @whole.is_empty() }
+
+// Whether a part is marked as whole, or is in one that is.
+pub fn Tree.is_whole(self, id: NodeId) -> Bool { @has_marks() and @whole[id] }
 
 pub fn Tree.target_of(self, id: NodeId) -> NodeId {
   @nodes[id].target else panic("this is only asked of a pointer that's set, or of a length in use")
@@ -187,12 +193,12 @@ pub fn Tree.child_count(self, parent: NodeId) -> Size {
   Int(@nodes[last_child].index) + 1
 }
 
-// Returns the nearest part that has the form, and that `id` is in or hangs from.
+// Returns the nearest part that has the form and isn't whole, and that `id` is in or hangs from.
 pub fn Tree.ancestor_with(self, form: FormId, id: NodeId) -> NodeId? {
   var ancestor = id
   while ancestor != root {
     ancestor = @nodes[ancestor].parent
-    if @nodes[ancestor].form == form { return ancestor }
+    if @nodes[ancestor].form == form and not @is_whole(ancestor) { return ancestor }
   }
 
   none

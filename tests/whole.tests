@@ -1,6 +1,6 @@
 // Tries the package on layouts that mark some parts as whole.
 
-import shrink { BadFile, Layout, Link, Record, Shape }
+import shrink { BadFile, Choice, Layout, Link, Record, Reduced, Removal, Shape }
 import ../core/samples { of_fields }
 
 // A count, and the field that it counts.
@@ -9,6 +9,8 @@ fn with_count(name: Str, take shape: Shape) -> List<(Text, Shape)> {
 }
 
 fn link_to(take to: Shape) -> Shape { :link(Link { integer: :byte, to, is_optional: true }) }
+
+fn lines(reduced: Reduced) -> List<Text> { reduced.removals.map(removal => "{removal}") }
 
 test "a marked part is invalid just as it is without the mark" {
   layout = of_fields(with_count("name", each(Shape.whole(:text), :text)))
@@ -22,4 +24,119 @@ test "a marked part is invalid just as it is without the mark" {
 test "links share an object even if only one of them marks it" {
   layout = of_fields([("a", link_to(:zero_terminated)), ("b", link_to(:whole(:zero_terminated)))])
   expect shrink.validate([2, 2, 'h', 'i', 0], layout) succeeds
+}
+
+test "a marked string isn't cut, and no test is spent on it" {
+  layout = of_fields(with_count("a", :whole(:bytes)) + with_count("b", :bytes))
+  reduced = shrink.reduce([3, 0xaa, 0xbb, 0xcc, 2, 0xdd, 0xee], layout, _ => true)
+  expect reduced.file == [3, 0xaa, 0xbb, 0xcc, 0] and reduced.tests_run == 2
+  expect reduced.removals == [Removal { path: "File.b", offset: 5, what: :bytes(2) }]
+}
+
+test "a marked element can go altogether" {
+  layout = Layout.new([
+    Record { name: "File", fields: with_count("chunks", :array(:whole(:record("Chunk")))) },
+    Record { name: "Chunk", fields: with_count("body", :bytes) },
+  ])
+
+  original: List<u8> = [3, 2, 0xaa, 0xbb, 3, 0xcc, 0xdd, 0xee, 1, 0xff]
+  reduced = shrink.reduce(original, layout, file => file.has(0xdd))
+  expect reduced.file == [1, 3, 0xcc, 0xdd, 0xee]
+  expect lines(reduced) == ["removed File.chunks[0]", "removed File.chunks[2]"]
+  expect shrink.reduce(original, layout, _ => true).file == [0]
+}
+
+test "a marked array keeps its elements" {
+  layout = of_fields(with_count("values", :whole(:array(:number(:byte)))))
+  reduced = shrink.reduce([3, 0xaa, 0xbb, 0xcc], layout, _ => true)
+  expect reduced.file == [3, 0xaa, 0xbb, 0xcc] and reduced.tests_run == 1
+  expect reduced.removals.is_empty()
+}
+
+test "a marked object can move, or go with its last link" {
+  layout = of_fields(with_count("junk", :bytes) + [("name", link_to(:whole(:zero_terminated)))])
+  original: List<u8> = [2, 0xaa, 0xbb, 4, 0x68, 0x69, 0]
+  expect shrink.reduce(original, layout, file => file.has(0x69)).file == [0, 2, 0x68, 0x69, 0]
+  reduced = shrink.reduce(original, layout, _ => true)
+  expect reduced.file == [0, 0]
+  expect lines(reduced) == ["cut 2 bytes from File.junk", "cleared File.name"]
+}
+
+// A file is one node, which has a value and more nodes.
+fn nest(take top: Shape, take inner: Shape) -> Layout {
+  Layout.new([
+    Record { name: "File", fields: [("node", top)] },
+    Record {
+      name: "Node",
+      fields: [("value", :number(:byte))] + with_count("nodes", :array(inner)),
+    },
+  ])
+}
+
+test "a marked record isn't promoted or replaced, and nor is anything in it" {
+  node = Shape.record("Node")
+  original: List<u8> = [0xaa, 1, 0xbb, 1, 0xcc, 0]
+  reduced = shrink.reduce(original, nest(:whole(node), node), file => file.has(0xcc))
+  expect reduced.file == original and reduced.tests_run == 1
+  expect shrink.reduce(original, nest(node, :whole(node)), file => file.has(0xcc)).file == original
+  expect shrink.reduce(original, nest(node, node), file => file.has(0xcc)).file == [0xcc, 0]
+}
+
+test "a record that holds a marked part can be promoted, or replaced" {
+  fields = with_count("name", :whole(:bytes)) + with_count("nodes", :array(:record("Node")))
+  layout = Layout.new([Record { name: "Node", fields }])
+  reduced = shrink.reduce([1, 0xaa, 1, 2, 0xbb, 0xcc, 0], layout, file => file.has(0xcc))
+  expect reduced.file == [2, 0xbb, 0xcc, 0]
+  expect lines(reduced) == ["replaced Node with Node.nodes[0]"]
+}
+
+test "a promotion passes over a marked record, which goes with the one that's replaced" {
+  cell = Shape.record("File")
+  layout = of_fields([("letter", :opaque(1)), ("a", link_to(:whole(cell))), ("b", link_to(cell))])
+  reduced = shrink.reduce(['x', 3, 0, 'y', 0, 6, 'z', 0, 0], layout, file => file.has('z'))
+  expect reduced.file == ['z', 0, 0] and lines(reduced) == ["replaced File with File.a.b"]
+}
+
+test "the junk beside a large stream goes in one test" {
+  layout = Layout.new([
+    Record {
+      name: "File",
+      fields: [
+        ("size", :size_of("stream", :u32le)),
+        ("stream", :whole(:bytes)),
+        ("notes", :array(:record("Note"))),
+      ],
+    },
+    Record { name: "Note", fields: [("size", :size_of("text", :u32le)), ("text", :bytes)] },
+  ])
+
+  stream = List.filled_by(20_000, at => u8(at % 251))
+  note = concat([u32(96).le_bytes(), "n".repeat(96)])
+  original = concat([u32(20_000).le_bytes(), stream, note.repeat(190)])
+  reduced = shrink.reduce(original, layout, file => file[4..].starts_with(stream))
+  expect reduced.file == original[..20_004] and reduced.tests_run == 2
+}
+
+test "a mark on one case of a choice leaves the others alone" {
+  (plain, whole) = (Shape.zero_terminated, Shape.whole(:zero_terminated))
+  (choice, expected) = each(
+    (Choice { tag: "tag", cases: [('1', whole), ('2', plain)], otherwise: plain }, "1ab\02\03\0"),
+    (Choice { tag: "tag", cases: [('1', plain), ('2', plain)], otherwise: whole }, "1\02\03ef\0"),
+  )
+
+  layout = Layout.new([
+    Record { name: "File", fields: [("items", :repeat(3, :record("Item")))] },
+    Record { name: "Item", fields: [("tag", :number(:byte)), ("body", :choice(choice))] },
+  ])
+
+  expect shrink.reduce("1ab\02cd\03ef\0", layout, _ => true).file == expected.bytes
+}
+
+test "a shared object stays whole after the link that marked it has gone" {
+  (plain, whole) = (link_to(:zero_terminated), link_to(:whole(:zero_terminated)))
+  (a, b) = each((plain, whole), (whole, plain))
+  layout = of_fields([("a", a), ("b", b)])
+  needed = each(0, 1)
+  reduced = shrink.reduce([2, 2, 'h', 'i', 0], layout, file => file[needed] != 0)
+  expect reduced.file[1 - needed] == 0 and reduced.file[2..] == "hi\0".bytes
 }
