@@ -273,8 +273,8 @@ fn Plan.reach(edit self, layout: Layout, tree: Tree) -> List<NodeId>? {
   links
 }
 
-// Deals with each link whose target is gone. An optional one is cleared. A required one
-// takes its element or its object with it, which may break more links.
+// Deals with each link whose target is gone. An optional one is cleared, unless it's in a whole
+// part. Any other takes its element or its object with it, which may break more links.
 fn Plan.mend(edit self, layout: Layout, tree: Tree, links: [NodeId]) {
   claim @restores_nothing(old self)
   claim if (old self).only_clears_optional_links(layout, tree) {
@@ -292,7 +292,7 @@ fn Plan.mend(edit self, layout: Layout, tree: Tree, links: [NodeId]) {
 
   while broken.pop() is some(link) {
     if not @keeps(link) { continue }
-    if layout.forms[tree.nodes[link].form].can_be_cleared() {
+    if layout.forms[tree.nodes[link].form].can_be_cleared() and not tree.is_whole(link) {
       @is_cleared[link] = true
       continue
     }
@@ -347,12 +347,13 @@ fn Plan.linked_object(self, layout: Layout, tree: Tree, id: NodeId) -> NodeId? {
   @place_of(try node.target)
 }
 
-// Returns the innermost element or object that a part is in, which may be the part itself.
+// Returns the innermost element or object that a part is in, which may be the part itself. A whole
+// array's elements don't count.
 fn removable_holder(layout: Layout, tree: Tree, part: NodeId) -> NodeId {
   var id = part
   while not tree.is_object(id) {
     parent = tree.nodes[id].parent
-    if layout.forms[tree.nodes[parent].form] is :array(_) { break }
+    if layout.forms[tree.nodes[parent].form] is :array(_) and not tree.is_whole(parent) { break }
     id = parent
   }
 

@@ -65,6 +65,10 @@ pub fn Tree.has_marks(self) -> Bool { not @whole.is_empty() }
 // Whether a part is marked as whole, or is in one that is.
 pub fn Tree.is_whole(self, id: NodeId) -> Bool { @has_marks() and @whole[id] }
 
+pub fn Tree.is_outermost_whole(self, id: NodeId) -> Bool {
+  @is_whole(id) and (@is_object(id) or not @is_whole(@nodes[id].parent))
+}
+
 pub fn Tree.target_of(self, id: NodeId) -> NodeId {
   @nodes[id].target else panic("this is only asked of a pointer that's set, or of a length in use")
 }

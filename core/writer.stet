@@ -21,7 +21,8 @@ type Writer {
   gap_bytes_passed: Size = 0,
 }
 
-// Returns none if the result can't be expressed, as when a size wouldn't fit its field.
+// Returns none if the result can't be expressed, as when a size wouldn't fit its field, or an
+// offset in a whole part would have to change.
 pub fn build(layout: Layout, file: [u8], tree: Tree, plan: Plan) -> List<u8>? {
   require file.size == tree.last_gap.end  // The tree has to be this file's.
 
@@ -42,7 +43,20 @@ pub fn build(layout: Layout, file: [u8], tree: Tree, plan: Plan) -> List<u8>? {
   if plan.change is :promote(part, place) { writer.spans[place] = writer.spans[part] }
 
   var bytes = writer.output.bytes.take()
-  if writer.fill_in(edit bytes) { bytes } else { none }
+  if writer.fill_in(edit bytes) and writer.has_same_whole_parts(bytes) { bytes } else { none }
+}
+
+// Whether each whole part that remains has the bytes that it had. A change elsewhere can reach into
+// one through its offsets, indexes, counts, sizes and padding.
+fn Writer.has_same_whole_parts(self, bytes: [u8]) -> Bool {
+  if not @tree.has_marks() { return true }
+  for id, node in @tree.nodes {
+    if not (@tree.is_outermost_whole(u32(id)) and @plan.keeps(u32(id))) { continue }
+    span = @spans[id]
+    if bytes[span.start..span.end] != @output.source[node.start..node.end] { return false }
+  }
+
+  true
 }
 
 // Stores each number that depends on where things ended up. Returns false if one can't be stored.

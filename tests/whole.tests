@@ -1,7 +1,7 @@
 // Tries the package on layouts that mark some parts as whole.
 
-import shrink { BadFile, Choice, Layout, Link, Record, Reduced, Removal, Shape }
-import ../core/samples { of_fields }
+import shrink { BadFile, Choice, Index, Layout, Link, Record, Reduced, Removal, Shape }
+import ../core/samples { counted, index_into, of_fields }
 
 // A count, and the field that it counts.
 fn with_count(name: Str, take shape: Shape) -> List<(Text, Shape)> {
@@ -139,4 +139,81 @@ test "a shared object stays whole after the link that marked it has gone" {
   needed = each(0, 1)
   reduced = shrink.reduce([2, 2, 'h', 'i', 0], layout, file => file[needed] != 0)
   expect reduced.file[1 - needed] == 0 and reduced.file[2..] == "hi\0".bytes
+}
+
+// The file has these fields, and may have a Block that has those.
+fn with_block(take fields: List<(Text, Shape)>, take block: List<(Text, Shape)>) -> Layout {
+  Layout.new([Record { name: "File", fields }, Record { name: "Block", fields: block }])
+}
+
+fn whole_block() -> Shape { :whole(:record("Block")) }
+
+test "a change isn't tried if a number in a marked part would have to follow it" {
+  (number, original) =
+    each((Shape.file_size(:byte), "\x04ab\0"), (link_to(:magic("x".bytes)), "\x04ab\0x"))
+
+  layout = with_block([("block", whole_block()), ("junk", :zero_terminated)], [("n", number)])
+  expect shrink.reduce(original, layout, _ => true).tests_run == 1
+}
+
+test "a marked part moves along with what it links to, if its offsets count from itself" {
+  name = Link { integer: :byte, to: :whole(:zero_terminated), base: :holder }
+  layout = with_block([("junk", :zero_terminated), ("block", whole_block())], [("a", :link(name))])
+  expect shrink.reduce("ab\0\x01x\0", layout, _ => true).file == "\0\x01x\0".bytes
+}
+
+test "what a marked part links to is reduced, as far as that leaves the part alone" {
+  name = link_to(:zero_terminated)
+  layout = with_block([("block", whole_block())], [("a", name), ("b", name)])
+  reduced = shrink.reduce("\x02\x05ab\0cd\0", layout, _ => true)
+  expect reduced.file == "\x02\x05ab\0\0".bytes and reduced.tests_run == 2
+
+  sized = with_block([("block", whole_block())], with_count("a", link_to(:bytes)))
+  expect shrink.reduce("\x02\x02ab", sized, _ => true).tests_run == 1
+}
+
+test "a marked part only moves as far as leaves its padding alone" {
+  layout = with_block(
+    [("junk", :zero_terminated), ("block", whole_block())],
+    [("a", :opaque(1)), ("pad", :padding(4)), ("b", :opaque(1))],
+  )
+
+  reduced = shrink.reduce("1234567\0a___b", layout, file => {
+    expect file.ends_with("a___b")
+    true
+  })
+
+  expect reduced.file == "123\0a___b".bytes or reduced.file == "567\0a___b".bytes
+}
+
+test "an index in a marked part is neither renumbered nor cleared" {
+  pick = Shape.index(Index { ..index_into("File", "items"), first: 1, clear: 0 })
+  layout = of_fields(counted("items") + [("picks", :whole(:repeat(1, pick)))])
+  expect shrink.reduce([3, 'a', 'b', 'c', 2], layout, _ => true).file == [2, 'a', 'b', 2]
+}
+
+test "a marked part goes altogether when an optional index in it loses its element" {
+  pick = Shape.index(Index { ..index_into("File", "items"), clear: 0xff })
+  layout = with_block(
+    counted("items") + with_count("blocks", :array(whole_block())),
+    with_count("picks", :array(pick)),
+  )
+
+  original: List<u8> = [2, 'a', 'b', 2, 2, 0, 1, 1, 0]
+  smaller: List<u8> = [1, 'a', 1, 1, 0]
+  reduced =
+    shrink.reduce(original, layout, file => file == original or file[0] == 1 and file[2] == 1)
+  expect reduced.file == smaller
+  expect lines(reduced) == ["removed File.items[1]", "removed File.blocks[0]"]
+}
+
+test "a reference finds a marked record, and can mark one" {
+  (block, whole) = (Shape.record("Block"), whole_block())
+  (element, target, rest) = each((whole, block, "ab\0cd\0"), (block, whole, "ab\0\0"))
+  layout = with_block(
+    [("first", :reference(Link { integer: :byte, to: target })), ("blocks", :repeat(2, element))],
+    [("name", :zero_terminated)],
+  )
+
+  expect shrink.reduce("\x01ab\0cd\0", layout, _ => true).file == concat([[1], rest])
 }
