@@ -7,8 +7,10 @@ import ./reader
 import ./tree { NodeId, Tree, root }
 import ./writer
 
-pub fn neighbors_of(layout: Layout, file: [u8]) -> List<List<u8>> {
-  tree = reader.parse(layout, file)
+// `whole` has an item for each part, in the order in which they're read.
+pub fn neighbors_of(layout: Layout, file: [u8], take whole: List<Bool>) -> List<List<u8>> {
+  tree = Tree { ..reader.parse(layout, file), whole }
+  expect tree.whole.size == tree.nodes.size
   var changes = List.filled_by(tree.bytes_in_gaps(), at => Change.cut_gaps(at, at + 1))
   for id in 0..u32(tree.nodes.size) { changes.append(changes_to(layout, file, tree, id)) }
   for top in tree.shared_objects(layout) {

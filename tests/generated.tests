@@ -5,7 +5,9 @@ import shrink { Integer, Layout, Record, Removal, TestLimit }
 import xxh
 import ../core/neighbors { neighbors_of }
 import ./composer { compose_file, range_of }
-import ./inventor { invent_records, invent_scopes, invent_table, invent_tangle, mutate, tangle }
+import ./inventor {
+  invent_records, invent_scopes, invent_table, invent_tangle, mutate, tangle, with_marks,
+}
 import ./plain { read_plainly }
 import ./replay { Side, check_one_change, check_removals }
 
@@ -58,18 +60,19 @@ fn reduce_at_random(
   }, max_tests)
 
   expect reduced.file == best and reduced.tests_run == seen.size
-  if not reduced.was_cut_short and best.size <= 500 {
-    expect neighbors_of(Layout.new(records), best)
-      .all(file => seen.has(file) or rank(file) >= rank(best))
-  }
-
   before = read_plainly(records, original) else panic("the original is valid")
   after = read_plainly(records, best) else panic("every candidate is valid")
-  check_removals(
+  whole = check_removals(
     Side { file: original, parts: before },
     Side { file: best, parts: after },
     reduced.removals,
   )
+
+  if not reduced.was_cut_short and best.size <= 500 {
+    expect neighbors_of(Layout.new(records), best, whole)
+      .all(file => seen.has(file) or rank(file) >= rank(best))
+  }
+
   reduced.removals
 }
 
@@ -216,7 +219,7 @@ fn check_every_candidate(edit rng: Rng, records: [Record], original: [u8]) -> Li
     }, max_tests: last)
 
     after = read_plainly(records, reduced.file) else panic("every candidate is valid")
-    check_removals(before, Side { file: reduced.file, parts: after }, reduced.removals)
+    _ = check_removals(before, Side { file: reduced.file, parts: after }, reduced.removals)
     removals.extend(reduced.removals)
     if not reduced.was_cut_short { break }
   }
@@ -260,6 +263,53 @@ test "in every candidate, each index names its own element, however its tables n
   }
 
   expect named >= 300 and cleared >= 100 and promoted >= 100
+}
+
+// The kinds of layout that are made up above.
+type Family = small | wide | indexed | emptied | tangled | scoped
+
+// Returns records that are marked at random, and a file that was made without the marks.
+fn Family.invent_marked(self, edit rng: Rng) -> (List<Record>, List<u8>)? {
+  records = match self {
+    :small => invent_records(edit rng)
+    :wide => invent_records(edit rng, :wide)
+    :indexed => invent_records(edit rng, has_indexes: true)
+    :emptied => invent_table(edit rng)
+    :tangled => tangle()
+    :scoped => invent_scopes(edit rng)
+  }
+
+  original = try match self {
+    :small => invent_file(edit rng, records, Layout.new(records))
+    :tangled => some(invent_tangle(edit rng))
+    else => compose_indexed_file(edit rng, records)
+  }
+
+  (with_marks(edit rng, records), original)
+}
+
+test "the same holds of layouts with marks" (family: Family, seed: Int) {
+  var rng = random.new(seed)
+  (records, original) = family.invent_marked(edit rng) else return
+  _ = reduce_at_random(edit rng, records, original, max_tests: 300)
+  try_wide_records(edit rng, records, original)
+}
+
+test "in every candidate, each marked part is gone or is as it was" {
+  set_time_limit(120s)
+  family = each(Family.all)
+  var marked = 0, removals = 0
+  for seed in 0..300 {
+    var rng = random.new(seed)
+    (records, original) = family.invent_marked(edit rng) else continue
+    parts = read_plainly(records, original) else panic("the original is valid")
+    if not parts.any(part => part.is_whole) { continue }
+    marked += 1
+    removals += check_every_candidate(edit rng, records, original).size
+    _ = reduce_at_random(edit rng, records, original, max_tests: 300)
+  }
+
+  expect marked >= 50 and removals >= 100
 }
 
 test "reducing a reduced file finds nothing more" (seed: Int) {

@@ -288,3 +288,30 @@ fn add_node(edit rng: Rng, edit file: List<u8>, edit nodes: List<u8>, depth: Int
   file.push(u8(count))
   for _ in 0..count { add_node(edit rng, edit file, edit nodes, depth + 1) }
 }
+
+// Marks some of the strings, arrays and records in each record's fields as whole.
+pub fn with_marks(edit rng: Rng, records: [Record]) -> List<Record> {
+  chance = [0.15, 0.3, 0.6][rng.below(3)]
+  records.map(record => {
+    fields = record.fields.map(((name, shape)) => (name, marked(edit rng, shape, chance)))
+    Record { ..record, fields }
+  })
+}
+
+fn marked(edit rng: Rng, shape: Shape, chance: F64) -> Shape {
+  part: Shape = match shape {
+    :bytes | :text | :zero_terminated | :record(_) => shape
+    :array(element) => :array(marked(edit rng, element, chance))
+    :repeat(count, element) => :repeat(count, marked(edit rng, element, chance))
+    :link(link) => return :link(Link { ..link, to: marked(edit rng, link.to, chance) })
+    :reference(link) => return :reference(Link { ..link, to: marked(edit rng, link.to, chance) })
+    :choice(choice) => return :choice(Choice {
+      ..choice,
+      cases: choice.cases.map(((tag, case)) => (tag, marked(edit rng, case, chance))),
+      otherwise: choice.otherwise.map(case => marked(edit rng, case, chance)),
+    })
+    else => return shape
+  }
+
+  if rng.chance(chance) { :whole(part) } else { part }
+}

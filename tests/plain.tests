@@ -1,7 +1,7 @@
 // A slow and obvious reader. It works straight from the user's records, and shares no code with the
 // package, so that the package's candidates can be judged by something other than itself.
 
-import shrink { Index, Integer, Link, Record, Shape }
+import shrink { Choice, Index, Integer, Link, Record, Shape }
 
 pub type Kind =
   | fixed
@@ -26,6 +26,7 @@ pub data Part {
   alignment: Int? = none,
   length: Length? = none,
   number: (Integer, i128)? = none,  // What a count, a size, an offset or an index is stored as.
+  is_whole: Bool = false,           // Whether it's marked, or is inside a part that is.
 }
 
 // What a count or a size says, and the position in its record of the field that it's about.
@@ -40,9 +41,60 @@ type Plain { records: [Record], file: [u8], parts: List<Part> = [], pointers: Li
 
 // Returns the file's parts, with the root first, or none if the file is invalid.
 pub fn read_plainly(records: [Record], file: [u8]) -> List<Part>? {
-  var plain = Plain { records, file }
+  unmarked = records.map(record => {
+    Record { ..record, fields: record.fields.map(((name, shape)) => (name, without_marks(shape))) }
+  })
+
+  var plain = Plain { records: unmarked, file }
   plain.read_all() catch _ { return none }
+  for id in 0..plain.parts.size {
+    :record(name) = plain.parts[id].kind else continue
+    record = records.first_where(record => record.name == name) else panic("the record exists")
+    for index, (_, shape) in record.fields {
+      chosen = plain.chosen(id, record.fields, shape) catch _ { panic("the record has been read") }
+      plain.mark(plain.parts[id].children[index], chosen)
+    }
+  }
+
   take plain.parts
+}
+
+fn without_marks(shape: Shape) -> Shape {
+  match shape {
+    :whole(part) => without_marks(part)
+    :array(element) => :array(without_marks(element))
+    :repeat(count, element) => :repeat(count, without_marks(element))
+    :link(link) => :link(Link { ..link, to: without_marks(link.to) })
+    :reference(link) => :reference(Link { ..link, to: without_marks(link.to) })
+    :choice(choice) => :choice(Choice {
+      ..choice,
+      cases: choice.cases.map(((tag, case)) => (tag, without_marks(case))),
+      otherwise: choice.otherwise.map(case => without_marks(case)),
+    })
+    else => shape
+  }
+}
+
+// Follows a field's shape down through the file, as far as the next records.
+fn Plain.mark(edit self, id: Int, shape: Shape) {
+  match shape {
+    :whole(part) => {
+      @make_whole(id)
+      @mark(id, part)
+    }
+    :array(element) | :repeat(_, element) => {
+      for child in copy @parts[id].children { @mark(child, element) }
+    }
+    :link(link) | :reference(link) => if @parts[id].target is some(target) {
+      @mark(target, link.to)
+    }
+    else => {}
+  }
+}
+
+fn Plain.make_whole(edit self, id: Int) {
+  @parts[id].is_whole = true
+  for child in copy @parts[id].children { @make_whole(child) }
 }
 
 fn insist(fact: Bool) {

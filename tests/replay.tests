@@ -1,5 +1,6 @@
 // Checks that a reduced file is the original less exactly what its list of removals says, and that
 // each link or index still leads to what it did, or to the replacement that the list names.
+// A part that was whole in the original has to be gone, or else the same.
 
 import shrink { Removal, Removed }
 import ./plain { Part }
@@ -22,8 +23,14 @@ type Replay {
   references: List<(Int, Int)> = [],  // The old and new targets of references and indexes.
 }
 
-pub fn check_removals(before: Side, after: Side, removals: [Removal]) {
-  _ = replayed(before, after, removals)
+// Returns whether each part that remains was whole in the original.
+pub fn check_removals(before: Side, after: Side, removals: [Removal]) -> List<Bool> {
+  var was_whole = List.filled(after.parts.size, false)
+  for (old_id, new_id) in replayed(before, after, removals).pairs {
+    if before.parts[old_id].is_whole { was_whole[new_id] = true }
+  }
+
+  was_whole
 }
 
 // More can be said of a single change, since nothing has had the chance to move and move back.
@@ -157,6 +164,9 @@ fn Replay.compare(edit self, place: Int, new_id: Int) {
   old_bytes = @before.file[was.start..was.end]
   new_bytes = @after.file[now.start..now.end]
   expect was.kind == now.kind
+  if was.is_whole or @before.parts[place].is_whole {
+    expect old_id == place and new_bytes == old_bytes
+  }
 
   match was.kind {
     :derived => {}
