@@ -143,6 +143,17 @@ pub fn Tree.shared_objects(self, layout: Layout) -> Set<NodeId> {
   found
 }
 
+// Only an empty object can be inside another.
+pub fn Tree.objects_inside_others(self) -> Set<NodeId> {
+  var found = Set<NodeId>(), end: Size = 0
+  for object in @objects {
+    node = @nodes[object.top]
+    if node.start < end { found.add(object.top) } else { end = node.end }
+  }
+
+  found
+}
+
 // Returns the part whose start a link counts from.
 pub fn Tree.base_of(self, layout: Layout, link: NodeId, base: Base) -> NodeId {
   claim if base is :holder and @link_form(layout, link) is not none {

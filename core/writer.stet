@@ -29,9 +29,11 @@ pub fn build(layout: Layout, file: [u8], tree: Tree, plan: Plan) -> List<u8>? {
   spans = List.filled(tree.nodes.size, Span {})
   positions: List<u32> = if layout.tables.is_empty() { [] } else { plan.positions(tree) }
   var writer = Writer { layout, tree, plan, output: Output { source: file }, spans, positions }
+  pinned = pinned_objects(layout, tree, plan)
   for object in tree.objects {
     writer.write_gap(object.gap)
     if not plan.keeps(object.top) or plan.place_of(object.top) != object.top { continue }
+    if pinned.has(object.top) { continue }
     writer.output.pad_to(object.alignment)
     writer.write_part(object.top)
   }
@@ -42,8 +44,43 @@ pub fn build(layout: Layout, file: [u8], tree: Tree, plan: Plan) -> List<u8>? {
   // Whatever pointed to the replaced part, or measured it, now has the promoted one.
   if plan.change is :promote(part, place) { writer.spans[place] = writer.spans[part] }
 
+  for top, link in pinned {
+    if not writer.place_pinned(top, link) { return none }
+  }
+
   var bytes = writer.output.bytes.take()
   if writer.fill_in(edit bytes) and writer.has_same_whole_parts(bytes) { bytes } else { none }
+}
+
+// An empty object that's inside another is usually moved to that one's end, but a link in a whole
+// part couldn't follow it there. Returns those that such a link leads to, each with that link.
+fn pinned_objects(layout: Layout, tree: Tree, plan: Plan) -> Map<NodeId, NodeId> {
+  var pinned = Map<NodeId, NodeId>()
+  if not tree.has_marks() { return pinned }
+  strays = tree.objects_inside_others()
+  if strays.is_empty() { return pinned }
+  for id, node in tree.nodes {
+    top = node.target else continue
+    if layout.forms[node.form] is not :link(_) or not tree.is_whole(u32(id)) { continue }
+    if plan.keeps(u32(id)) and strays.has(top) and plan.place_of(top) == top {
+      pinned[top] = u32(id)
+    }
+  }
+
+  pinned
+}
+
+// Puts an empty object where its link's offset now leads. Returns false if that's outside the file,
+// or if padding in the object wouldn't be empty there.
+fn Writer.place_pinned(edit self, top: NodeId, link: NodeId) -> Bool {
+  :link(form) = @layout.forms[@tree.nodes[link].form] else panic("only a link pins an object")
+  base = @tree.base_of(@layout, link, form.base)
+  start = @spans[base].start + @tree.nodes[top].start - @tree.nodes[base].start
+  if not 0 <= start <= @output.size() { return false }
+  @spans[top] = Span { start, end: start }
+  @tree.nodes[top..@tree.nodes[top].after].all(node => {
+    @layout.forms[node.form] is not :padding(alignment) or start % alignment == 0
+  })
 }
 
 // Whether each whole part that remains has the bytes that it had. A change elsewhere can reach into

@@ -1,6 +1,8 @@
 // Tries the package on layouts that mark some parts as whole.
 
-import shrink { BadFile, Choice, Index, Layout, Link, Record, Reduced, Removal, Shape }
+import shrink {
+  Alignment, BadFile, Base, Choice, Index, Layout, Link, Record, Reduced, Removal, Shape,
+}
 import ../core/samples { counted, index_into, of_fields }
 
 // A count, and the field that it counts.
@@ -216,4 +218,34 @@ test "a reference finds a marked record, and can mark one" {
   )
 
   expect shrink.reduce("\x01ab\0cd\0", layout, _ => true).file == concat([[1], rest])
+}
+
+test "an offset of nothing stays as it is, even if it leads into the marked part that has it" {
+  (base, offset) = each((Base.file, u8(1)), (:holder, 0), (:itself, 0), (:itself, 1))
+  to = each(Shape.array(:opaque(1)), :whole(:bytes))
+  layout = with_block(
+    [("junk", :zero_terminated), ("block", whole_block())],
+    with_count("items", :link(Link { integer: :byte, to, base })) + [("last", :opaque(1))],
+  )
+
+  block: List<u8> = [0, offset, 'x']
+  expect shrink.reduce(concat(["abc\0", block]), layout, _ => true).file == concat([[0], block])
+}
+
+test "but it still has to lead to a place in the file where its target is aligned, and empty" {
+  (to, alignment, offset, least) =
+    each((Shape.bytes, Alignment(1), u8(7), 7), (:bytes, 4, 0, 7), (:record("Empty"), 1, 0, 7))
+
+  link = Link { integer: :byte, to, alignment, base: if offset == 0 { :holder } else { :file } }
+  layout = Layout.new([
+    Record { name: "File", fields: [("junk", :zero_terminated), ("block", whole_block())] },
+    Record {
+      name: "Block",
+      fields: [("size", :size_of("a", :byte)), ("a", :link(link)), ("b", :opaque(1))],
+    },
+    Record { name: "Empty", fields: [("pad", :padding(4))] },
+  ])
+
+  reduced = shrink.reduce(concat(["1234567\0", [0, offset, 'x']]), layout, _ => true)
+  expect reduced.file.size == least
 }
