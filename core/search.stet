@@ -26,6 +26,7 @@ pub type Search {
   jobs: Heap<Job> = Heap(),
   focus: Focus = :gone,
   has_progressed: Bool = false,
+  has_given_up: Bool = false,  // Whether the writer has had to give up any change.
   last_hash: u64? = none,
   is_repeating: Bool = false,           // Whether the last change may be in a run of repeats.
   futile_records: Set<NodeId> = Set(),  // Promoting one would give a file that's been turned down.
@@ -198,8 +199,15 @@ fn Search.remove_items<E>(edit self, still_fails: fn([u8]) -> Bool fails E) fail
       if not @attempt(@removal(from, to), still_fails) { from = @end_of_repeats(from, to) }
     }
 
-    stretch = if stretch == 1 { 0 } else { min(stretch, @item_count()).ceil_div(2) }
+    stretch = if stretch == 1 { 0 } else { @about_half(min(stretch, @item_count())) }
   }
+}
+
+// A whole part that has padding can only move by a multiple of its alignment. Exact halves could
+// miss all of those, so once that may be the trouble, the stretches are powers of two.
+fn Search.about_half(self, stretch: Size) -> Size {
+  half = stretch.ceil_div(2)
+  if half > 1 and @has_given_up and @tree.has_marks() { 1 << (half - 1).bit_width() } else { half }
 }
 
 // How many elements or bytes could be removed from what's in focus.
@@ -272,7 +280,11 @@ fn Search.attempt<E>(edit self, change: Change, still_fails: fn([u8]) -> Bool fa
 
   @is_repeating = false
   plan = Plan.new(@layout, @tree, change) else return false
-  candidate = writer.build(@layout, @judge.best, @tree, plan) else return false
+  candidate = writer.build(@layout, @judge.best, @tree, plan) else {
+    @has_given_up = true
+    return false
+  }
+
   hash = xxh.xxh64(candidate)
   @is_repeating = replace(edit @last_hash, hash) == hash and not plan.has_spread
   tree = @judge.offer(@layout, candidate, still_fails) else return false

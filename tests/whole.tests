@@ -249,3 +249,17 @@ test "but it still has to lead to a place in the file where its target is aligne
   reduced = shrink.reduce(concat(["1234567\0", [0, offset, 'x']]), layout, _ => true)
   expect reduced.file.size == least
 }
+
+test "junk before a marked part goes in multiples of the part's alignment, whatever its length" {
+  junk = each(Shape.bytes, :array(:opaque(1)))
+  layout = with_block(with_count("junk", junk) + [("block", whole_block())], [
+    ("a", :opaque(1)),
+    ("pad", :padding(16)),
+  ])
+
+  for size in 0..100 {
+    block = List.filled((size + 2).round_up(16) - size - 1, u8('b'))
+    reduced = shrink.reduce(concat([[u8(size)], "j".repeat(size), block]), layout, _ => true)
+    expect reduced.file == concat([[u8(size % 16)], "j".repeat(size % 16), block])
+  }
+}
