@@ -26,7 +26,8 @@ pub type Search {
   jobs: Heap<Job> = Heap(),
   focus: Focus = :gone,
   has_progressed: Bool = false,
-  has_given_up: Bool = false,  // Whether the writer has had to give up any change.
+  has_given_up: Bool = false,         // Whether the writer has had to give up any change.
+  refused_cuts: Set<Change> = Set(),  // The writer has given up these, and would any like them.
   last_hash: u64? = none,
   is_repeating: Bool = false,           // Whether the last change may be in a run of repeats.
   futile_records: Set<NodeId> = Set(),  // Promoting one would give a file that's been turned down.
@@ -279,9 +280,14 @@ fn Search.attempt<E>(edit self, change: Change, still_fails: fn([u8]) -> Bool fa
   claim before judge.run_test(file, _) { (old @judge).still_allows(file) }
 
   @is_repeating = false
+  if not @refused_cuts.is_empty() and @typical_cut(change) is some(cut) and @refused_cuts.has(cut) {
+    return false
+  }
+
   plan = Plan.new(@layout, @tree, change) else return false
   candidate = writer.build(@layout, @judge.best, @tree, plan) else {
     @has_given_up = true
+    if @typical_cut(change) is some(cut) { @refused_cuts.add(cut) }
     return false
   }
 
@@ -290,6 +296,19 @@ fn Search.attempt<E>(edit self, change: Change, still_fails: fn([u8]) -> Bool fa
   tree = @judge.offer(@layout, candidate, still_fails) else return false
   @move_to(tree, plan)
   true
+}
+
+// Cuts of one width from one string or gap all move the other parts alike, so the writer gives up
+// all of them or none. Returns the one that stands for the rest.
+fn Search.typical_cut(self, change: Change) -> Change? {
+  match change {
+    :cut(string, from, to) => :cut(string, 0, to - from)
+    :cut_gaps(from, to) => {
+      end = @tree.end_of_gap(from)
+      if to <= end { :cut_gaps(end - (to - from), end) } else { none }
+    }
+    else => none
+  }
 }
 
 // Carries the work that's in progress over to the tree of a file that has just been kept.
@@ -317,6 +336,7 @@ fn Search.move_to(edit self, take tree: Tree, plan: Plan) {
   @weights = tree.weights()
   @shared_objects = tree.shared_objects(@layout)
   @futile_records.clear()
+  @refused_cuts.clear()
   @tree = tree
   @has_progressed = true
 }

@@ -153,6 +153,44 @@ fn long_string(size: Int) {
   check("string", file, layout, "!", candidate => candidate.has('!'))
 }
 
+// Each chunk is marked, and has a marked stream. One is needed.
+fn whole_chunks(count: Int, size: Int) {
+  layout = Layout.new([
+    Record { name: "File", fields: [("chunks", :array(:whole(:record("Chunk"))))] },
+    Record {
+      name: "Chunk",
+      fields: [("size", :size_of("stream", :u32le)), ("stream", :whole(:bytes))],
+    },
+  ])
+
+  chunk = words([size]) + List.filled(size, u8('.'))
+  needed = chunk[..chunk.size - 1] + ['!']
+  file = chunk.repeat(count / 3) + needed + chunk.repeat(count - count / 3 - 1)
+  check("whole chunks", file, layout, needed, candidate => candidate.has('!'))
+}
+
+// The marks nest as deep as the file does, and none of it can go.
+fn whole_nesting(depth: Int) {
+  rest = Choice { tag: "tag", cases: [(1, :whole(:record("Nest"))), (0, :opaque(0))] }
+  layout = Layout.new([
+    Record { name: "Nest", fields: [("tag", :number(:byte)), ("rest", :choice(rest))] },
+  ])
+
+  file = List.filled(depth, u8(1)) + [0]
+  check("whole nesting", file + [7, 7], layout, file, _ => true)
+}
+
+// The header has the file's size, so nothing can be cut.
+fn whole_header(size: Int) {
+  layout = Layout.new([
+    Record { name: "File", fields: [("header", :whole(:record("Header"))), ("body", :bytes)] },
+    Record { name: "Header", fields: [("size", :file_size(:u32le))] },
+  ])
+
+  file = words([size]) + List.filled_by(size - 4, at => u8(at % 31))
+  check("whole header", file, layout, file, _ => true)
+}
+
 fn main() {
   table_of_entries(1_000_000)
   linked_list(1_000_000)
@@ -161,4 +199,8 @@ fn main() {
   chain_of_indexes(1_000_000)
   mesh(300_000)
   long_string(64 << 20)
+  whole_chunks(1_000_000, 20)
+  whole_chunks(3, 20 << 20)
+  whole_nesting(1_000_000)
+  whole_header(16 << 20)
 }

@@ -279,3 +279,18 @@ test "an item that differs is tried, wherever it is among equal ones" {
     }
   }
 }
+
+// Rebuilding the file once for each cut would pass the limit on a test's steps.
+test "junk that a marked offset holds in place is only rebuilt a few times" {
+  layout = Layout.new([
+    Record {
+      name: "File",
+      fields: [("block", :whole(:record("Block"))), ("junk", each(Shape.bytes, :text, :opaque(0)))],
+    },
+    Record { name: "Block", fields: [("size", :file_size(:u32le))] },
+  ])
+
+  junk = "aé€".repeat(100_000)
+  original = concat([words([4 + junk.size]), junk])
+  expect shrink.reduce(original, layout, _ => true).tests_run == 1
+}
