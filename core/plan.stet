@@ -55,7 +55,7 @@ fn form_at(layout: Layout, tree: Tree, id: NodeId) -> read Form? {
 }
 
 // A part is `unreached` if it's inside one that was removed, or if no link leads to it any more.
-type Fate = unreached | kept | removed
+pub type Fate = unreached | kept | removed
 
 pub type Plan {
   pub readonly change: Change,
@@ -64,7 +64,7 @@ pub type Plan {
   is_cleared: List<Bool>,
 }
 
-spec fn Plan.has_fate(self, id: Int, fate: Fate) -> Bool { @fates.get(id) == fate }
+pub spec fn Plan.has_fate(self, id: Int, fate: Fate) -> Bool { @fates.get(id) == fate }
 
 // Whether a part remains, and is a link, a reference or an index that's still set.
 spec fn Plan.keeps_link(self, layout: Layout, tree: Tree, id: Int) -> Bool {
@@ -83,6 +83,12 @@ spec fn Plan.only_clears_optional_links(self, layout: Layout, tree: Tree) -> Boo
   }
 }
 
+spec fn Plan.clears_nothing_whole(self, tree: Tree) -> Bool {
+  every id, is_cleared in @is_cleared {
+    if is_cleared { tree.whole.get(id) != true }
+  }
+}
+
 pub type Step = enter(NodeId) | leave(NodeId)
 
 // Returns none if the change would take away something that the root or a promoted part can't do
@@ -98,6 +104,17 @@ pub fn Plan.new(layout: Layout, tree: Tree, change: Change) -> Plan? {
   }
 
   claim if result is some(plan) { plan.only_clears_optional_links(layout, tree) }
+
+  // Nothing that's whole is cut, thinned, promoted or replaced, or is cleared even to mend it.
+  claim match change {
+    :cut(id, _, _) | :remove_elements(id, _, _) => result is none or tree.whole.get(id) != true
+    :promote(part, place) => {
+      result is none or (tree.whole.get(part) != true and tree.whole.get(place) != true)
+    }
+    else => true
+  }
+
+  claim if result is some(plan) { plan.clears_nothing_whole(tree) }
 
   // That isn't done by keeping an object that should go, or by keeping nothing.
   claim if result is some(plan) and change is :remove_object(top) { plan.has_fate(top, :removed) }
@@ -131,6 +148,7 @@ pub fn Plan.new(layout: Layout, tree: Tree, change: Change) -> Plan? {
   while plan.fates[root] is not :removed {
     invariant every fate in plan.fates { fate is not :kept }
     invariant plan.only_clears_optional_links(layout, tree)
+    invariant plan.clears_nothing_whole(tree)
 
     links = try plan.reach(layout, tree)
     if links.all(link => plan.keeps(tree.target_of(link))) {
@@ -280,6 +298,8 @@ fn Plan.mend(edit self, layout: Layout, tree: Tree, links: [NodeId]) {
   claim if (old self).only_clears_optional_links(layout, tree) {
     @only_clears_optional_links(layout, tree)
   }
+
+  claim if (old self).clears_nothing_whole(tree) { @clears_nothing_whole(tree) }
 
   var broken = links.filter(link => not @keeps(tree.target_of(link)))
   var by_target = copy links

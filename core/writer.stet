@@ -5,7 +5,7 @@ import ./integer { Integer }
 import ./layout { IndexForm, Layout, LinkForm }
 import ./plan { Plan }
 import ./shape { Alignment }
-import ./tree { Gap, Node, NodeId, Tree }
+import ./tree { Gap, Node, NodeId, Tree, root }
 
 // Where a part is in the new file. `count` is its elements, or a string's bytes.
 data Span { start: Size = 0, end: Size = 0, count: Size = 0 }
@@ -25,6 +25,15 @@ type Writer {
 // offset in a whole part would have to change.
 pub fn build(layout: Layout, file: [u8], tree: Tree, plan: Plan) -> List<u8>? {
   require file.size == tree.last_gap.end  // The tree has to be this file's.
+
+  // Each whole part that remains is somewhere in the new file, byte for byte.
+  claim if result is some(rebuilt) {
+    every id, node in tree.nodes {
+      if must_be_same(tree, plan, id) {
+        any at in 0..=rebuilt.size { has_part_at(rebuilt, at, file, node) }
+      }
+    }
+  }
 
   spans = List.filled(tree.nodes.size, Span {})
   positions: List<u32> = if layout.tables.is_empty() { [] } else { plan.positions(tree) }
@@ -86,6 +95,14 @@ fn Writer.place_pinned(edit self, top: NodeId, link: NodeId) -> Bool {
 // Whether each whole part that remains has the bytes that it had. A change elsewhere can reach into
 // one through its offsets, indexes, counts, sizes and padding.
 fn Writer.has_same_whole_parts(self, bytes: [u8]) -> Bool {
+  claim if result {
+    every id, node in @tree.nodes {
+      if must_be_same(@tree, @plan, id) {
+        @spans.get(id) is some(span) and has_part_at(bytes, span.start, @output.source, node)
+      }
+    }
+  }
+
   if not @tree.has_marks() { return true }
   for id, node in @tree.nodes {
     if not (@tree.is_outermost_whole(u32(id)) and @plan.keeps(u32(id))) { continue }
@@ -94,6 +111,19 @@ fn Writer.has_same_whole_parts(self, bytes: [u8]) -> Bool {
   }
 
   true
+}
+
+// Whether a part remains and is whole, and isn't just a piece of a larger one.
+spec fn must_be_same(tree: Tree, plan: Plan, id: Int) -> Bool {
+  tree.whole.get(id) == true
+    and plan.has_fate(id, :kept)
+    and tree.nodes.get(id) is some(node)
+    and tree.nodes.get(node.parent) is some(parent)
+    and (id == root or parent.after <= id or tree.whole.get(node.parent) != true)
+}
+
+spec fn has_part_at(rebuilt: [u8], at: Int, file: [u8], part: Node) -> Bool {
+  file.slice(part.start, part.end) is some(was) and rebuilt.slice(at, at + was.size) == was
 }
 
 // Stores each number that depends on where things ended up. Returns false if one can't be stored.
