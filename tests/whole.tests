@@ -263,3 +263,18 @@ test "junk before a marked part goes in multiples of the part's alignment, whate
     expect reduced.file == concat([[u8(size % 16)], "j".repeat(size % 16), block])
   }
 }
+
+test "an empty marked record stays empty after it has merged with one that isn't marked" {
+  (plain, whole) = (Shape.record("Block"), whole_block())
+  (a, b) = each((plain, whole), (whole, plain))
+  layout = with_block(
+    [
+      ("junk", :zero_terminated),
+      ("a", :link(Link { integer: :byte, to: a })),
+      ("b", :link(Link { integer: :byte, to: b })),
+    ],
+    [("pad", :padding(2))],
+  )
+
+  expect shrink.reduce("x\0\x04\x06??", layout, _ => true).file == "x\0\x04\x04".bytes
+}
