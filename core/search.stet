@@ -299,10 +299,15 @@ fn Search.attempt<E>(edit self, change: Change, still_fails: fn([u8]) -> Bool fa
 }
 
 // Cuts of one width from one string or gap all move the other parts alike, so the writer gives up
-// all of them or none. Returns the one that stands for the rest.
+// all of them or none. So it is with an array of plain items that no index can name. Returns the
+// one that stands for the rest.
 fn Search.typical_cut(self, change: Change) -> Change? {
   match change {
     :cut(string, from, to) => :cut(string, 0, to - from)
+    :remove_elements(array, from, to) if @layout.tables.is_empty() => {
+      is_plain = @layout.forms[@tree.nodes[array + 1].form] is :plain(_)
+      if is_plain { :remove_elements(array, 0, to - from) } else { none }
+    }
     :cut_gaps(from, to) => {
       end = @tree.end_of_gap(from)
       if to <= end { :cut_gaps(end - (to - from), end) } else { none }

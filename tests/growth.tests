@@ -285,7 +285,10 @@ test "junk that a marked offset holds in place is only rebuilt a few times" {
   layout = Layout.new([
     Record {
       name: "File",
-      fields: [("block", :whole(:record("Block"))), ("junk", each(Shape.bytes, :text, :opaque(0)))],
+      fields: [
+        ("block", :whole(:record("Block"))),
+        ("junk", each(Shape.bytes, :text, :array(:number(:u16le)), :opaque(0))),
+      ],
     },
     Record { name: "Block", fields: [("size", :file_size(:u32le))] },
   ])
