@@ -14,7 +14,7 @@
 7. My test is run no more than `max_tests` times, and the result only says that it was cut short if that limit was reached.
 8. In every file that my test is given, each index names the element that it named in my original (or its replacement), or keeps its reserved value, or is clear. It never names another element.
 9. In every file that my test is given, each marked part is either gone altogether, or is byte for byte as in my original.
-10. Marks don't change which files are valid, or how they're read. A layout with no marks pays nothing for them, in candidates or in time.
+10. Marks don't change which files are valid, or how they're read. A layout with no marks gives the same candidates and results as it did before there were marks, as fast.
 
 ## Other rules
 - Of two files of one length, the simpler has fewer bytes that aren't zero, or as many and sorts first. That goes by bytes alone, so an element of zeros stays if padding would take its place and the smaller count would sort later.

@@ -75,6 +75,36 @@ removed Mesh.edges[0]
 removed Mesh.edges[2]
 ```
 
+If a part can't usefully be picked apart, such as a compressed stream or a signed block, mark it by putting `:whole` around its shape.
+
+```stet
+import codec
+import local/shrink { Layout, Record }
+
+fn main() {
+  layout = Layout.new([
+    Record {
+      name: "File",
+      fields: [
+        ("stream_size", :size_of("stream", :byte)),
+        ("stream", :whole(:bytes)),
+        ("note_size", :size_of("note", :byte)),
+        ("note", :bytes),
+      ],
+    },
+  ])
+
+  reduced = shrink.reduce([3, 0xaa, 0xbb, 0xcc, 2, 0xdd, 0xee], layout, file => file.has(0xbb))
+
+  Console.print("{codec.hex(reduced.file)} after {reduced.tests_run} tests")
+  for removal in reduced.removals { Console.print("{removal}") }
+}
+```
+```text
+03aabbcc00 after 2 tests
+cut 2 bytes from File.note
+```
+
 demo/main.stet is a longer example, with aligned and shared objects. `stet run demo/main.stet` builds and runs it.
 
 ## Calls
@@ -107,12 +137,14 @@ A record is a list of named fields, each with one of these shapes. An integer is
 | `:link(Link { integer, to, is_optional, base, alignment })` | The offset of an object that's stored on its own. Several links may share one, and may form a cycle |
 | `:reference(Link { … })` | The offset of a record that's stored elsewhere, such as an element of an array |
 | `:index(Index { integer, into, first, reserved, clear })` | The position of an element in a table |
+| `:whole(shape)` | A string, an array or a record that either goes altogether, or stays byte for byte |
 
 - `:bytes`, `:text` and `:array` end where a count or a size says. Without one, they run to the end of the sized part or the file that they come last in.
 - A count or a size comes before its field. If that field is a link, it measures the link's target, and may come after.
 - An offset counts from the start of the file, or with `base` from its `:holder` record or from `:itself`. An optional one is 0 when it's clear.
 - An index is `into` a table, given as a record's name and one of its fields, which is an `:array` or a link to one. The nearest record of that name that holds the index is meant, going outward and back through links. The table may come before or after the index.
 - `first` is the number of a table's first element, and is 0 by default. `reserved` values name no element, and are never changed. An index is optional if it has a `clear` value. Reserved and clear values win over positions.
+- `:whole` can go around a field, a choice's case, an element or a link's target. So `:whole(:array(shape))` keeps all of its elements, while `:array(:whole(shape))` may lose some. The part is read, counted, sized and named as it would be unmarked.
 
 A layout can't describe checksums, one count for several arrays, or objects that partly overlap. If your format has a checksum, work it out again in your test.
 
@@ -123,10 +155,12 @@ An object goes with its last link. When a link's target is removed, the link is 
 
 An index doesn't keep its element in the file. If the element goes, the index is cleared or takes its holder with it, as a link does. Otherwise it's renumbered to name the same element, or the record that was promoted in its place. Renumbering isn't listed among the removals.
 
+Nothing in a marked part is cut, removed or cleared, and neither it nor anything in it is promoted or replaced. It can still move, and can go as an element of an unmarked array, with the record that holds it, or with its last link. The objects that it links to aren't in it, and are reduced unless they're marked too. A change isn't tried if it would alter a marked part that stays, so one that has offsets, indexes, sizes or padding can hold other parts in place. One that has the file's size stops the file from getting shorter.
+
 A candidate usually takes time in proportion to the best file so far, with a pass over it for each table that the layout's indexes are into. test/large.stet reduces a 25 MB table of a million linked entries, of which two matter, in 92 tests and about 3 seconds. A long run of equal items takes only a few tests, even if it's all needed. Otherwise, if most of a file matters, expect a few tests for each element or byte of it, and consider `max_tests`. A graph whose links jump far back can take as many.
 
 `max_tests` limits tests, and not time. These can take time that grows with the square of the file, however few tests they run:
-- Many changes that can't be made, or that all spread to the same parts, as in a ring of required references or indexes.
+- Many changes that can't be made, or that all spread to the same parts, as in a ring of required references or indexes, or a long array of records that a marked part holds in place.
 - A removal that spreads through a long chain of objects, if each is in a cycle of links.
 - Records that nest tens of thousands deep. The list of removals can grow that fast too, since each has its whole path.
 
@@ -150,6 +184,9 @@ Of indexes:
 - Whatever a change removes, each index that it plans to keep has its element kept too, or is optional and is cleared.
 - An element's new position is the number of those before it that are kept. Each index that's filled in has its clear value if the plan clears it. Otherwise it has the number of the position that the writer was given for its element, which is never a reserved value or the clear one. That the index still has the same table is only tested.
 
+Of marked parts:
+- No plan is made for a change that would cut, remove elements from, promote or replace a part that's known to be whole, and no plan clears a link or an index in one. Finding the whole parts and following them from file to file is only tested, and so is that a spreading removal never takes just a piece of one.
+
 Of bytes:
 - Each kind of integer is loaded and stored exactly, over its whole range. The exception is a u64 that's too large for an Int, which is loaded as no value unless it's an index.
 - The writer copies exactly the runs of the old file that it's asked to, and pads with the fewest zeros that align.
@@ -162,10 +199,13 @@ A failure of any of these would be a bug in this package, and would panic.
 - When a change is kept, each link and index is checked to lead to the same part as before, or to its replacement, or to be clear as planned. A link to an empty object isn't compared, since those can't be told apart.
 - The proofs about links and indexes rest on small checks: that the part which the reader looked up has the offset and the shape, or the position, that it asked for, and that the numbers which the writer fills in don't overlap.
 
+Each whole part that a change keeps is also compared with its old bytes in every rebuilt file. A difference there isn't a bug, and the change is given up. It's proved that the writer returns no file that lacks those bytes.
+
 ## What's only tested
 - That the reader accepts just the valid files, and that the rebuilt files are valid. Both are compared with a separate, plain reader on made-up layouts and files. Those have every kind of integer, alignments up to 256, and numbers at the edge of an integer of one or two bytes. No count, size or offset in a test reaches the edge of a wider one.
 - That the result is the original less exactly what the removals say, including the total of unused bytes, and that what was shared still is. The list is replayed against the original.
 - That in every candidate, kept or not, each index names the element that it did in the original or its replacement, or keeps its reserved value, or is clear.
+- That in every candidate, kept or not, each part that was marked in the original is gone or has the same bytes, and that marks don't change how a file is read.
 - That a finished search has tried every smallest change, though it skips runs of changes that give the same file.
 - That a change leaves objects in their order and unused bytes between the same objects, and keeps the bytes of padding whose size is unchanged.
 - That the search finds a small file, in few tests and little time.
