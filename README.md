@@ -151,11 +151,11 @@ A layout can't describe checksums, one count for several arrays, or objects that
 ## What it tries
 Starting from the root and taking the largest part first, it removes runs of elements, cuts runs of bytes from strings, clears optional links and indexes, removes shared objects, and puts a nested record in the place of the one of its type that holds it. It also removes bytes that the layout doesn't describe. It repeats until none of those changes is kept, so the result is small, but may not be the smallest possible.
 
-An object goes with its last link. When a link's target is removed, the link is cleared if it's optional. Otherwise the element or the object that holds it is removed too. What remains keeps its order.
+An object goes with its last link. When a link's target is removed, the link is cleared if it's optional and isn't in a marked part. Otherwise the element or the object that holds it is removed too. What remains keeps its order.
 
 An index doesn't keep its element in the file. If the element goes, the index is cleared or takes its holder with it, as a link does. Otherwise it's renumbered to name the same element, or the record that was promoted in its place. Renumbering isn't listed among the removals.
 
-Nothing in a marked part is cut, removed or cleared, and neither it nor anything in it is promoted or replaced. It can still move, and can go as an element of an unmarked array, with the record that holds it, or with its last link. The objects that it links to aren't in it, and are reduced unless they're marked too. A change isn't tried if it would alter a marked part that stays, so one that has offsets, indexes, sizes or padding can hold other parts in place. One that has the file's size stops the file from getting shorter.
+Nothing in a marked part is cut, removed or cleared, and neither it nor anything in it is promoted or replaced. It can still move, and can go as an element of an unmarked array, with the record that holds it, or with its last link. The objects that it links to aren't in it, and are reduced unless they're marked too. A change isn't tried if it would alter a marked part that stays, so one that has offsets, indexes, sizes or padding can hold other parts in place. One that has the file's size stops the file from getting shorter, for as long as it stays.
 
 A candidate usually takes time in proportion to the best file so far, with a pass over it for each table that the layout's indexes are into. test/large.stet reduces a 25 MB table of a million linked entries, of which two matter, in 92 tests and about 3 seconds. A long run of equal items takes only a few tests, even if it's all needed. Otherwise, if most of a file matters, expect a few tests for each element or byte of it, and consider `max_tests`. A graph whose links jump far back can take as many.
 

@@ -143,9 +143,10 @@ pub fn Plan.new(layout: Layout, tree: Tree, change: Change) -> Plan? {
     :remove_object(top) => plan.fates[top] = :removed
   }
 
-  // Mending a link can cut off objects that still link to each other, so this goes on until all are
-  // whole.
+  // Mending a link can cut off objects that still link to each other, so this goes on until no
+  // link is broken.
   while plan.fates[root] is not :removed {
+    // Each round finds afresh what can be reached.
     invariant every fate in plan.fates { fate is not :kept }
     invariant plan.only_clears_optional_links(layout, tree)
     invariant plan.clears_nothing_whole(tree)
