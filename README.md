@@ -165,41 +165,43 @@ A candidate usually takes time in proportion to the best file so far, with a pas
 - Records that nest tens of thousands deep. The list of removals can grow that fast too, since each has its whole path.
 
 ## What's proved
+Each candidate is made in steps. The search proposes a change, a plan says which parts that keeps, the writer rebuilds the file, and the reader reads it back. The proofs are about single steps. None says that a rebuilt file as a whole is valid, or that `reduce` never panics. That `Layout.new` takes your records as you meant them is only tested.
+
 Of the calls to your test:
 - The file that `reduce` returns is one in which your test found the problem, and is no longer than the original.
 - Your test is never given the same bytes twice.
 - It's run at most `max_tests` times, and `tests_run` is the exact number. `was_cut_short` is only set if it was run exactly `max_tests` times.
-- A candidate that the search proposes is tested exactly when it's shorter than the best file so far, or equally long and simpler, and no file with its size and hash has been tested, and the limit has room. It's kept exactly when your test returns true. Which candidates are proposed is only tested.
+- Each candidate that your test gets is shorter than the best file so far, or equally long and simpler. It's kept exactly when your test returns true.
+- Your test gets every such candidate that the search proposes, unless the limit has been reached or it's taken for a repeat. Recognizing repeats without skipping new files is only tested, and so is what the search proposes.
 - "Simpler" is the order that NOTES.md gives, and it can't go round in a circle.
 
-These are about `run_test` in core/judge.stet, and take it as given that no other line calls your test. They're checked for the tests that this project passes to `reduce`.
+These take it as given that only `run_test` in core/judge.stet calls your test. They're proved with the test functions that this project passes to `reduce`, and not once for every possible one.
 
 Of links, which here include references:
-- The reader accepts no file in which a link that it found dangles. Each is either optional and 0, or holds the offset of an aligned part of the right shape. Finding the links is only tested, and so is the offset of one that counts from its `:holder` without being a field of a record, as in an array of links.
-- Whatever a change removes, each link that it plans to keep has its target kept too, or is optional and is cleared. The plan keeps the root, and never keeps a shared object that it was asked to remove. That a change removes no more than it has to, and isn't given up without need, is only tested.
-- Each count, size and offset that's filled in agrees with where the writer put the part that it's about. An offset's target is aligned, and an optional link that should be set never becomes 0. Filling them in touches no other byte, and only gives up if one can't be stored. That the writer visits just the parts that are kept, notes their places and counts, and finds a link's holder, is only tested.
+- In a file that the reader accepts, each link that it found is optional and 0, or holds the offset of an aligned part of the right shape. Finding the links is only tested. So is the offset of a `:holder` link that isn't a field of a record, as in an array of links.
+- A plan that keeps a link keeps its target too, or clears the link if it's optional. It keeps the root, and never keeps a shared object that it was asked to remove. That it removes no more than it has to is only tested.
+- Each count, size and offset that the writer fills in agrees with its own note of where the part went. An offset's target is aligned, and an optional link that should be set never becomes 0. Filling them in touches no other byte, and only gives up if one can't be stored. That the writer misses none, that its notes are right, and that it finds a link's holder, is only tested.
 
 Of indexes:
 - In a file that the reader accepts, each index that it found is clear or reserved, or else leads to an element whose position has its number. Finding the indexes and their tables, and that the element is in the right one, is only tested.
-- Whatever a change removes, each index that it plans to keep has its element kept too, or is optional and is cleared.
-- An element's new position is the number of those before it that are kept. Each index that's filled in has its clear value if the plan clears it. Otherwise it has the number of the position that the writer was given for its element, which is never a reserved value or the clear one. That the index still has the same table is only tested.
+- A plan that keeps an index keeps its element too, or clears the index if it's optional.
+- An element's new position is the number of those before it that are kept. Each index that the writer fills in is clear as planned, or has the number of the position that the writer was given for its element. That number is never a reserved value or the clear one. That the writer is given those positions, misses no index and leaves each with the same table, is only tested.
 
 Of marked parts:
-- No plan is made for a change that would cut, remove elements from, promote or replace a part that's known to be whole, and no plan clears a link or an index in one. Finding the whole parts and following them from file to file is only tested, and so is that a spreading removal never takes just a piece of one.
+- No plan is made for a change that's aimed at cutting, thinning, promoting or replacing a part that's known to be marked. No plan clears a link or an index in one.
+- Finding the marked parts and following them from file to file is only tested. So is that a removal which spreads through links never takes just a piece of one.
 
 Of bytes:
 - Each kind of integer is loaded and stored exactly, over its whole range. The exception is a u64 that's too large for an Int, which is loaded as no value unless it's an index.
 - The writer copies exactly the runs of the old file that it's asked to, and pads with the fewest zeros that align.
 
-These proofs are about separate steps. None says that a rebuilt file as a whole is valid, or that `reduce` never panics.
-
 ## What's checked at run time
 A failure of any of these would be a bug in this package, and would panic.
-- Every candidate is read under the layout before your test gets it, and it's proved that none gets past that check. Apart from links and indexes, what the reader accepts is only tested.
+- Every candidate is read under the layout before your test gets it, and it's proved that none skips that check. Apart from links and indexes, what the reader accepts is only tested.
 - When a change is kept, each link and index is checked to lead to the same part as before, or to its replacement, or to be clear as planned. A link to an empty object isn't compared, since those can't be told apart.
 - The proofs about links and indexes rest on small checks: that the part which the reader looked up has the offset and the shape, or the position, that it asked for, and that the numbers which the writer fills in don't overlap.
 
-Each whole part that a change keeps is also compared with its old bytes in every rebuilt file. A difference there isn't a bug, and the change is given up. It's proved that the writer returns no file that lacks those bytes.
+In every rebuilt file, each marked part that's kept is also compared with its bytes before the change. A difference there isn't a bug, and the change is given up. It's proved that those bytes are somewhere in each file that the writer returns. That they're where the layout puts the part is only tested.
 
 ## What's only tested
 - That the reader accepts just the valid files, and that the rebuilt files are valid. Both are compared with a separate, plain reader on made-up layouts and files. Those have every kind of integer, alignments up to 256, and numbers at the edge of an integer of one or two bytes. No count, size or offset in a test reaches the edge of a wider one.
@@ -208,4 +210,4 @@ Each whole part that a change keeps is also compared with its old bytes in every
 - That in every candidate, kept or not, each part that was marked in the original is gone or has the same bytes, and that marks don't change how a file is read.
 - That a finished search has tried every smallest change, though it skips runs of changes that give the same file.
 - That a change leaves objects in their order and unused bytes between the same objects, and keeps the bytes of padding whose size is unchanged.
-- That the search finds a small file, in few tests and little time.
+- That the search finds a small file, in few tests and little time, and gives up no change without need. REVIEWS.md has cases where it falls short.
