@@ -1,8 +1,7 @@
 # Notes
 
 ## Open questions
-- Is an object that a marked part links to "in" that part? It's taken not to be, since it's stored on its own. So it's still reduced, as far as that leaves the marked part's bytes alone, unless it's marked too.
-- What if one link marks an object, and another link to it doesn't? It's taken as marked, and stays so after the link that marked it has gone, since it's still the same part of the original.
+There are none.
 
 ## Rules that must always hold
 1. My test is only ever given files that are valid under my layout.
@@ -14,7 +13,7 @@
 7. My test is run no more than `max_tests` times, and the result only says that it was cut short if that limit was reached.
 8. In every file that my test is given, each index names the element that it named in my original (or its replacement), or keeps its reserved value, or is clear. It never names another element.
 9. In every file that my test is given, each marked part is either gone altogether, or is byte for byte as in my original.
-10. Marks don't change which files are valid, or how they're read. A layout with no marks gives the same candidates and results as it did before there were marks, as fast.
+10. Marks don't change which files are valid, or how they're read.
 
 ## Other rules
 - Of two files of one length, the simpler has fewer bytes that aren't zero, or as many and sorts first. That goes by bytes alone, so an element of zeros stays if padding would take its place and the smaller count would sort later.
@@ -36,6 +35,8 @@
 - A cleared index is listed among the removals as a cleared link is.
 - A change isn't tried if an index would need a reserved value or the clear value to name its element, or if its element would stay but it would have another table, or several, or none. An element stays if it's the record that's promoted, or if another link keeps its array.
 - Clearing an index is a change of its own, which is only tried if the clear value's bytes are simpler than those that it has.
+- There's no limit on work besides the limit on tests, and no filler is added to hold a part in its place.
+- A shared object is marked if any link to it marks it, and stays so after that link has gone.
 - A `:repeat` can be marked, as an array can. A reference can mark its target, as a link can. A mark on anything but a string, an array or a record is refused.
 - A change isn't tried if a marked part would stay, but an offset, an index, a count, a size or padding in it would have to change.
 - A link, a reference or an index in a marked part counts as required. If its target goes, so does the innermost element or object that has the whole of the marked part.
