@@ -278,3 +278,24 @@ test "an empty marked record stays empty after it has merged with one that isn't
 
   expect shrink.reduce("x\0\x04\x06??", layout, _ => true).file == "x\0\x04\x04".bytes
 }
+
+test "an empty section that has the next object's offset doesn't hold junk in place" {
+  link = Link { integer: :byte, to: :zero_terminated }
+  layout = with_block(
+    [
+      ("header", whole_block()),
+      ("junk", :link(link)),
+      ("stream", :link(Link { ..link, to: :whole(:zero_terminated) })),
+    ],
+    with_count("extra", :link(Link { ..link, to: :bytes })),
+  )
+
+  reduced = shrink.reduce("\0\x08\x04\x08abc\0stuv\0", layout, _ => true)
+  expect reduced.file == "\0\x08\x04\x05\0stuv\0".bytes
+  expect lines(reduced) == ["cut 3 bytes from File.junk"]
+
+  // One more cut would leave the offset past the end of the file.
+  short = shrink.reduce("\0\x08\x04\x08aaa\0s\0", layout, _ => true)
+  expect short.file == "\0\x08\x04\x06a\0s\0".bytes
+  expect lines(short) == ["cut 2 bytes from File.junk"]
+}
