@@ -264,6 +264,7 @@ fn Reader.find_gaps(edit self) {
     between = @file[end..node.start]
     is_padding = between.size < object.alignment and between.all(byte => byte == 0)
     if not is_padding { object.gap = Gap { start: end, end: node.start } }
+    object.padding = if is_padding { between.size } else { 0 }
     end = node.end
   }
 

@@ -24,8 +24,9 @@ pub data Node {
 pub data Object {
   top: NodeId,
   alignment: Alignment,
-  count: Size = 0,    // Its elements if it's an array, or else its bytes.
-  gap: Gap = Gap {},  // What lies between it and the object before, unless that's only padding.
+  count: Size = 0,        // Its elements if it's an array, or else its bytes.
+  gap: Gap = Gap {},      // What lies between it and the object before, unless that's only padding.
+  padding: Size? = none,  // How much of that is padding. It's none if it's inside another.
 }
 
 // Bytes that no part of the layout accounts for.
@@ -143,15 +144,12 @@ pub fn Tree.shared_objects(self, layout: Layout) -> Set<NodeId> {
   found
 }
 
-// Only an empty object can be inside another.
-pub fn Tree.objects_inside_others(self) -> Set<NodeId> {
-  var found = Set<NodeId>(), end: Size = 0
-  for object in @objects {
-    node = @nodes[object.top]
-    if node.start < end { found.add(object.top) } else { end = node.end }
-  }
-
-  found
+// Returns the empty object that a part leads to, if it's a link in a whole part. Such a link keeps
+// its offset, and the object is wherever that leads.
+pub fn Tree.pinned_by(self, layout: Layout, id: NodeId) -> NodeId? {
+  if not @is_whole(id) or layout.forms[@nodes[id].form] is not :link(_) { return none }
+  top = try @nodes[id].target
+  if @nodes[top].start == @nodes[top].end { top } else { none }
 }
 
 // Returns the part whose start a link counts from.

@@ -5,7 +5,7 @@ import ./integer { Integer }
 import ./layout { IndexForm, Layout, LinkForm }
 import ./plan { Plan }
 import ./shape { Alignment }
-import ./tree { Gap, Node, NodeId, Tree, root }
+import ./tree { Gap, Node, NodeId, Object, Tree, root }
 
 // Where a part is in the new file. `count` is its elements, or a string's bytes.
 data Span { start: Size = 0, end: Size = 0, count: Size = 0 }
@@ -17,6 +17,7 @@ type Writer {
   output: Output,
   spans: List<Span>,
   positions: List<u32>,  // Each element's new position. It's empty if the layout has no indexes.
+  pins: Set<NodeId>,  // The links that keep their offsets, since they're whole and lead to nothing.
   fixups: List<NodeId> = [],
   gap_bytes_passed: Size = 0,
 }
@@ -35,61 +36,91 @@ pub fn build(layout: Layout, file: [u8], tree: Tree, plan: Plan) -> List<u8>? {
     }
   }
 
-  spans = List.filled(tree.nodes.size, Span {})
-  positions: List<u32> = if layout.tables.is_empty() { [] } else { plan.positions(tree) }
-  var writer = Writer { layout, tree, plan, output: Output { source: file }, spans, positions }
-  pinned = pinned_objects(layout, tree, plan)
-  for object in tree.objects {
-    writer.write_gap(object.gap)
-    if not plan.keeps(object.top) or plan.place_of(object.top) != object.top { continue }
-    if pinned.has(object.top) { continue }
-    writer.output.pad_to(object.alignment)
-    writer.write_part(object.top)
+  // An empty object that's pinned may lose its padding, unless a whole part can't do without it.
+  for may_drop_padding in [true, false] {
+    var writer = Writer.new(layout, file, tree, plan)
+    has_dropped_padding = writer.write_objects(may_drop_padding)
+    are_pins_valid = writer.place_pinned()
+    var bytes = writer.output.bytes.take()
+    if writer.fill_in(edit bytes) and writer.has_same_whole_parts(bytes) {
+      return if are_pins_valid { bytes } else { none }
+    }
+
+    if not has_dropped_padding { break }
   }
 
-  writer.write_gap(tree.last_gap)
-  writer.output.flush()
-
-  // Whatever pointed to the replaced part, or measured it, now has the promoted one.
-  if plan.change is :promote(part, place) { writer.spans[place] = writer.spans[part] }
-
-  for top, link in pinned {
-    if not writer.place_pinned(top, link) { return none }
-  }
-
-  var bytes = writer.output.bytes.take()
-  if writer.fill_in(edit bytes) and writer.has_same_whole_parts(bytes) { bytes } else { none }
+  none
 }
 
-// An empty object that's inside another is usually moved to that one's end, but a link in a whole
-// part couldn't follow it there. Returns those that such a link leads to, each with that link.
-fn pinned_objects(layout: Layout, tree: Tree, plan: Plan) -> Map<NodeId, NodeId> {
-  var pinned = Map<NodeId, NodeId>()
-  if not tree.has_marks() { return pinned }
-  strays = tree.objects_inside_others()
-  if strays.is_empty() { return pinned }
-  for id, node in tree.nodes {
-    top = node.target else continue
-    if layout.forms[node.form] is not :link(_) or not tree.is_whole(u32(id)) { continue }
-    if plan.keeps(u32(id)) and strays.has(top) and plan.place_of(top) == top {
-      pinned[top] = u32(id)
+fn Writer.new(layout: Layout, file: [u8], tree: Tree, plan: Plan) -> Writer {
+  claim identical(result.tree, tree)
+    and identical(result.plan, plan)
+    and result.output.source == file
+
+  var pins = Set<NodeId>()
+  for id in 0..u32(tree.whole.size) {
+    top = tree.pinned_by(layout, id) else continue
+    if plan.keeps(id) and plan.place_of(top) == top { pins.add(id) }
+  }
+
+  spans = List.filled(tree.nodes.size, Span {})
+  positions: List<u32> = if layout.tables.is_empty() { [] } else { plan.positions(tree) }
+  Writer { layout, tree, plan, output: Output { source: file }, spans, positions, pins }
+}
+
+// Returns whether it left out any padding that was due before a pinned object.
+fn Writer.write_objects(edit self, may_drop_padding: Bool) -> Bool {
+  tree = @tree
+  pinned = Set.of(@pins.map(link => tree.target_of(link)))
+  var has_dropped_padding = false
+  for object in tree.objects {
+    @write_gap(object.gap)
+    if not @plan.keeps(object.top) or @plan.place_of(object.top) != object.top { continue }
+    if not pinned.has(object.top) {
+      @output.pad_to(object.alignment)
+      @write_part(object.top)
+    } else if object.padding is not none and @output.padding_for(object.alignment) > 0 {
+      if may_drop_padding and not @keeps_padding_of(object) {
+        has_dropped_padding = true
+      } else {
+        @output.pad_to(object.alignment)
+      }
     }
   }
 
-  pinned
+  @write_gap(tree.last_gap)
+  @output.flush()
+
+  // Whatever pointed to the replaced part, or measured it, now has the promoted one.
+  if @plan.change is :promote(part, place) { @spans[place] = @spans[part] }
+  has_dropped_padding
 }
 
-// Puts an empty object where its link's offset now leads. Returns false if that's outside the file,
-// or if padding in the object wouldn't be empty there.
-fn Writer.place_pinned(edit self, top: NodeId, link: NodeId) -> Bool {
-  :link(form) = @layout.forms[@tree.nodes[link].form] else panic("only a link pins an object")
-  base = @tree.base_of(@layout, link, form.base)
-  start = @spans[base].start + @tree.nodes[top].start - @tree.nodes[base].start
-  if not 0 <= start <= @output.size() { return false }
-  @spans[top] = Span { start, end: start }
-  @tree.nodes[top..@tree.nodes[top].after].all(node => {
-    @layout.forms[node.form] is not :padding(alignment) or start % alignment == 0
-  })
+// Padding that grew before a pinned object would hold what follows in place, if anything does.
+// While its size is unchanged it stays, as unused bytes do, and it goes with the last of those.
+fn Writer.keeps_padding_of(self, object: Object) -> Bool {
+  if @tree.nodes[object.top].start == @output.source.size { return true }
+  if @plan.change is :cut_gaps(0, to) and to == @tree.bytes_in_gaps() { return false }
+  object.padding == @output.padding_for(object.alignment)
+}
+
+// Puts each pinned object where its link's offset now leads. Returns false if that's outside the
+// file or misaligned, or if padding in the object wouldn't be empty there.
+fn Writer.place_pinned(edit self) -> Bool {
+  tree = @tree
+  for link in @pins {
+    :link(form) = @layout.forms[tree.nodes[link].form] else panic("only a link pins an object")
+    (base, top) = (tree.base_of(@layout, link, form.base), tree.target_of(link))
+    start = @spans[base].start + tree.nodes[top].start - tree.nodes[base].start
+    if not 0 <= start <= @output.size() or start % form.alignment != 0 { return false }
+    for node in tree.nodes[top..tree.nodes[top].after] {
+      if @layout.forms[node.form] is :padding(alignment) and start % alignment != 0 { return false }
+    }
+
+    @spans[top] = Span { start, end: start }
+  }
+
+  true
 }
 
 // Whether each whole part that remains has the bytes that it had. A change elsewhere can reach into
@@ -193,7 +224,7 @@ fn Writer.enter(edit self, id: NodeId) {
       // A link that was already clear has no target, and nor does its count or size, or an index
       // that's clear or reserved.
       @output.keep(node.start, node.end)
-      if node.target is not none { @fixups.push(id) }
+      if node.target is not none and not @pins.has(id) { @fixups.push(id) }
     }
     :bytes | :text | :zero_terminated => {
       (from, to) = if @plan.change is :cut(string, a, b) and string == id { (a, b) } else { (0, 0) }

@@ -299,3 +299,39 @@ test "an empty section that has the next object's offset doesn't hold junk in pl
   expect short.file == "\0\x08\x04\x06a\0s\0".bytes
   expect lines(short) == ["cut 2 bytes from File.junk"]
 }
+
+// The header has an empty section that's aligned to 4, and may have the stream's offset too.
+fn with_aligned_section(header_has_stream: Bool) -> Layout {
+  link = Link { integer: :byte, to: :zero_terminated }
+  header: List<(Text, Shape)> = [("header", whole_block())]
+  junk: List<(Text, Shape)> = [("junk", :link(link))]
+  stream: List<(Text, Shape)> = [("stream", link_to(:whole(:zero_terminated)))]
+  extra = with_count("extra", :link(Link { ..link, to: :bytes, alignment: 4 }))
+  if header_has_stream { return with_block(header + junk, extra + stream) }
+  with_block(header + stream + junk, extra)
+}
+
+test "an empty section's padding goes, even if what's before it has to stay" {
+  (needs_junk, expected) =
+    each((false, "\0\x08\x05\x04\0stuv\0"), (true, "\0\x08\x06\x04a\0stuv\0"))
+  reduced = shrink.reduce("\0\x08\x08\x04a\0\0\0stuv\0", with_aligned_section(false), file => {
+    file.has('s') and (file.has('a') or not needs_junk)
+  })
+
+  expect reduced.file == expected.bytes
+}
+
+test "it stays if the problem needs it, and doesn't stop other changes" {
+  reduced = shrink.reduce("\0\x08\x08\x04a\0\0\0stuv\0??", with_aligned_section(false), file => {
+    file.find('s') == 8 and file.count(byte => byte == '?') > 0
+  })
+
+  expect reduced.file == "\0\x08\x08\x04a\0\0\0stuv\0?".bytes
+}
+
+test "it grows if it ends the file, or if a marked offset needs it" {
+  expect shrink.reduce("\0\x08\0\x04ab\0\0", with_aligned_section(false), _ => true).file
+    == "\0\x08\0\x04\0\0\0\0".bytes
+  expect shrink.reduce("\0\x08\x08\x04ab\0\0stuv\0", with_aligned_section(true), _ => true).file
+    == "\0\x08\x08\x04\0\0\0\0stuv\0".bytes
+}
