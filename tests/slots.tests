@@ -1,6 +1,7 @@
 // Tries the package on fixed tables, whose slots can be cleared but not removed.
 
-import shrink { Layout, Link, Record, Shape }
+import random
+import shrink { Index, Layout, Link, Record, Shape }
 import ../core/samples { of_fields }
 
 test "the slots that don't matter are cleared and listed, unless the table is marked" {
@@ -37,4 +38,99 @@ test "one needed slot among thousands takes tens of tests" {
   expect not reduced.was_cut_short
   expect reduced.file == concat([expected, "needle.........."])
   expect reduced.removals.count(removal => removal.what is :link) == count - 1
+}
+
+// The ways in which a table can have a pointer in each slot.
+type Slots = links | records | rows | shared_links | references | indexes
+
+const slot_count = 2048
+
+fn Slots.layout(self) -> Layout {
+  to_item = Link { integer: :u32le, to: :record("Item"), is_optional: true }
+  link = Shape.link(to_item)
+  slots: Shape = match self {
+    :links | :shared_links => :repeat(slot_count, link)
+    :records => :repeat(slot_count, :record("Slot"))
+    :rows => :repeat(slot_count / 2, :repeat(2, link))
+    :references => :repeat(slot_count, :reference(to_item))
+    :indexes => {
+      :repeat(slot_count, :index(Index {
+        integer: :u32le,
+        into: ("Table", "items"),
+        first: 1,
+        clear: 0,
+      }))
+    }
+  }
+
+  var fields: List<(Text, Shape)> = [("slots", slots)]
+  if self is :references | :indexes { fields.push(("items", :whole(:array(:record("Item"))))) }
+  Layout.new(
+    [
+      Record { name: "Table", fields },
+      Record { name: "Item", fields: [("name", :whole(:zero_terminated))] },
+    ] + if self is :records { [Record { name: "Slot", fields: [("link", link)] }] } else { [] }
+  )
+}
+
+// `sizes` has the length of each slot's item. Slots that share items do so in pairs.
+fn Slots.file(self, sizes: [Int]) -> List<u8> {
+  var file = List<u8>(), items = List<u8>(), start = 0
+  for slot, size in sizes {
+    if self is not :shared_links or slot % 2 == 0 {
+      start = 4 * slot_count + items.size
+      items.extend("{".".repeat(size)}\0")
+    }
+
+    file.put_le32(u32(if self is :indexes { slot + 1 } else { start }))
+  }
+
+  file + items
+}
+
+fn slots_in_use(file: [u8]) -> List<Int> {
+  List.filled_by(slot_count, slot => slot).filter(slot => file.load_le32(4 * slot) != 0)
+}
+
+test "the tests grow with the slots that matter, and not with the table, whatever its slots are" {
+  slots = each(Slots.all)
+  var rng = random.new(each(0..6))
+  sizes: List<Int> = match rng.below(3) {
+    0 => List.filled(slot_count, 3)
+    1 => List.filled_by(slot_count, slot => slot / 64)
+    else => List.filled_by(slot_count, _ => rng.below(20))
+  }
+
+  needed = rng.sample(List.filled_by(slot_count, slot => slot), rng.below(4)).sorted()
+  reduced = shrink.reduce(
+    slots.file(sizes),
+    slots.layout(),
+    file => needed.all(slot => file.load_le32(4 * slot) != 0),
+    max_tests: 20 + 40 * needed.size,
+  )
+
+  expect not reduced.was_cut_short and slots_in_use(reduced.file) == needed
+  expect reduced.removals.count(removal => removal.what is :link) == slot_count - needed.size
+}
+
+test "the slots that stay are those that clearing one at a time would leave, largest first" {
+  slots = each(Slots.links, :records, :rows)
+  var rng = random.new(each(0..6))
+  sizes = List.filled_by(slot_count, _ => rng.below(4))
+  all = List.filled_by(slot_count, slot => slot)
+
+  // The problem needs any one slot from each group.
+  groups = List.filled_by(3, _ => rng.sample(all, 5))
+  var kept = Set.of(all)
+  for slot in all.sorted_by(slot => -sizes[slot]) {
+    if groups.all(group => group.any(other => other != slot and kept.has(other))) {
+      _ = kept.swap_remove(slot)
+    }
+  }
+
+  reduced = shrink.reduce(slots.file(sizes), slots.layout(), file => {
+    groups.all(group => group.any(slot => file.load_le32(4 * slot) != 0))
+  })
+
+  expect slots_in_use(reduced.file) == kept.keys().sorted()
 }
