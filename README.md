@@ -149,7 +149,7 @@ A record is a list of named fields, each with one of these shapes. An integer is
 A layout can't describe checksums, one count for several arrays, or objects that partly overlap. If your format has a checksum, work it out again in your test.
 
 ## What it tries
-Starting from the root and taking the largest part first, it removes runs of elements, cuts runs of bytes from strings, clears optional links and indexes, removes shared objects, and puts a nested record in the place of the one of its type that holds it. It also removes bytes that the layout doesn't describe. It repeats until none of those changes is kept, so the result is small, but may not be the smallest possible.
+Starting from the root and taking the largest part first, it removes runs of elements, cuts runs of bytes from strings, clears optional links and indexes, removes shared objects, and puts a nested record in the place of the one of its type that holds it. It also removes bytes that the layout doesn't describe. The links and indexes in a `:repeat` are cleared many at a time, so a large table takes a few tens of tests for each slot that matters. It repeats until none of those changes is kept, so the result is small, but may not be the smallest possible.
 
 An object goes with its last link. When a link's target is removed, the link is cleared if it's optional and isn't in a marked part. Otherwise the element or the object that holds it is removed too. What remains keeps its order.
 

@@ -12,6 +12,7 @@ pub type Change =
   | remove_elements(array: NodeId, from: Size, to: Size)
   | cut(string: NodeId, from: Size, to: Size)
   | clear(link: NodeId)
+  | clear_each(links: List<NodeId>)
   | remove_object(top: NodeId)
   | promote(part: NodeId, place: NodeId)  // One record takes the place of another of its type.
   | cut_gaps(from: Size, to: Size)  // This counts through all the gaps as if they were one string.
@@ -29,6 +30,9 @@ fn Change.applies_to(self, layout: Layout, tree: Tree) -> Bool {
       form is :bytes | :text | :zero_terminated and from <= to <= size
     }
     :clear(id) => form_at(layout, tree, id) is some(form) and form.can_be_cleared()
+    :clear_each(ids) => {
+      ids.all(id => form_at(layout, tree, id) is some(form) and form.can_be_cleared())
+    }
     :remove_object(top) => top < tree.nodes.size and tree.is_object(top)
     :promote(part, place) => {
       form = form_at(layout, tree, part)
@@ -45,6 +49,7 @@ fn Change.applies_to(self, layout: Layout, tree: Tree) -> Bool {
 fn Change.touches_whole_part(self, tree: Tree) -> Bool {
   match self {
     :remove_elements(id, _, _) | :cut(id, _, _) | :clear(id) => tree.is_whole(id)
+    :clear_each(ids) => ids.any(id => tree.is_whole(id))
     :promote(part, place) => tree.is_whole(part) or tree.is_whole(place)
     :nothing | :remove_object(_) | :cut_gaps(_, _) => false
   }
@@ -140,6 +145,7 @@ pub fn Plan.new(layout: Layout, tree: Tree, change: Change) -> Plan? {
       }
     }
     :clear(link) => plan.is_cleared[link] = true
+    :clear_each(links) => for link in links { plan.is_cleared[link] = true }
     :remove_object(top) => plan.fates[top] = :removed
   }
 
@@ -184,7 +190,9 @@ pub fn Plan.place_of(self, id: NodeId) -> NodeId {
 // Whether each of the links that's an index would have just the table that its element is in.
 fn Plan.keeps_tables(self, layout: Layout, tree: Tree, links: [NodeId]) -> Bool {
   // Other changes only take away ways back to a table, and only clear a link to one that's gone.
-  if layout.tables.is_empty() or @change is not (:promote(_, _) | :clear(_)) { return true }
+  if layout.tables.is_empty() or @change is not (:promote(_, _) | :clear(_) | :clear_each(_)) {
+    return true
+  }
 
   found = tables.find(layout, tree, id => if @keeps(id) and not @clears(id) {
     @content_of(id)

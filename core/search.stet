@@ -31,6 +31,8 @@ pub type Search {
   last_hash: u64? = none,
   is_repeating: Bool = false,           // Whether the last change may be in a run of repeats.
   futile_records: Set<NodeId> = Set(),  // Promoting one would give a file that's been turned down.
+  // The pointers that this round has failed to clear, as parts of the original.
+  needed_pointers: Set<NodeId> = Set(),
 }
 
 pub fn Search.new(layout: Layout, take judge: Judge, take tree: Tree) -> Search {
@@ -50,6 +52,7 @@ pub fn Search.run<E>(edit self, still_fails: fn([u8]) -> Bool fails E) fails E {
     invariant @judge.has_kept_rules_since(old @judge)
 
     @has_progressed = false
+    @needed_pointers.clear()
 
     // Gaps seldom matter. If they do, they're picked apart last, when the file is small.
     _ = @attempt(:cut_gaps(0, @tree.bytes_in_gaps()), still_fails)
@@ -81,7 +84,7 @@ fn Search.reduce_focus<E>(edit self, id: NodeId, still_fails: fn([u8]) -> Bool f
     :link(link) | :reference(link) => @reduce_link(id, link.is_optional, still_fails)
     _ if @tree.is_whole(id) => {}
     :array(_) | :bytes | :text | :zero_terminated => @remove_items(still_fails)
-    :index(index) if @is_worth_clearing(id, index) => _ = @attempt(:clear(id), still_fails)
+    :index(index) if @is_worth_clearing(id, index) => @clear_pointer(id, still_fails)
     :record(_) => @promote_record(still_fails)
     else => {}
   }
@@ -94,19 +97,74 @@ fn Search.reduce_link<E>(
   still_fails: fn([u8]) -> Bool fails E,
 ) fails E {
   target = @tree.nodes[id].target else return
-  is_shared = @shared_objects.has(target)
 
   // A shared object hangs from its first link, so it's only removed from there.
   is_first = @tree.nodes[target].parent == id
-  if is_shared and is_first and @attempt(:remove_object(target), still_fails) { return }
-
-  // In its own turn, it's only promoted over what holds that first link. This comes before
-  // clearing, which would save no bytes and rule the promotion out.
-  if is_shared and not is_first and @promotion(target, id) is some(change) {
-    if @attempt(change, still_fails) { return }
+  if @shared_objects.has(target) and is_first and @attempt(:remove_object(target), still_fails) {
+    return @clear_other_slots(still_fails)
   }
 
-  if is_optional { _ = @attempt(:clear(id), still_fails) }
+  // This comes before clearing, which would save no bytes and rule the promotion out.
+  if @promotion_through(id) is some(change) and @attempt(change, still_fails) { return }
+  if is_optional { @clear_pointer(id, still_fails) }
+}
+
+// In its own turn, a shared object is only promoted over what holds its first link. This returns
+// its promotion over what holds another.
+fn Search.promotion_through(self, link: NodeId) -> Change? {
+  target = try @tree.nodes[link].target
+  if not @shared_objects.has(target) or @tree.nodes[target].parent == link { return none }
+  @promotion(target, link)
+}
+
+fn Search.clear_pointer<E>(edit self, id: NodeId, still_fails: fn([u8]) -> Bool fails E) fails E {
+  if @attempt(:clear(id), still_fails) { return @clear_other_slots(still_fails) }
+  @needed_pointers.add(@origins[id].content)
+}
+
+// A fixed table can't be thinned, and clearing it one slot at a time would take a test for each. So
+// once one has gone, those whose turns come next are cleared together. Their number doubles until
+// it overshoots, and then halves, which leaves the same slots as taking them in turn would.
+fn Search.clear_other_slots<E>(edit self, still_fails: fn([u8]) -> Bool fails E) fails E {
+  claim @judge.has_kept_rules_since(old @judge)
+  claim before judge.run_test(file, _) { (old @judge).still_allows(file) }
+
+  var count = 1, has_overshot = false
+  while count > 0 and @focus is :part(id) and @tree.fixed_table_of(@layout, id) is some(fixed) {
+    invariant @judge.has_kept_rules_since(old @judge)
+
+    var slots = @waiting_slots(fixed)
+    slots.truncate(count)
+    if slots.is_empty() { return }
+    if not @attempt(:clear_each(slots), still_fails) {
+      has_overshot = true
+      if slots is [only] { @needed_pointers.add(@origins[only].content) }
+    }
+
+    count = if has_overshot { slots.size / 2 } else { count * 2 }
+  }
+}
+
+// Returns the pointers in a fixed table that may yet be cleared, in the order of their turns. Those
+// in an array are left out, since that's thinned first.
+fn Search.waiting_slots(self, fixed: NodeId) -> List<NodeId> {
+  var slots = List<NodeId>(), id = fixed
+  while id < @tree.nodes[fixed].after {
+    node = @tree.nodes[id]
+    form = @layout.forms[node.form]
+    is_waiting = match form {
+      _ if node.target is none or @tree.is_whole(id) => false
+      :link(link) | :reference(link) => link.is_optional and @promotion_through(id) is none
+      :index(index) => @is_worth_clearing(id, index)
+      else => false
+    }
+
+    if is_waiting and not @needed_pointers.has(@origins[id].content) { slots.push(id) }
+    id = if form is :array(_) { node.after } else { id + 1 }
+  }
+
+  slots.sort_by_int(slot => -@weights[slot])
+  slots
 }
 
 // Clearing an index changes only its own bytes. Rebuilding the file to learn that a clear value

@@ -217,6 +217,21 @@ pub fn Tree.ancestor_with(self, form: FormId, id: NodeId) -> NodeId? {
   none
 }
 
+// Returns the outermost `repeat` that a part is in, with no array or link between them.
+pub fn Tree.fixed_table_of(self, layout: Layout, part: NodeId) -> NodeId? {
+  var id = part, found: NodeId? = none
+  while not @is_object(id) {
+    id = @nodes[id].parent
+    match layout.forms[@nodes[id].form] {
+      :array(_) => break
+      :repeat(_, _) => found = id
+      else => {}
+    }
+  }
+
+  found
+}
+
 // Returns the bytes in each part, along with those of the objects that hang from it.
 pub fn Tree.weights(self) -> List<Int> {
   var weights = List.filled(@nodes.size, 0)

@@ -51,6 +51,23 @@ fn table_of_entries(count: Int) {
   })
 }
 
+// Each slot is a record with an optional link to an object of its own. One is needed.
+fn fixed_table(count: Int) {
+  link = Link { integer: :u32le, to: :opaque(16), is_optional: true }
+  layout = Layout.new([
+    Record { name: "Table", fields: [("slots", :repeat(count, :record("Slot")))] },
+    Record { name: "Slot", fields: [("link", :link(link))] },
+  ])
+
+  var file = words(List.filled_by(count, slot => 4 * count + 16 * slot))
+  file.grow_by(16 * count, '.')
+  file[4 * count + 16 * (count / 3)] = '!'
+  slots = words(List.filled_by(count, slot => if slot == count / 3 { 4 * count } else { 0 }))
+  check("fixed table", file, layout, concat([slots, "!".pad_end(16, '.')]), candidate => {
+    candidate[4 * count..].has('!')
+  })
+}
+
 fn linked_list(count: Int) {
   next = Link { integer: :u32le, to: :record("Cell"), is_optional: true, base: :holder }
   layout = Layout.new([
@@ -193,6 +210,7 @@ fn whole_header(size: Int) {
 
 fn main() {
   table_of_entries(1_000_000)
+  fixed_table(1 << 18)
   linked_list(1_000_000)
   deep_nesting(1_000_000)
   chain_of_references(1_000_000)
