@@ -146,6 +146,17 @@ test "objects can't overlap, unless one is empty" {
   expect parse(catalog(), with_byte(three_items, 2, 4)) succeeds
 }
 
+test "of two names that share a tail, the one that starts later is blamed" {
+  name = Shape.link(Link { integer: :byte, to: :zero_terminated })
+  layout = of_fields([("count", :count_of("names", :byte)), ("names", :array(name))])
+  file = each("\x03\x04\x05\x08abc\0xy\0", "\x03\x08\x05\x04abc\0xy\0")
+  expect parse(layout, concat([file, each("", "\0\0\0")])) fails BadFile {
+    path: "File.names[1]",
+    offset: 5,
+    flaw: :overlap,
+  }
+}
+
 test "bytes between objects are a gap, unless they're only padding" {
   expect parse(catalog(), three_items).objects.all(object => object.gap == Gap {})
   found = parse(catalog(), with_byte(three_items, 15, '?') + [1, 2])
