@@ -1,0 +1,105 @@
+// Tries the package on files whose objects overlap, and checks which one it blames.
+
+import random
+import shrink { Layout, Link, Record, Shape }
+
+// Each entry has a byte that may be a size, and a link.
+table Entry   | is_sized: Bool {
+  name        | false
+  blob        | true
+  pair        | false
+  nothing     | false
+  sized_blank | true
+}
+
+fn Entry.target(self) -> Shape {
+  match self {
+    :name => :zero_terminated
+    :blob => :bytes
+    :pair => :opaque(2)
+    :nothing | :sized_blank => :opaque(0)
+  }
+}
+
+fn layout_of(entries: [Entry]) -> Layout {
+  var fields = List<(Text, Shape)>()
+  for index, entry in entries {
+    size: Shape = if entry.is_sized { :size_of("at{index}", :byte) } else { :opaque(1) }
+    fields.push(("size{index}", size))
+    fields.push(("at{index}", :link(Link { integer: :byte, to: entry.target() })))
+  }
+
+  Layout.new([Record { name: "File", fields }])
+}
+
+// The bytes that an entry says are its object's.
+data Claimed { path: Text, shape: Shape, start: Int, end: Int }
+
+fn claimed_by(entry: Entry, index: Size, file: [u8]) -> Claimed {
+  start = Int(file[2 * index + 1])
+  size = match entry {
+    :name => file[start..].find_or_end(0) + 1
+    :pair => 2
+    :nothing => 0
+    :blob | :sized_blank => Int(file[2 * index])
+  }
+
+  Claimed { path: "File.at{index}", shape: entry.target(), start, end: start + size }
+}
+
+// Whether an object starts within another, which isn't the same one.
+fn Claimed.starts_in(self, other: Claimed) -> Bool {
+  is_same = (@shape, @start, @end) == (other.shape, other.start, other.end)
+  not is_same and @end > @start and other.start <= @start < other.end
+}
+
+test "an overlap is blamed on an object that starts within another, however full the file is" {
+  var blamed = 0
+  for seed in 0..5000 {
+    var rng = random.new(seed)
+    entries = List.filled_by(rng.between(2, 5), _ => Entry.all[rng.below(Entry.all.size)])
+    (header, rest) = (2 * entries.size, rng.between(3, 10))
+    var file = List<u8>()
+    for _ in entries {
+      file.extend([u8(rng.below(4)), u8(header - 1 + rng.below(rest))])
+    }
+
+    for _ in 1..rest {
+      file.push(if rng.chance(0.2) { 0 } else { 'a' })
+    }
+
+    file.push(0)
+
+    var objects = List.filled_by(entries.size, index => claimed_by(entries[index], index, file))
+    objects.push(Claimed { path: "File", shape: :record("File"), start: 0, end: header })
+    layout = layout_of(entries)
+    _ = shrink.validate(file, layout) catch e {
+      if e.flaw is not :overlap { continue }
+      blamed += 1
+      named = objects.first_where(object => object.path == e.path) else panic("it names an object")
+      expect objects.any(other => named.starts_in(other))
+      expect e.offset == named.start
+    }
+  }
+
+  expect blamed >= 1000
+}
+
+// Reading each name to its end would pass the limit on a test's steps.
+test "a file in which every name is a tail of the first is refused quickly" {
+  name = Shape.link(Link { integer: :u32le, to: :array(:opaque(1)) })
+  count = 100_000
+  layout = Layout.new([
+    Record { name: "File", fields: [("names", :repeat(count, :record("Name")))] },
+    Record { name: "Name", fields: [("size", :size_of("letters", :u32le)), ("letters", name)] },
+  ])
+
+  var file = List<u8>()
+  for index in 0..count {
+    file.put_le32(u32(count - index))
+    file.put_le32(u32(8 * count + index))
+  }
+
+  file.grow_by(count, 'a')
+  expect shrink.validate(file, layout) fails shrink.BadFile { flaw: :overlap, .. }
+}
