@@ -14,6 +14,7 @@ There are none.
 8. In every file that my test is given, each index names the element that it named in my original (or its replacement), or keeps its reserved value, or is clear. It never names another element.
 9. In every file that my test is given, each marked part is either gone altogether, or is byte for byte as in my original.
 10. Marks don't change which files are valid, or how they're read.
+11. An error that says that an object overlaps another names one that does.
 
 ## Other rules
 - Of two files of one length, the simpler has fewer bytes that aren't zero, or as many and sorts first. That goes by bytes alone, so an element of zeros stays if padding would take its place and the smaller count would sort later.
@@ -28,6 +29,7 @@ There are none.
 - A change isn't tried if its removals would spread to the root, an offset or a size wouldn't fit its integer, a reference's target would be misaligned, an optional link would need an offset of 0, or a promoted record would be needed in its old place too.
 - A linked object whose count or size is 0 may have any offset in the file, and is never shared. If that offset is inside another object, it moves to that object's end, unless the offset is in a marked part.
 - An empty object's offset in a marked part stays as it is, and holds nothing in place. A change isn't tried if it would then be outside the file or misaligned. Padding before such an object goes once its size would change, or with the last unused bytes, unless it ends the file or a marked part needs it.
+- Of two objects that overlap, an error has the path and the offset of the one that starts later, or of either if they start together.
 - A root that can run to the end of the file has to, so its layout can have references but no links.
 - A reference can't be to a record that may be empty, and an array's element can't be empty.
 - The way back from an index to its table never goes through a reference. Behind a clear link a table is empty, and records that link to one shared array have the same table.

@@ -222,8 +222,16 @@ fn Reader.object_here(edit self, form: FormId, link: NodeId, extent: Extent) -> 
   is_empty = extent.count == 0 or (extent.must_fill and extent.limit == start)
   if not is_empty {
     if @objects_by_start.get(start, form) is some(known) {
-      if not @has_extent(@tree.objects[known], extent) { fail @invalid(link, :overlap) }
-      return known
+      if @has_extent(@tree.objects[known], extent) { return known }
+
+      // An empty object overlaps nothing, so then it's this link's size that's wrong.
+      flaw: Flaw = if @tree.nodes[@tree.objects[known].top].end == start {
+        :wrong_size
+      } else {
+        :overlap
+      }
+
+      fail BadFile { path: @tree.path(@layout, link), offset: start, flaw }
     }
 
     @objects_by_start.put(start, form, u32(position))
@@ -235,9 +243,14 @@ fn Reader.object_here(edit self, form: FormId, link: NodeId, extent: Extent) -> 
   is_array = @layout.forms[form] is :array(_)
   @tree.objects[position].count = if is_array { @tree.child_count(top) } else { @at - start }
 
-  // Stopping here keeps a file of overlapping objects from being read over and over.
+  // Stopping here keeps a file of overlapping objects from being read over and over. This one
+  // needn't be among them, so it's left to `find_gaps` to say which is.
   @bytes_in_objects += @at - start
-  if @bytes_in_objects > @file.size { fail @invalid(top, :overlap) }
+  if @bytes_in_objects > @file.size {
+    @find_gaps()
+    panic("objects that have more bytes than the file must overlap")
+  }
+
   position
 }
 
