@@ -1,7 +1,7 @@
 // Tries the package on large files that a marked header holds in place. Rebuilding one for each
 // change that can't be made would pass the limit on a test's steps.
 
-import shrink { Layout, Link, Record, Shape }
+import shrink { Index, Layout, Link, Record, Shape }
 
 fn words(numbers: [Int]) -> List<u8> {
   var bytes = List<u8>()
@@ -46,4 +46,128 @@ test "so do records that it holds in place" {
   records = words([64_008, 16_000] + List.filled_by(16_000, index => index))
   reduced = shrink.reduce(concat([records, "hello\0"]), layout, _ => true)
   expect reduced.file == records + [0] and reduced.tests_run == 2
+}
+
+// How a header keeps the byte that ends the file where it is.
+type Hold = file_size | offset | relative_offset | aligned_offset | empty_section
+
+// Returns the header's fields, and their two numbers.
+fn Hold.header(self, size: Size) -> (List<(Text, Shape)>, List<Int>) {
+  last = Link { integer: :u32le, to: :opaque(1) }
+  spare = field("spare", :opaque(4))
+  match self {
+    :file_size => (spare + field("size", :file_size(:u32le)), [0, size])
+    :offset => (spare + field("last", :link(last)), [0, size - 1])
+    :relative_offset =>
+      (spare + field("last", :link(Link { ..last, base: :itself })), [0, size - 5])
+    :aligned_offset => (spare + field("last", :link(Link { ..last, alignment: 16 })), [0, size - 1])
+    :empty_section => {
+      (field("count", :count_of("at", :u32le)) + field("at", link_to(:bytes)), [0, size])
+    }
+  }
+}
+
+// What lies between the header and that byte.
+type Body = numbers | notes | padded_notes | linked_notes | slots | scattered_bytes
+
+const item_count = 20_000
+
+// Returns the body's shape, and its bytes from offset 16 on.
+fn Body.items(self) -> (Shape, List<u8>) {
+  notes = List.filled_by(item_count, index => "note {index * index}\0")
+  var inline_bytes = List<u8>(), objects = List<u8>()
+  for index, note in notes {
+    match self {
+      :numbers => inline_bytes.put_le32(u32(index))
+      :notes | :padded_notes => inline_bytes.extend(note)
+      :linked_notes | :slots | :scattered_bytes => {
+        if self is :scattered_bytes { objects.extend("???".repeat(1 + index % 5)) }
+        inline_bytes.put_le32(u32(16 + 4 * item_count + objects.size))
+        objects.extend(note)
+      }
+    }
+
+    if self is :padded_notes { inline_bytes.grow_to(inline_bytes.size.round_up(2), 0) }
+  }
+
+  slot = Shape.link(Link { integer: :u32le, to: :zero_terminated, is_optional: true })
+  shape: Shape = match self {
+    :numbers => :array(:repeat(2, :number(:u16le)))
+    :notes => :array(:zero_terminated)
+    :padded_notes => :array(:record("PaddedNote"))
+    :linked_notes => :array(link_to(:zero_terminated))
+    :slots => :repeat(item_count, slot)
+    :scattered_bytes => :repeat(item_count, link_to(:whole(:zero_terminated)))
+  }
+
+  (shape, inline_bytes + objects)
+}
+
+test "whatever a header holds in place, and however it does, the time goes on tests" {
+  hold = each(Hold.all)
+  body = each(Body.all)
+  (items, bytes) = body.items()
+  size = (16 + bytes.size).round_up(16) + 1
+  (header, numbers) = hold.header(size)
+  count: Shape = if items is :array(_) { :count_of("items", :u32le) } else { :opaque(4) }
+  layout = Layout.new([
+    Record {
+      name: "File",
+      fields: [
+        ("header", :whole(:record("Header"))),
+        ("last", link_to(:opaque(1))),
+        ("count", count),
+        ("items", items),
+      ],
+    },
+    Record { name: "Header", fields: header },
+    Record { name: "PaddedNote", fields: [("note", :zero_terminated), ("pad", :padding(2))] },
+  ])
+
+  var original = words(numbers + [size - 1, item_count]) + bytes
+  original.grow_to(size, '?')
+
+  // Padding can make up for a small cut, and each such change is a test.
+  reduced = shrink.reduce(original, layout, _ => true, max_tests: 100)
+  expect reduced.file.size == size and (body is :padded_notes or not reduced.was_cut_short)
+}
+
+test "so it does if a marked directory has each part's offset and size" {
+  part = Link { integer: :u32le, to: each(Shape.bytes, :array(:opaque(1))), alignment: 16 }
+  length = each(Shape.count_of("part", :u32le), :size_of("part", :u32le))
+  layout = Layout.new([
+    Record {
+      name: "File",
+      fields: field("entries", :whole(:repeat(item_count, :record("Entry")))),
+    },
+    Record { name: "Entry", fields: [("length", length), ("part", :link(part))] },
+  ])
+
+  entries = List.filled_by(item_count, index => words([9, 8 * item_count + 16 * index])).join([])
+  original = concat([entries, "some junk\0\0\0\0\0\0\0".repeat(item_count - 1), "some junk"])
+  expect shrink.reduce(original, layout, _ => true).tests_run == 1
+}
+
+test "so it does if marked indexes name a table's elements" {
+  point = Shape.index(Index { integer: :u32le, into: ("Mesh", "points") })
+  fields = counted("points", :opaque(4)) + field("picks", :whole(:array(point)))
+  all = List.filled_by(item_count, index => index)
+  original = words([item_count] + all + all[each(0, item_count - 1)..])
+  expect shrink.reduce(original, Layout.new([Record { name: "Mesh", fields }]), _ => true).tests_run
+    == 1
+}
+
+test "so it does if the records are too few to make up a marked part's alignment" {
+  layout = Layout.new([
+    Record {
+      name: "File",
+      fields: counted("records", :record("Record")) + field("block", :whole(:record("Block"))),
+    },
+    Record { name: "Record", fields: [("value", :number(:u32le))] },
+    Record { name: "Block", fields: [("pad", :padding(1 << 17))] },
+  ])
+
+  var original = words([item_count] + List.filled_by(item_count, index => index))
+  original.grow_to(1 << 17, 0)
+  expect shrink.reduce(original, layout, _ => true).tests_run == 1
 }
