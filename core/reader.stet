@@ -261,7 +261,7 @@ fn Reader.has_extent(self, object: Object, extent: Extent) -> Bool {
 
 // Puts the objects in order, checks that they're apart, and notes what lies between them.
 fn Reader.find_gaps(edit self) {
-  var objects = @tree.objects.take(), end: Size = 0
+  var objects = @tree.objects.take(), end: Size = 0, unused: Size = 0
   objects.sort_by_int(object => {
     node = @tree.nodes[object.top]
     2 * node.start + Int(node.end > node.start)
@@ -269,6 +269,7 @@ fn Reader.find_gaps(edit self) {
 
   for edit object in objects {
     node = @tree.nodes[object.top]
+    object.unused_so_far = unused
     if node.start < end {
       if node.end == node.start { continue }
       fail @invalid(object.top, :overlap)
@@ -278,6 +279,8 @@ fn Reader.find_gaps(edit self) {
     is_padding = between.size < object.alignment and between.all(byte => byte == 0)
     if not is_padding { object.gap = Gap { start: end, end: node.start } }
     object.padding = if is_padding { between.size } else { 0 }
+    unused += object.gap.size()
+    object.unused_so_far = unused
     end = node.end
   }
 

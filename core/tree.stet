@@ -24,9 +24,10 @@ pub data Node {
 pub data Object {
   top: NodeId,
   alignment: Alignment,
-  count: Size = 0,        // Its elements if it's an array, or else its bytes.
-  gap: Gap = Gap {},      // What lies between it and the object before, unless that's only padding.
+  count: Size = 0,  // Its elements if it's an array, or else its bytes.
+  gap: Gap = Gap {},  // What lies between it and the object before, unless that's only padding.
   padding: Size? = none,  // How much of that is padding. It's none if it's inside another.
+  unused_so_far: Size = 0,  // The bytes in its gap and in all those before.
 }
 
 // Bytes that no part of the layout accounts for.
@@ -42,19 +43,18 @@ pub data Tree {
 pub fn Gap.size(self) -> Size { @end - @start }
 
 pub fn Tree.bytes_in_gaps(self) -> Size {
-  @objects.sum(object => object.gap.size()) + @last_gap.size()
+  (@objects.last()?.unused_so_far else 0) + @last_gap.size()
 }
 
-// Returns where the gap that has a byte ends. Both count through the gaps as if they were one
-// string.
-pub fn Tree.end_of_gap(self, at: Size) -> Size {
-  var end: Size = 0
-  for object in @objects {
-    end += object.gap.size()
-    if end > at { return end }
-  }
+// Returns the position of the object whose gap has a byte, or the number of objects for the last
+// gap. `at` counts through the gaps as if they were one string.
+pub fn Tree.gap_with(self, at: Size) -> Size {
+  @objects.partition_point(object => object.unused_so_far <= at)
+}
 
-  end + @last_gap.size()
+// Returns where the gap that has a byte ends, counting in the same way.
+pub fn Tree.end_of_gap(self, at: Size) -> Size {
+  @objects.get(@gap_with(at))?.unused_so_far else @bytes_in_gaps()
 }
 
 pub fn Tree.is_object(self, id: NodeId) -> Bool {

@@ -19,7 +19,6 @@ type Writer {
   positions: List<u32>,  // Each element's new position. It's empty if the layout has no indexes.
   pins: Set<NodeId>,  // The links that keep their offsets, since they're whole and lead to nothing.
   fixups: List<NodeId> = [],
-  gap_bytes_passed: Size = 0,
 }
 
 // Returns none if the result can't be expressed, as when a size wouldn't fit its field, or an
@@ -74,7 +73,7 @@ fn Writer.write_objects(edit self, may_drop_padding: Bool) -> Bool {
   pinned = Set.of(@pins.map(link => tree.target_of(link)))
   var has_dropped_padding = false
   for object in tree.objects {
-    @write_gap(object.gap)
+    @write_gap(object.gap, object.unused_so_far)
     if not @plan.keeps(object.top) or @plan.place_of(object.top) != object.top { continue }
     if not pinned.has(object.top) {
       @output.pad_to(object.alignment)
@@ -88,7 +87,7 @@ fn Writer.write_objects(edit self, may_drop_padding: Bool) -> Bool {
     }
   }
 
-  @write_gap(tree.last_gap)
+  @write_gap(tree.last_gap, tree.bytes_in_gaps())
   @output.flush()
 
   // Whatever pointed to the replaced part, or measured it, now has the promoted one.
@@ -192,11 +191,11 @@ fn Writer.fill_in(self, edit bytes: [u8]) -> Bool {
   true
 }
 
-fn Writer.write_gap(edit self, gap: Gap) {
+fn Writer.write_gap(edit self, gap: Gap, unused_so_far: Size) {
   (from, to) = if @plan.change is :cut_gaps(a, b) { (a, b) } else { (0, 0) }
-  @output.keep(gap.start, gap.start + (from - @gap_bytes_passed).clamp(0, gap.size()))
-  @output.keep(gap.start + (to - @gap_bytes_passed).clamp(0, gap.size()), gap.end)
-  @gap_bytes_passed += gap.size()
+  passed = unused_so_far - gap.size()
+  @output.keep(gap.start, gap.start + (from - passed).clamp(0, gap.size()))
+  @output.keep(gap.start + (to - passed).clamp(0, gap.size()), gap.end)
 }
 
 fn Writer.write_part(edit self, top: NodeId) {
