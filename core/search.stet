@@ -2,6 +2,7 @@
 // what's removed early never has to be looked at and makes every later candidate cheaper.
 
 import xxh
+import ./holds { Holds }
 import ./judge { Judge, is_simpler }
 import ./layout { IndexForm, Layout }
 import ./marks
@@ -26,8 +27,8 @@ pub type Search {
   jobs: Heap<Job> = Heap(),
   focus: Focus = :gone,
   has_progressed: Bool = false,
-  has_given_up: Bool = false,         // Whether the writer has had to give up any change.
-  refused_cuts: Set<Change> = Set(),  // The writer has given up these, and would any like them.
+  has_given_up: Bool = false,  // Whether the writer has had to give up any change.
+  holds: Holds? = none,  // This is only worked out once a change to this tree couldn't be made.
   last_hash: u64? = none,
   is_repeating: Bool = false,           // Whether the last change may be in a run of repeats.
   futile_records: Set<NodeId> = Set(),  // Promoting one would give a file that's been turned down.
@@ -338,14 +339,22 @@ fn Search.attempt<E>(edit self, change: Change, still_fails: fn([u8]) -> Bool fa
   claim before judge.run_test(file, _) { (old @judge).still_allows(file) }
 
   @is_repeating = false
-  if not @refused_cuts.is_empty() and @typical_cut(change) is some(cut) and @refused_cuts.has(cut) {
+  if edit @holds is some(holds) {
+    if holds.rule_out(@tree, @shared_objects, change) or holds.expect_refusal(@tree, change) {
+      @has_given_up = true
+      return false
+    }
+  }
+
+  plan = Plan.new(@layout, @tree, change) else {
+    if @tree.has_marks() { @find_holds() }
     return false
   }
 
-  plan = Plan.new(@layout, @tree, change) else return false
   candidate = writer.build(@layout, @judge.best, @tree, plan) else {
     @has_given_up = true
-    if @typical_cut(change) is some(cut) { @refused_cuts.add(cut) }
+    @find_holds()
+    if edit @holds is some(holds) { holds.note_refusal(@tree, change) }
     return false
   }
 
@@ -356,22 +365,8 @@ fn Search.attempt<E>(edit self, change: Change, still_fails: fn([u8]) -> Bool fa
   true
 }
 
-// Cuts of one width from one string or gap all move the other parts alike, so the writer gives up
-// all of them or none. So it is with an array of plain items that no index can name. Returns the
-// one that stands for the rest.
-fn Search.typical_cut(self, change: Change) -> Change? {
-  match change {
-    :cut(string, from, to) => :cut(string, 0, to - from)
-    :remove_elements(array, from, to) if @layout.tables.is_empty() => {
-      is_plain = @layout.forms[@tree.nodes[array + 1].form] is :plain(_)
-      if is_plain { :remove_elements(array, 0, to - from) } else { none }
-    }
-    :cut_gaps(from, to) => {
-      end = @tree.end_of_gap(from)
-      if to <= end { :cut_gaps(end - (to - from), end) } else { none }
-    }
-    else => none
-  }
+fn Search.find_holds(edit self) {
+  if @holds is none { @holds = Holds.new(@layout, @tree) }
 }
 
 // Carries the work that's in progress over to the tree of a file that has just been kept.
@@ -399,7 +394,7 @@ fn Search.move_to(edit self, take tree: Tree, plan: Plan) {
   @weights = tree.weights()
   @shared_objects = tree.shared_objects(@layout)
   @futile_records.clear()
-  @refused_cuts.clear()
+  @holds = none
   @tree = tree
   @has_progressed = true
 }

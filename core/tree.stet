@@ -152,6 +152,16 @@ pub fn Tree.pinned_by(self, layout: Layout, id: NodeId) -> NodeId? {
   if @nodes[top].start == @nodes[top].end { top } else { none }
 }
 
+// Returns the largest alignment of any padding in a part.
+pub fn Tree.inner_alignment(self, layout: Layout, id: NodeId) -> Alignment {
+  var largest: Alignment = 1
+  for node in @nodes[id..@nodes[id].after] {
+    if layout.forms[node.form] is :padding(alignment) { largest = max(largest, alignment) }
+  }
+
+  largest
+}
+
 // Returns the part whose start a link counts from.
 pub fn Tree.base_of(self, layout: Layout, link: NodeId, base: Base) -> NodeId {
   claim if base is :holder and @link_form(layout, link) is not none {

@@ -111,11 +111,8 @@ fn Writer.place_pinned(edit self) -> Bool {
     :link(form) = @layout.forms[tree.nodes[link].form] else panic("only a link pins an object")
     (base, top) = (tree.base_of(@layout, link, form.base), tree.target_of(link))
     start = @spans[base].start + tree.nodes[top].start - tree.nodes[base].start
-    if not 0 <= start <= @output.size() or start % form.alignment != 0 { return false }
-    for node in tree.nodes[top..tree.nodes[top].after] {
-      if @layout.forms[node.form] is :padding(alignment) and start % alignment != 0 { return false }
-    }
-
+    alignment = max(form.alignment, tree.inner_alignment(@layout, top))
+    if not 0 <= start <= @output.size() or start % alignment != 0 { return false }
     @spans[top] = Span { start, end: start }
   }
 

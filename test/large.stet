@@ -208,6 +208,48 @@ fn whole_header(size: Int) {
   check("whole header", file, layout, file, _ => true)
 }
 
+// The header has the offset of a name that follows the records, so only the name can be cut.
+fn held_records(count: Int) {
+  layout = Layout.new([
+    Record {
+      name: "File",
+      fields: [
+        ("header", :whole(:record("Header"))),
+        ("count", :count_of("records", :u32le)),
+        ("records", :array(:record("Record"))),
+      ],
+    },
+    Record {
+      name: "Header",
+      fields: [("name", :link(Link { integer: :u32le, to: :zero_terminated }))],
+    },
+    Record { name: "Record", fields: [("value", :number(:u32le))] },
+  ])
+
+  records = words([8 + 4 * count, count] + List.filled_by(count, index => index))
+  check("held records", concat([records, "hello\0"]), layout, records + [0], _ => true)
+}
+
+// The header has the file's size and links to many objects, which unused bytes follow.
+fn held_unused_bytes(count: Int, unused: Int) {
+  layout = Layout.new([
+    Record { name: "File", fields: [("header", :whole(:record("Header")))] },
+    Record {
+      name: "Header",
+      fields: [
+        ("size", :file_size(:u32le)),
+        ("count", :count_of("parts", :u32le)),
+        ("parts", :array(:link(Link { integer: :u32le, to: :opaque(8) }))),
+      ],
+    },
+  ])
+
+  offsets = List.filled_by(count, index => 8 + 4 * count + 8 * index)
+  rest = List.filled_by(8 * count + unused, at => u8(at % 251))
+  file = words([8 + 4 * count + rest.size, count] + offsets) + rest
+  check("held unused bytes", file, layout, file, _ => true)
+}
+
 fn main() {
   table_of_entries(1_000_000)
   fixed_table(1 << 18)
@@ -221,4 +263,6 @@ fn main() {
   whole_chunks(3, 20 << 20)
   whole_nesting(1_000_000)
   whole_header(16 << 20)
+  held_records(1_000_000)
+  held_unused_bytes(10_000, 4 << 20)
 }

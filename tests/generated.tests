@@ -266,10 +266,11 @@ test "in every candidate, each index names its own element, however its tables n
 }
 
 // The kinds of layout that are made up above.
-type Family = small | wide | indexed | emptied | tangled | scoped
+pub type Family = small | wide | indexed | emptied | tangled | scoped
 
-// Returns records that are marked at random, and a file that was made without the marks.
-fn Family.invent_marked(self, edit rng: Rng) -> (List<Record>, List<u8>)? {
+// Returns records that are marked at random, and a file that was made without the marks. The tests
+// of holds use this too.
+pub fn Family.invent_marked(self, edit rng: Rng) -> (List<Record>, List<u8>)? {
   records = match self {
     :small => invent_records(edit rng)
     :wide => invent_records(edit rng, :wide)

@@ -74,7 +74,10 @@ const item_count = 20_000
 
 // Returns the body's shape, and its bytes from offset 16 on.
 fn Body.items(self) -> (Shape, List<u8>) {
-  notes = List.filled_by(item_count, index => "note {index * index}\0")
+  // A slot whose note is short enough for padding to make up for really can be cleared, and takes a
+  // rebuild even if the file is no simpler. So few of those notes are short.
+  power = if self is :slots { 3 } else { 2 }
+  notes = List.filled_by(item_count, index => "note {index.pow(power)}\0")
   var inline_bytes = List<u8>(), objects = List<u8>()
   for index, note in notes {
     match self {

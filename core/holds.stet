@@ -1,0 +1,143 @@
+// Tells some of the changes that can't be made to a file, without rebuilding it. Rebuilding it for
+// each one would take quadratic time, with no test being run.
+
+import ./layout { Layout }
+import ./plan { Change }
+import ./room { Room }
+import ./tree { NodeId, Tree }
+
+// What's in a part, at the worst. It's `tied` if it has a pointer, the target of a reference or an
+// index, or a whole part that has the file's size. Then removing it does more than move what
+// follows.
+type Content = plain | padded | tied
+
+// All that's in it is about one tree.
+pub type Holds {
+  contents: List<Content>,
+  firm_room: Room,  // This is what's left by the whole parts that no removal can take away.
+  // This is what's left by all of them, for a change that takes away no other part.
+  local_room: Room,
+  elements: Map<NodeId, List<NodeId>> = Map(),  // These are the arrays that have been asked about.
+  refused: Set<CutKind> = Set(),
+}
+
+// Cuts of one size from one string, gap or plain array all move the other parts alike, so the
+// writer gives up all of them or none.
+type CutKind = part(NodeId, size: Size) | gap(Size, size: Size)
+
+pub fn Holds.new(layout: Layout, tree: Tree) -> Holds {
+  Holds {
+    contents: contents_of(layout, tree),
+    firm_room: Room.for_any_removal(layout, tree),
+    local_room: Room.for_local_cuts(layout, tree),
+  }
+}
+
+fn contents_of(layout: Layout, tree: Tree) -> List<Content> {
+  var contents = List.filled(tree.nodes.size, Content.plain)
+  for id, node in tree.nodes {
+    match layout.forms[node.form] {
+      :padding(_) if contents[id] is :plain => contents[id] = :padded
+      :file_size(_) if tree.is_whole(u32(id)) => contents[id] = :tied
+      :link(_) if node.target is not none => contents[id] = :tied
+      :reference(_) | :index(_) => if node.target is some(target) {
+        (contents[id], contents[target]) = (:tied, :tied)
+      }
+      else => {}
+    }
+  }
+
+  for id, node in reverse tree.nodes {
+    if not tree.is_object(u32(id)) and Int(contents[id]) > Int(contents[node.parent]) {
+      contents[node.parent] = contents[id]
+    }
+  }
+
+  contents
+}
+
+// Whether a change is sure to alter a whole part that stays, or to take away one that has to.
+pub fn Holds.rule_out(edit self, tree: Tree, shared_objects: Set<NodeId>, change: Change) -> Bool {
+  match change {
+    :cut(string, from, to) => to - from > @local_room.at_end_of(tree, string).bytes
+    :cut_gaps(from, to) => cuts_too_much(@local_room, tree, from, to)
+    :remove_elements(array, from, to) => {
+      (first, last) = @ends_of_run(tree, array, from, to)
+      room = if @contents[array] is :tied { @firm_room } else { @local_room }
+      from < (room.fixed_elements.get(array) else 0)
+        or takes_too_much(room, tree, shared_objects, first, last)
+    }
+    :clear(link) => {
+      top = own_object(tree, shared_objects, link) else return false
+      takes_too_much(@firm_room, tree, shared_objects, top, top)
+    }
+    :remove_object(top) => takes_too_much(@firm_room, tree, shared_objects, top, top)
+    :nothing | :clear_each(_) | :promote(_, _) => false
+  }
+}
+
+// Whether there's no room to cut some unused bytes. It goes by those in the first one's stretch.
+fn cuts_too_much(room: Room, tree: Tree, from: Size, to: Size) -> Bool {
+  slack = room.in_gaps[tree.gap_with(from)]
+  slack.bytes < to - from and room.in_gaps[tree.gap_with(from + slack.bytes)] == slack
+}
+
+// Whether there's no room to remove a run of parts, along with the objects that only they link to.
+fn takes_too_much(
+  room: Room,
+  tree: Tree,
+  shared_objects: Set<NodeId>,
+  first: NodeId,
+  last: NodeId,
+) -> Bool {
+  var pending = [(first, last)].list(), taken = Map<Size, Int>()
+  while pending.pop() is some((from, to)) {
+    slack = room.at_end_of(tree, to)
+    edit total = taken.get_or_insert(slack.stretch, 0)
+    total += tree.nodes[to].end - tree.nodes[from].start
+    if total > slack.bytes { return true }
+    for id in from..tree.nodes[to].after {
+      if own_object(tree, shared_objects, id) is some(top) { pending.push((top, top)) }
+    }
+  }
+
+  false
+}
+
+// Returns the object that a part is the only link to.
+fn own_object(tree: Tree, shared_objects: Set<NodeId>, id: NodeId) -> NodeId? {
+  top = try tree.nodes[id].target
+  if tree.nodes[top].parent == id and not shared_objects.has(top) { top } else { none }
+}
+
+fn Holds.ends_of_run(
+  edit self,
+  tree: Tree,
+  array: NodeId,
+  from: Size,
+  to: Size,
+) -> (NodeId, NodeId) {
+  elements = @elements.get_or_insert_by(array, () => tree.children(array))
+  (elements[from], elements[to - 1])
+}
+
+pub fn Holds.note_refusal(edit self, tree: Tree, change: Change) {
+  if @kind_of(tree, change) is some(kind) { @refused.add(kind) }
+}
+
+// Whether the writer has given up a change that's just like this one.
+pub fn Holds.expect_refusal(edit self, tree: Tree, change: Change) -> Bool {
+  @kind_of(tree, change) is some(kind) and @refused.has(kind)
+}
+
+fn Holds.kind_of(edit self, tree: Tree, change: Change) -> CutKind? {
+  match change {
+    :cut(string, from, to) => :part(string, to - from)
+    :remove_elements(array, from, to) if @contents[array] is :plain => {
+      (first, last) = @ends_of_run(tree, array, from, to)
+      :part(array, tree.nodes[last].end - tree.nodes[first].start)
+    }
+    :cut_gaps(from, to) if to <= tree.end_of_gap(from) => :gap(tree.gap_with(from), to - from)
+    else => none
+  }
+}
