@@ -160,7 +160,8 @@ Nothing in a marked part is cut, removed or cleared, and neither it nor anything
 A candidate usually takes time in proportion to the best file so far, with a pass over it for each table that the layout's indexes are into. test/large.stet reduces a 25 MB table of a million linked entries, of which two matter, in 92 tests and about 3 seconds. A long run of equal items takes only a few tests, even if it's all needed. Otherwise, if most of a file matters, expect a few tests for each element or byte of it, and consider `max_tests`. A graph whose links jump far back can take as many.
 
 `max_tests` limits tests, and not time. These can take time that grows with the square of the file, however few tests they run:
-- Many changes that can't be made, or that all spread to the same parts, as in a ring of required references or indexes, or a long array of records that a marked part holds in place.
+- Many changes that can't be made, or that all spread to the same parts, as in a ring of required references or indexes. Most of those that a marked number rules out are passed over at once. The main exception is removing parts that have links, when the marked part that holds them in place could itself be removed.
+- Many changes that padding makes up for, and that leave the file no simpler.
 - A removal that spreads through a long chain of objects, if each is in a cycle of links.
 - Records that nest tens of thousands deep. The list of removals can grow that fast too, since each has its whole path.
 
@@ -209,5 +210,6 @@ In every rebuilt file, each marked part that's kept is also compared with its by
 - That in every candidate, kept or not, each index names the element that it did in the original or its replacement, or keeps its reserved value, or is clear.
 - That in every candidate, kept or not, each part that was marked in the original is gone or has the same bytes, and that marks don't change how a file is read.
 - That a finished search has tried every smallest change, though it skips runs of changes that give the same file.
+- That a change which is passed over without rebuilding the file really couldn't be made.
 - That a change leaves objects in their order and unused bytes between the same objects, and keeps the bytes of padding whose size is unchanged.
 - That the search finds a small file, in few tests and little time, and gives up no change without need. REVIEWS.md has cases where it falls short.

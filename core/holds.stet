@@ -14,6 +14,7 @@ type Content = plain | padded | tied
 // All that's in it is about one tree.
 pub type Holds {
   contents: List<Content>,
+  is_firm: List<Bool>,
   firm_room: Room,  // This is what's left by the whole parts that no removal can take away.
   // This is what's left by all of them, for a change that takes away no other part.
   local_room: Room,
@@ -26,9 +27,11 @@ pub type Holds {
 type CutKind = part(NodeId, size: Size) | gap(Size, size: Size)
 
 pub fn Holds.new(layout: Layout, tree: Tree) -> Holds {
+  is_firm = firm_parts(layout, tree)
   Holds {
     contents: contents_of(layout, tree),
-    firm_room: Room.for_any_removal(layout, tree),
+    firm_room: Room.for_any_removal(layout, tree, is_firm),
+    is_firm,
     local_room: Room.for_local_cuts(layout, tree),
   }
 }
@@ -56,8 +59,26 @@ fn contents_of(layout: Layout, tree: Tree) -> List<Content> {
   contents
 }
 
+// Returns which parts can't be removed unless the root is.
+fn firm_parts(layout: Layout, tree: Tree) -> List<Bool> {
+  var is_firm = List.filled(tree.nodes.size, true)
+  for id, node in tree.nodes {
+    form = layout.forms[tree.nodes[node.parent].form]
+    can_go = (form is :array(_) or form.can_be_cleared()) and not tree.is_whole(node.parent)
+    is_firm[id] = is_firm[node.parent] and not can_go
+  }
+
+  is_firm
+}
+
 // Whether a change is sure to alter a whole part that stays, or to take away one that has to.
-pub fn Holds.rule_out(edit self, tree: Tree, shared_objects: Set<NodeId>, change: Change) -> Bool {
+pub fn Holds.rule_out(
+  edit self,
+  layout: Layout,
+  tree: Tree,
+  shared_objects: Set<NodeId>,
+  change: Change,
+) -> Bool {
   match change {
     :cut(string, from, to) => to - from > @local_room.at_end_of(tree, string).bytes
     :cut_gaps(from, to) => cuts_too_much(@local_room, tree, from, to)
@@ -72,7 +93,11 @@ pub fn Holds.rule_out(edit self, tree: Tree, shared_objects: Set<NodeId>, change
       takes_too_much(@firm_room, tree, shared_objects, top, top)
     }
     :remove_object(top) => takes_too_much(@firm_room, tree, shared_objects, top, top)
-    :nothing | :clear_each(_) | :promote(_, _) => false
+    // Replacing a firm record could take away the very part that holds the others in place.
+    :promote(part, place) => {
+      not @is_firm[place] and promotes_too_much(@firm_room, layout, tree, part, place)
+    }
+    :nothing | :clear_each(_) => false
   }
 }
 
@@ -102,6 +127,18 @@ fn takes_too_much(
   }
 
   false
+}
+
+// Whether there's no room to lose the record that a promotion replaces.
+fn promotes_too_much(room: Room, layout: Layout, tree: Tree, part: NodeId, place: NodeId) -> Bool {
+  (inner, outer) = (tree.nodes[part], tree.nodes[place])
+  slack = room.at_end_of(tree, place)
+  is_inside = place < part < outer.after
+  if not is_inside and room.at_end_of(tree, part) != slack { return false }
+
+  // The part's own padding may grow when it moves, though by less than its alignment.
+  lost = outer.end - outer.start - if is_inside { inner.end - inner.start } else { 0 }
+  lost > slack.bytes and lost - slack.bytes >= tree.inner_alignment(layout, part)
 }
 
 // Returns the object that a part is the only link to.

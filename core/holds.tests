@@ -25,6 +25,10 @@ fn some_changes(edit rng: Rng, layout: Layout, tree: Tree) -> List<Change> {
     if tree.is_object(id) { changes.push(:remove_object(id)) }
     if tree.is_whole(id) { continue }
     if form.can_be_cleared() and node.target is not none { changes.push(:clear(id)) }
+    if form is :record(_) and tree.ancestor_with(node.form, id) is some(place) {
+      changes.push(:promote(id, place))
+    }
+
     count = match form {
       :array(_) => tree.child_count(id)
       :bytes | :zero_terminated => node.end - node.start - Int(form is :zero_terminated)
@@ -59,7 +63,7 @@ test "a change is only passed over if it really can't be made" {
     var holds = Holds.new(layout, tree)
     shared_objects = tree.shared_objects(layout)
     for change in some_changes(edit rng, layout, tree) {
-      is_ruled_out = holds.rule_out(tree, shared_objects, change)
+      is_ruled_out = holds.rule_out(layout, tree, shared_objects, change)
       ruled_out += Int(is_ruled_out)
       if can_be_made(layout, file, tree, change) {
         expect not is_ruled_out and not holds.expect_refusal(tree, change)

@@ -35,23 +35,12 @@ pub fn Room.for_local_cuts(layout: Layout, tree: Tree) -> Room {
 
 // This is for a change that may take other parts with it, which can only move things further. So
 // it goes by the whole parts that are sure to stay, and by distances from a place that can't move.
-pub fn Room.for_any_removal(layout: Layout, tree: Tree) -> Room {
-  var demands = Demands.of(layout, tree, firm_whole_parts(layout, tree))
+pub fn Room.for_any_removal(layout: Layout, tree: Tree, is_firm: [Bool]) -> Room {
+  is_counted = List.filled_by(tree.whole.size, id => tree.whole[id] and is_firm[id])
+  var demands = Demands.of(layout, tree, is_counted)
   demands.starts.retain((_, from) => from == 0)
   demands.ends.retain((_, from) => from == 0)
   demands.room(layout, tree)
-}
-
-// Returns which parts are whole, and can only go if the root does.
-fn firm_whole_parts(layout: Layout, tree: Tree) -> List<Bool> {
-  var is_firm = List.filled(tree.nodes.size, true)
-  for id, node in tree.nodes {
-    form = layout.forms[tree.nodes[node.parent].form]
-    can_go = (form is :array(_) or form.can_be_cleared()) and not tree.is_whole(node.parent)
-    is_firm[id] = is_firm[node.parent] and not can_go
-  }
-
-  List.filled_by(tree.whole.size, id => tree.whole[id] and is_firm[id])
 }
 
 // What the numbers in some whole parts ask for. `starts` has each part whose start has to keep its

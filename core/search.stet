@@ -340,7 +340,8 @@ fn Search.attempt<E>(edit self, change: Change, still_fails: fn([u8]) -> Bool fa
 
   @is_repeating = false
   if edit @holds is some(holds) {
-    if holds.rule_out(@tree, @shared_objects, change) or holds.expect_refusal(@tree, change) {
+    if holds.rule_out(@layout, @tree, @shared_objects, change)
+        or holds.expect_refusal(@tree, change) {
       @has_given_up = true
       return false
     }

@@ -68,7 +68,7 @@ fn Hold.header(self, size: Size) -> (List<(Text, Shape)>, List<Int>) {
 }
 
 // What lies between the header and that byte.
-type Body = numbers | notes | padded_notes | linked_notes | slots | scattered_bytes
+type Body = numbers | notes | padded_notes | linked_notes | slots | scattered_bytes | nests | lists
 
 const item_count = 20_000
 
@@ -83,6 +83,14 @@ fn Body.items(self) -> (Shape, List<u8>) {
     match self {
       :numbers => inline_bytes.put_le32(u32(index))
       :notes | :padded_notes => inline_bytes.extend(note)
+      :nests =>
+        inline_bytes.extend(concat([[1], "a nest with a ", note, [0], "an inner nest, too\0"]))
+      :lists => {
+        // Each list has two cells.
+        inline_bytes.put_le32(u32(16 + 4 * item_count + objects.size))
+        objects.put_le32(u32(16 + 4 * item_count + objects.size + 20))
+        objects.grow_by(36, 0)
+      }
       :linked_notes | :slots | :scattered_bytes => {
         if self is :scattered_bytes { objects.extend("???".repeat(1 + index % 5)) }
         inline_bytes.put_le32(u32(16 + 4 * item_count + objects.size))
@@ -100,6 +108,8 @@ fn Body.items(self) -> (Shape, List<u8>) {
     :padded_notes => :array(:record("PaddedNote"))
     :linked_notes => :array(link_to(:zero_terminated))
     :slots => :repeat(item_count, slot)
+    :nests => :array(:record("Nest"))
+    :lists => :array(link_to(:record("Cell")))
     :scattered_bytes => :repeat(item_count, link_to(:whole(:zero_terminated)))
   }
 
@@ -125,6 +135,21 @@ test "whatever a header holds in place, and however it does, the time goes on te
     },
     Record { name: "Header", fields: header },
     Record { name: "PaddedNote", fields: [("note", :zero_terminated), ("pad", :padding(2))] },
+    Record {
+      name: "Nest",
+      fields: [
+        ("count", :count_of("inner", :byte)),
+        ("note", :whole(:zero_terminated)),
+        ("inner", :array(:record("Nest"))),
+      ],
+    },
+    Record {
+      name: "Cell",
+      fields: [
+        ("next", :link(Link { integer: :u32le, to: :record("Cell"), is_optional: true })),
+        ("value", :opaque(16)),
+      ],
+    },
   ])
 
   var original = words(numbers + [size - 1, item_count]) + bytes
