@@ -155,7 +155,9 @@ An object goes with its last link. When a link's target is removed, the link is 
 
 An index doesn't keep its element in the file. If the element goes, the index is cleared or takes its holder with it, as a link does. Otherwise it's renumbered to name the same element, or the record that was promoted in its place. Renumbering isn't listed among the removals.
 
-Nothing in a marked part is cut, removed or cleared, and neither it nor anything in it is promoted or replaced. It can still move, and can go as an element of an unmarked array, with the record that holds it, or with its last link. The objects that it links to aren't in it, and are reduced unless they're marked too. A change isn't tried if it would alter a marked part that stays, so one that has offsets, indexes, sizes or padding can hold other parts in place. One that has the file's size stops the file from getting shorter, for as long as it stays.
+Nothing in a marked part is cut, removed or cleared, and neither it nor anything in it is promoted or replaced. It can still move, and can go as an element of an unmarked array, with the record that holds it, or with its last link. The objects that it links to aren't in it, and are reduced unless they're marked too. A change isn't tried if it would alter a marked part that stays, so one that has offsets, indexes, sizes or padding can hold other parts in place. One that has the file's size stops the file from getting shorter, for as long as it stays. The offset of an empty section holds nothing in place, though it has to stay aligned and within the file.
+
+A marked part that has padding can only move by a multiple of its alignment, and so can a reference's aligned target. Before one, a cut is widened to the next run of whole characters, bytes or elements that adds up to such a multiple. That run has to be in one string, one array or one gap. Removals that only add up when they're taken from several places may not be found.
 
 A candidate usually takes time in proportion to the best file so far, with a pass over it for each table that the layout's indexes are into. test/large.stet reduces a 25 MB table of a million linked entries, of which two matter, in 92 tests and about 3 seconds. A long run of equal items takes only a few tests, even if it's all needed. Otherwise, if most of a file matters, expect a few tests for each element or byte of it, and consider `max_tests`. A graph whose links jump far back can take as many.
 

@@ -1,9 +1,11 @@
 // Tells some of the changes that can't be made to a file, without rebuilding it. Rebuilding it for
-// each one would take quadratic time, with no test being run.
+// each one would take quadratic time, with no test being run. It also finds wider cuts that can be
+// made, where an alignment is in the way.
 
 import ./layout { Layout }
 import ./plan { Change }
 import ./room { Room }
+import ./shape { Alignment }
 import ./tree { NodeId, Tree }
 
 // What's in a part, at the worst. It's `tied` if it has a pointer, the target of a reference or an
@@ -13,6 +15,8 @@ type Content = plain | padded | tied
 
 // All that's in it is about one tree.
 pub type Holds {
+  // Some part can only move by a multiple of each of these. The smallest is first.
+  pub readonly alignments: List<Alignment>,
   contents: List<Content>,
   is_firm: List<Bool>,
   firm_room: Room,  // This is what's left by the whole parts that no removal can take away.
@@ -20,6 +24,8 @@ pub type Holds {
   local_room: Room,
   elements: Map<NodeId, List<NodeId>> = Map(),  // These are the arrays that have been asked about.
   refused: Set<CutKind> = Set(),
+  // Where in the file the last wider cut of each kind was.
+  last_starts: Map<CutKind, Size> = Map(),
 }
 
 // Cuts of one size from one string, gap or plain array all move the other parts alike, so the
@@ -29,11 +35,26 @@ type CutKind = part(NodeId, size: Size) | gap(Size, size: Size)
 pub fn Holds.new(layout: Layout, tree: Tree) -> Holds {
   is_firm = firm_parts(layout, tree)
   Holds {
+    alignments: alignments_in(layout, tree),
     contents: contents_of(layout, tree),
     firm_room: Room.for_any_removal(layout, tree, is_firm),
     is_firm,
     local_room: Room.for_local_cuts(layout, tree),
   }
+}
+
+fn alignments_in(layout: Layout, tree: Tree) -> List<Alignment> {
+  var found = Set<Alignment>()
+  for id, node in tree.nodes {
+    match layout.forms[node.form] {
+      :padding(alignment) if tree.is_whole(u32(id)) => found.add(alignment)
+      :link(link) if tree.is_whole(u32(id)) and link.base is not :file => found.add(link.alignment)
+      :reference(link) => found.add(link.alignment)
+      else => {}
+    }
+  }
+
+  found.keys().filter(alignment => alignment > 1).sorted()
 }
 
 fn contents_of(layout: Layout, tree: Tree) -> List<Content> {
@@ -159,22 +180,87 @@ fn Holds.ends_of_run(
 }
 
 pub fn Holds.note_refusal(edit self, tree: Tree, change: Change) {
-  if @kind_of(tree, change) is some(kind) { @refused.add(kind) }
+  if @kind_of(tree, change) is some((kind, _)) { @refused.add(kind) }
 }
 
 // Whether the writer has given up a change that's just like this one.
 pub fn Holds.expect_refusal(edit self, tree: Tree, change: Change) -> Bool {
-  @kind_of(tree, change) is some(kind) and @refused.has(kind)
+  @kind_of(tree, change) is some((kind, _)) and @refused.has(kind)
 }
 
-fn Holds.kind_of(edit self, tree: Tree, change: Change) -> CutKind? {
+// Also returns where in the file the cut starts.
+fn Holds.kind_of(edit self, tree: Tree, change: Change) -> (CutKind, Size)? {
   match change {
-    :cut(string, from, to) => :part(string, to - from)
+    :cut(string, from, to) => (:part(string, to - from), tree.nodes[string].start + from)
     :remove_elements(array, from, to) if @contents[array] is :plain => {
       (first, last) = @ends_of_run(tree, array, from, to)
-      :part(array, tree.nodes[last].end - tree.nodes[first].start)
+      start = tree.nodes[first].start
+      (:part(array, tree.nodes[last].end - start), start)
     }
-    :cut_gaps(from, to) if to <= tree.end_of_gap(from) => :gap(tree.gap_with(from), to - from)
+    :cut_gaps(from, to) if to <= tree.end_of_gap(from) => {
+      position = tree.gap_with(from)
+      gap = tree.objects.get(position)?.gap else tree.last_gap
+      (:gap(position, to - from), gap.end - (tree.end_of_gap(from) - from))
+    }
     else => none
   }
+}
+
+// Extends a cut by the fewest items that make its size a multiple of an alignment. Returns none if
+// it is one already, or if its string, array or gap ends first.
+pub fn Holds.widen(
+  edit self,
+  layout: Layout,
+  file: [u8],
+  tree: Tree,
+  change: Change,
+  alignment: Alignment,
+) -> Change? {
+  wider: Change = match change {
+    :cut(string, from, to) => {
+      node = tree.nodes[string]
+      form = layout.forms[node.form]
+      bytes = file[node.start..node.end - Int(form is :zero_terminated)]
+      var end = from + (to - from).round_up(alignment)
+      while form is :text and bytes.get(end) is some(byte) and byte & 0xc0 == 0x80 {
+        end += alignment
+      }
+
+      if end > bytes.size { return none }
+      :cut(string, from, end)
+    }
+    :cut_gaps(from, to) => {
+      end = from + (to - from).round_up(alignment)
+      if end > tree.end_of_gap(from) { return none }
+      :cut_gaps(from, end)
+    }
+    :remove_elements(array, from, to) => {
+      elements = @elements.get_or_insert_by(array, () => tree.children(array))
+      start = tree.nodes[elements[from]].start
+      var last = to - 1
+      loop {
+        size = tree.nodes[try elements.get(last)].end - start
+        if size % alignment == 0 { break }
+        wanted = start + size.round_up(alignment)
+        last = elements.partition_point(element => tree.nodes[element].end < wanted)
+      }
+
+      :remove_elements(array, from, last + 1)
+    }
+    else => panic("only a run of items is widened")
+  }
+
+  if wider == change { none } else { wider }
+}
+
+// Whether a cut gives the same file as the last of its kind that this was asked about. In a long
+// row of equal items they all do.
+pub fn Holds.repeats_last(edit self, file: [u8], tree: Tree, change: Change) -> Bool {
+  (kind, start) = @kind_of(tree, change) else return false
+  :part(_, size) | :gap(_, size) = kind
+  last_start = @last_starts.get(kind)
+  @last_starts[kind] = start
+  other = last_start else return false
+  (from, to) = (min(start, other), max(start, other))
+  not @refused.has(kind) and file[from..to] == file[from + size..to + size]
 }

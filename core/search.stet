@@ -29,6 +29,7 @@ pub type Search {
   has_progressed: Bool = false,
   has_given_up: Bool = false,  // Whether the writer has had to give up any change.
   holds: Holds? = none,  // This is only worked out once a change to this tree couldn't be made.
+  was_refused: Bool = false,  // Whether the last change was one that a wider cut might mend.
   last_hash: u64? = none,
   is_repeating: Bool = false,           // Whether the last change may be in a run of repeats.
   futile_records: Set<NodeId> = Set(),  // Promoting one would give a file that's been turned down.
@@ -256,15 +257,40 @@ fn Search.remove_items<E>(edit self, still_fails: fn([u8]) -> Bool fails E) fail
       invariant @judge.has_kept_rules_since(old @judge)
 
       to = @boundary(min(from + stretch, @item_count()))
-      if not @attempt(@removal(from, to), still_fails) { from = @end_of_repeats(from, to) }
+      change = @removal(from, to)
+      if not (@attempt(change, still_fails) or @attempt_wider(change, still_fails)) {
+        from = @end_of_repeats(from, to)
+      }
     }
 
     stretch = if stretch == 1 { 0 } else { @about_half(min(stretch, @item_count())) }
   }
 }
 
+// If the writer has just refused a cut, this tries the next wider one that keeps the parts after it
+// aligned. Returns whether that was kept.
+fn Search.attempt_wider<E>(edit self, cut: Change, still_fails: fn([u8]) -> Bool fails E) -> Bool
+    fails E {
+  claim @judge.has_kept_rules_since(old @judge)
+  claim before judge.run_test(file, _) { (old @judge).still_allows(file) }
+
+  var tried = 0
+  while @was_refused and edit @holds is some(holds) {
+    invariant @judge.has_kept_rules_since(old @judge)
+
+    alignment = holds.alignments.get(tried) else break
+    tried += 1
+    wider = holds.widen(@layout, @judge.best, @tree, cut, alignment) else continue
+    if holds.repeats_last(@judge.best, @tree, wider) { break }
+    if @attempt(wider, still_fails) { return true }
+  }
+
+  false
+}
+
 // A whole part that has padding can only move by a multiple of its alignment. Exact halves could
-// miss all of those, so once that may be the trouble, the stretches are powers of two.
+// miss all of those, and a wider cut doesn't count the objects that go with its elements. So once
+// that may be the trouble, the stretches are powers of two.
 fn Search.about_half(self, stretch: Size) -> Size {
   half = stretch.ceil_div(2)
   if half > 1 and @has_given_up and @tree.has_marks() { 1 << (half - 1).bit_width() } else { half }
@@ -338,10 +364,11 @@ fn Search.attempt<E>(edit self, change: Change, still_fails: fn([u8]) -> Bool fa
   claim @judge.has_kept_rules_since(old @judge)
   claim before judge.run_test(file, _) { (old @judge).still_allows(file) }
 
-  @is_repeating = false
+  (@is_repeating, @was_refused) = (false, false)
   if edit @holds is some(holds) {
-    if holds.rule_out(@layout, @tree, @shared_objects, change)
-        or holds.expect_refusal(@tree, change) {
+    is_ruled_out = holds.rule_out(@layout, @tree, @shared_objects, change)
+    @was_refused = not is_ruled_out and holds.expect_refusal(@tree, change)
+    if is_ruled_out or @was_refused {
       @has_given_up = true
       return false
     }
@@ -353,7 +380,7 @@ fn Search.attempt<E>(edit self, change: Change, still_fails: fn([u8]) -> Bool fa
   }
 
   candidate = writer.build(@layout, @judge.best, @tree, plan) else {
-    @has_given_up = true
+    (@has_given_up, @was_refused) = (true, true)
     @find_holds()
     if edit @holds is some(holds) { holds.note_refusal(@tree, change) }
     return false
