@@ -98,6 +98,9 @@ fn Search.reduce_link<E>(
   is_optional: Bool,
   still_fails: fn([u8]) -> Bool fails E,
 ) fails E {
+  claim @judge.has_kept_rules_since(old @judge)
+  claim before judge.run_test(file, _) { (old @judge).still_allows(file) }
+
   target = @tree.nodes[id].target else return
 
   // A shared object hangs from its first link, so it's only removed from there.
@@ -120,6 +123,9 @@ fn Search.promotion_through(self, link: NodeId) -> Change? {
 }
 
 fn Search.clear_pointer<E>(edit self, id: NodeId, still_fails: fn([u8]) -> Bool fails E) fails E {
+  claim @judge.has_kept_rules_since(old @judge)
+  claim before judge.run_test(file, _) { (old @judge).still_allows(file) }
+
   if @attempt(:clear(id), still_fails) { return @clear_other_slots(still_fails) }
   @needed_pointers.add(@origins[id].content)
 }
