@@ -48,7 +48,7 @@ pub fn Search.new(layout: Layout, take judge: Judge, take tree: Tree) -> Search 
 // One removal can make another possible, so this repeats until a whole round has kept nothing.
 pub fn Search.run<E>(edit self, still_fails: fn([u8]) -> Bool fails E) fails E {
   claim @judge.has_kept_rules_since(old @judge)
-  claim before judge.run_test(file, _) { (old @judge).still_allows(file) }
+  claim before judge.run_test(file, _) { (old self).may_test(file) }
 
   loop {
     invariant @judge.has_kept_rules_since(old @judge)
@@ -72,6 +72,11 @@ pub fn Search.run<E>(edit self, still_fails: fn([u8]) -> Bool fails E) fails E {
     @remove_items(still_fails)
     if @judge.was_cut_short or not @has_progressed { return }
   }
+}
+
+// Whether a file may be tested after the tests that have been run since the search was like this.
+pub spec fn Search.may_test(self, file: [u8]) -> Bool {
+  judge.is_valid(@layout, file) and @judge.still_allows(file)
 }
 
 fn is_heavier(a: Job, b: Job) -> Bool { (b.weight, a.node) < (a.weight, b.node) }
@@ -99,7 +104,7 @@ fn Search.reduce_link<E>(
   still_fails: fn([u8]) -> Bool fails E,
 ) fails E {
   claim @judge.has_kept_rules_since(old @judge)
-  claim before judge.run_test(file, _) { (old @judge).still_allows(file) }
+  claim before judge.run_test(file, _) { (old self).may_test(file) }
 
   target = @tree.nodes[id].target else return
 
@@ -124,7 +129,7 @@ fn Search.promotion_through(self, link: NodeId) -> Change? {
 
 fn Search.clear_pointer<E>(edit self, id: NodeId, still_fails: fn([u8]) -> Bool fails E) fails E {
   claim @judge.has_kept_rules_since(old @judge)
-  claim before judge.run_test(file, _) { (old @judge).still_allows(file) }
+  claim before judge.run_test(file, _) { (old self).may_test(file) }
 
   if @attempt(:clear(id), still_fails) { return @clear_other_slots(still_fails) }
   @needed_pointers.add(@origins[id].content)
@@ -135,7 +140,7 @@ fn Search.clear_pointer<E>(edit self, id: NodeId, still_fails: fn([u8]) -> Bool 
 // it overshoots, and then halves, which leaves the same slots as taking them in turn would.
 fn Search.clear_other_slots<E>(edit self, still_fails: fn([u8]) -> Bool fails E) fails E {
   claim @judge.has_kept_rules_since(old @judge)
-  claim before judge.run_test(file, _) { (old @judge).still_allows(file) }
+  claim before judge.run_test(file, _) { (old self).may_test(file) }
 
   var count = 1, has_overshot = false
   while count > 0 and @focus is :part(id) and @tree.fixed_table_of(@layout, id) is some(fixed) {
@@ -189,7 +194,7 @@ fn Search.is_worth_clearing(self, id: NodeId, index: IndexForm) -> Bool {
 // before each of its elements is tried.
 fn Search.promote_record<E>(edit self, still_fails: fn([u8]) -> Bool fails E) fails E {
   claim @judge.has_kept_rules_since(old @judge)
-  claim before judge.run_test(file, _) { (old @judge).still_allows(file) }
+  claim before judge.run_test(file, _) { (old self).may_test(file) }
 
   while @focus is :part(id) and not @futile_records.has(id) {
     invariant @judge.has_kept_rules_since(old @judge)
@@ -250,7 +255,7 @@ fn Search.nested_record(self, record: NodeId, levels: Int) -> (NodeId, Int)? {
 // Tries without the whole of an array or a string, then without each half, and so on.
 fn Search.remove_items<E>(edit self, still_fails: fn([u8]) -> Bool fails E) fails E {
   claim @judge.has_kept_rules_since(old @judge)
-  claim before judge.run_test(file, _) { (old @judge).still_allows(file) }
+  claim before judge.run_test(file, _) { (old self).may_test(file) }
 
   var stretch = @item_count()
   while stretch > 0 {
@@ -278,7 +283,7 @@ fn Search.remove_items<E>(edit self, still_fails: fn([u8]) -> Bool fails E) fail
 fn Search.attempt_wider<E>(edit self, cut: Change, still_fails: fn([u8]) -> Bool fails E) -> Bool
     fails E {
   claim @judge.has_kept_rules_since(old @judge)
-  claim before judge.run_test(file, _) { (old @judge).still_allows(file) }
+  claim before judge.run_test(file, _) { (old self).may_test(file) }
 
   var tried = 0
   while @was_refused and edit @holds is some(holds) {
@@ -368,7 +373,7 @@ fn Search.local_result(self, change: Change?) -> List<u8>? {
 fn Search.attempt<E>(edit self, change: Change, still_fails: fn([u8]) -> Bool fails E) -> Bool
     fails E {
   claim @judge.has_kept_rules_since(old @judge)
-  claim before judge.run_test(file, _) { (old @judge).still_allows(file) }
+  claim before judge.run_test(file, _) { (old self).may_test(file) }
 
   (@is_repeating, @was_refused) = (false, false)
   if edit @holds is some(holds) {
