@@ -28,7 +28,7 @@ There are none.
 - A link or a reference to a record that's replaced by a promotion leads to the replacement.
 - A change isn't tried if its removals would spread to the root, an offset or a size wouldn't fit its integer, a reference's target would be misaligned, an optional link would need an offset of 0, or a promoted record would be needed in its old place too.
 - A linked object whose count or size is 0 may have any offset in the file, and is never shared. If that offset is inside another object, it moves to that object's end, unless the offset is in a marked part.
-- An empty object's offset in a marked part stays as it is, and holds nothing in place. A change isn't tried if it would then be outside the file or misaligned. Padding before such an object goes once its size would change, or with the last unused bytes, unless it ends the file or a marked part needs it.
+- An empty object's offset in a marked part stays as it is, and holds nothing in place. A change isn't tried if it would then be outside the file or misaligned. Padding before such an object goes once anything before it has moved, or with the last unused bytes, unless it ends the file or a marked part needs it.
 - Of two objects that overlap, an error has the path and the offset of the one that starts later, or of either if they start together.
 - A root that can run to the end of the file has to, so its layout can have references but no links.
 - A reference can't be to a record that may be empty, and an array's element can't be empty.

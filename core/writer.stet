@@ -70,20 +70,21 @@ fn Writer.new(layout: Layout, file: [u8], tree: Tree, plan: Plan) -> Writer {
 // Returns whether it left out any padding that was due before a pinned object.
 fn Writer.write_objects(edit self, may_drop_padding: Bool) -> Bool {
   tree = @tree
-  pinned = Set.of(@pins.map(link => tree.target_of(link)))
+  pinned = Map.of(@pins.keys(), link => (tree.target_of(link), link))
   var has_dropped_padding = false
   for object in tree.objects {
     @write_gap(object.gap, object.unused_so_far)
     if not @plan.keeps(object.top) or @plan.place_of(object.top) != object.top { continue }
-    if not pinned.has(object.top) {
+    link = pinned.get(object.top) else {
       @output.pad_to(object.alignment)
       @write_part(object.top)
-    } else if object.padding is not none and @output.padding_for(object.alignment) > 0 {
-      if may_drop_padding and not @keeps_padding_of(object) {
-        has_dropped_padding = true
-      } else {
-        @output.pad_to(object.alignment)
-      }
+      continue
+    }
+
+    match @padding_rule(object, link) {
+      :optional if may_drop_padding => has_dropped_padding = true
+      :optional | :kept => @output.pad_to(object.alignment)
+      :dropped => {}
     }
   }
 
@@ -95,23 +96,46 @@ fn Writer.write_objects(edit self, may_drop_padding: Bool) -> Bool {
   has_dropped_padding
 }
 
-// Padding that grew before a pinned object would hold what follows in place, if anything does.
-// While its size is unchanged it stays, as unused bytes do, and it goes with the last of those.
-fn Writer.keeps_padding_of(self, object: Object) -> Bool {
-  if @tree.nodes[object.top].start == @output.source.size { return true }
-  if @plan.change is :cut_gaps(0, to) and to == @tree.bytes_in_gaps() { return false }
-  object.padding == @output.padding_for(object.alignment)
+// What becomes of the padding before a pinned object, when its turn comes.
+type PaddingRule = kept | optional | dropped
+
+fn Writer.padding_rule(self, object: Object, link: NodeId) -> PaddingRule {
+  size = @output.padding_for(object.alignment)
+  if object.padding is none or size == 0 { return :dropped }
+
+  // A base that comes later can't move unless the object stays aligned.
+  start = @tree.nodes[object.top].start
+  if @tree.nodes[@base_of_pin(link)].start >= start { return :kept }
+  if @pinned_start(link) != @output.size() + size { return :dropped }
+  if start == @output.source.size { return :kept }
+
+  // Padding that grew would hold what follows in place. While its size is unchanged it stays, as
+  // unused bytes do, and it goes with the last of those.
+  cuts_all_gaps = @plan.change is :cut_gaps(0, to) and to == @tree.bytes_in_gaps()
+  if size == object.padding and not cuts_all_gaps { :kept } else { :optional }
+}
+
+fn Writer.form_of_pin(self, link: NodeId) -> LinkForm {
+  :link(form) = @layout.forms[@tree.nodes[link].form] else panic("only a link pins an object")
+  form
+}
+
+fn Writer.base_of_pin(self, link: NodeId) -> NodeId {
+  @tree.base_of(@layout, link, @form_of_pin(link).base)
+}
+
+// Returns where a link's old offset leads, once its base has been written.
+fn Writer.pinned_start(self, link: NodeId) -> Int {
+  base = @base_of_pin(link)
+  @spans[base].start + @tree.nodes[@tree.target_of(link)].start - @tree.nodes[base].start
 }
 
 // Puts each pinned object where its link's offset now leads. Returns false if that's outside the
 // file or misaligned, or if padding in the object wouldn't be empty there.
 fn Writer.place_pinned(edit self) -> Bool {
-  tree = @tree
   for link in @pins {
-    :link(form) = @layout.forms[tree.nodes[link].form] else panic("only a link pins an object")
-    (base, top) = (tree.base_of(@layout, link, form.base), tree.target_of(link))
-    start = @spans[base].start + tree.nodes[top].start - tree.nodes[base].start
-    alignment = max(form.alignment, tree.inner_alignment(@layout, top))
+    (top, start) = (@tree.target_of(link), @pinned_start(link))
+    alignment = max(@form_of_pin(link).alignment, @tree.inner_alignment(@layout, top))
     if not 0 <= start <= @output.size() or start % alignment != 0 { return false }
     @spans[top] = Span { start, end: start }
   }

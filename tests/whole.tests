@@ -335,3 +335,25 @@ test "it grows if it ends the file, or if a marked offset needs it" {
   expect shrink.reduce("\0\x08\x08\x04ab\0\0stuv\0", with_aligned_section(true), _ => true).file
     == "\0\x08\x08\x04\0\0\0\0stuv\0".bytes
 }
+
+test "it isn't left behind as unused bytes when what follows has moved up past the section" {
+  original = "\0\x0c\x0c\x04abcd\0\0\0\0stuvwxyz\0".bytes
+  var seen = Set<List<u8>>()
+  _ = shrink.reduce(
+    original,
+    with_aligned_section(false),
+    file => seen.add(file) and seen.size == 1,
+  )
+  expect seen.has("\0\x0c\x05\x04\0stuvwxyz\0".bytes)
+}
+
+test "it stays if the section's offset counts from a marked part that follows it" {
+  link = Link { integer: :byte, to: :bytes, base: :holder, alignment: 4 }
+  layout = with_block(
+    [("header", link_to(whole_block())), ("junk", link_to(:zero_terminated))],
+    with_count("extra", :link(link)),
+  )
+
+  reduced = shrink.reduce("\x04\x06\0\0\0\0abc\0", layout, file => file[0] != 0 and file[1] != 0)
+  expect reduced.file == "\x04\x06\0\0\0\0\0".bytes
+}
