@@ -159,7 +159,7 @@ Nothing in a marked part is cut, removed or cleared, and neither it nor anything
 
 A marked part that has padding can only move by a multiple of its alignment, and so can a reference's aligned target. Before one, a cut is widened to the next run of whole characters, bytes or elements that adds up to such a multiple. That run has to be in one string, one array or one gap. Removals that only add up when they're taken from several places may not be found.
 
-A candidate usually takes time in proportion to the best file so far, with a pass over it for each table that the layout's indexes are into. test/large.stet reduces a 25 MB table of a million linked entries, of which two matter, in 92 tests and about 3 seconds. A long run of equal items takes only a few tests, even if it's all needed. Otherwise, if most of a file matters, expect a few tests for each element or byte of it, and consider `max_tests`. A graph whose links jump far back can take as many.
+A candidate usually takes time in proportion to the best file so far, with a pass over it for each table that the layout's indexes are into. test/large.stet reduces a 25 MB table of a million linked entries, of which two matter, in 92 tests and about 3 seconds. A long run of equal items takes only a few tests, even if it's all needed, unless the items can be reduced themselves. Otherwise, if most of a file matters, expect a few tests for each element or byte of it, and consider `max_tests`. A graph whose links jump far back can take as many.
 
 `max_tests` limits tests, and not time. These can take time that grows with the square of the file, however few tests they run:
 - Many changes that can't be made, or that all spread to the same parts, as in a ring of required references or indexes. Most of those that a marked number rules out are passed over at once. The main exception is removing parts that have links, when the marked part that holds them in place could itself be removed.
@@ -208,10 +208,12 @@ In every rebuilt file, each marked part that's kept is also compared with its by
 
 ## What's only tested
 - That the reader accepts just the valid files, and that the rebuilt files are valid. Both are compared with a separate, plain reader on made-up layouts and files. Those have every kind of integer, alignments up to 256, and numbers at the edge of an integer of one or two bytes. No count, size or offset in a test reaches the edge of a wider one.
+- That an error about an overlap names an object that has one.
 - That the result is the original less exactly what the removals say, including the total of unused bytes, and that what was shared still is. The list is replayed against the original.
 - That in every candidate, kept or not, each index names the element that it did in the original or its replacement, or keeps its reserved value, or is clear.
 - That in every candidate, kept or not, each part that was marked in the original is gone or has the same bytes, and that marks don't change how a file is read.
 - That a finished search has tried every smallest change, though it skips runs of changes that give the same file.
+- That the offset of an empty section holds no junk in place, and that from each item of a row, the shortest run that adds up to a multiple of an alignment is tried.
 - That a change which is passed over without rebuilding the file really couldn't be made.
 - That a change leaves objects in their order and unused bytes between the same objects, and keeps the bytes of padding whose size is unchanged.
-- That the search finds a small file, in few tests and little time, and gives up no change without need. REVIEWS.md has cases where it falls short.
+- That the search finds a small file, in few tests and little time, and gives up no change without need. REVIEWS.md has cases where it fell short, and not all of them have been mended.
