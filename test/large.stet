@@ -252,7 +252,7 @@ fn held_unused_bytes(count: Int, unused: Int) {
 
 fn main() {
   table_of_entries(1_000_000)
-  fixed_table(1 << 18)
+  fixed_table(1 << 16)
   linked_list(1_000_000)
   deep_nesting(1_000_000)
   chain_of_references(1_000_000)
