@@ -89,6 +89,15 @@ test "a failure of the test itself ends the search" {
   }) fails Stopped {}
 }
 
+test "a test that passes the original gets a failure that says so" {
+  _ = reduce("a".repeat(1500), of_fields([("data", :bytes)]), _ => false) catch e {
+    expect "{e}" == "the test doesn't find the problem in the original file"
+    return
+  }
+
+  expect false
+}
+
 test "an invalid file is refused before the test sees it" {
   expect reduce("RO", roster(), _ => fail Stopped {}) fails BadFile { flaw: :truncated, .. }
   expect validate("RO", roster()) fails BadFile { path: "Roster.total", .. }
@@ -223,6 +232,12 @@ test "removals are listed by their places in the original" {
   expect lines(reduced)
     == ["removed Roster.people[0] to [1]", "cut 1 byte from Roster.people[2].name"]
   expect reduce(ann_bo_cy, roster(), file => file == ann_bo_cy).removals.is_empty()
+}
+
+test "a large count of bytes is listed with commas" {
+  reduced = reduce("a".repeat(1500), of_fields([("data", :bytes)]), _ => true)
+  expect reduced.file.is_empty() and reduced.tests_run == 2
+  expect lines(reduced) == ["cut 1,500 bytes from File.data"]
 }
 
 test "the list has what a removal took with it" {

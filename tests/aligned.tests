@@ -30,6 +30,25 @@ test "text of three-byte characters is cut before a marked part that has padding
   expect reduced.tests_run < 20
 }
 
+test "text is cut before a marked part whose link counts from it to an aligned target" {
+  link = Link { integer: :byte, to: :opaque(1), base: :holder, alignment: 4 }
+  layout = Layout.new([
+    Record {
+      name: "File",
+      fields: [
+        ("size", :size_of("note", :byte)),
+        ("note", :text),
+        ("header", :whole(:record("Header"))),
+      ],
+    },
+    Record { name: "Header", fields: [("link", :link(link))] },
+  ])
+
+  reduced = shrink.reduce(concat([[15], "日".repeat(5), [4, 0, 0, 0, 0xaa]]), layout, _ => true)
+  expect reduced.file == concat([[3], "日", [4, 0, 0, 0, 0xaa]])
+  expect reduced.removals.map(removal => "{removal}") == ["cut 12 bytes from File.note"]
+}
+
 // What the junk is a row of.
 type Junk = characters | bytes | names | unused_bytes
 

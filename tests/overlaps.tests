@@ -2,6 +2,32 @@
 
 import random
 import shrink { Layout, Link, Record, Shape }
+import ../core/samples { of_fields }
+
+fn error_in(file: [u8], layout: Layout) -> Text? {
+  shrink.validate(file, layout) catch e { return "{e}" }
+  none
+}
+
+test "a link that gives a size to another link's empty object has the wrong size" {
+  link = Shape.link(Link { integer: :byte, to: :opaque(0) })
+  layout = of_fields([("a", link), ("size", :size_of("b", :byte)), ("b", link)])
+  expect error_in([3, 1, 3, 0xaa], layout)
+    == "File.b, at byte 3, is invalid: it doesn't take as many bytes as its size says"
+}
+
+test "two links that give one offset different sizes overlap there" {
+  link = Shape.link(Link { integer: :byte, to: :bytes })
+  layout = of_fields([
+    ("a_size", :size_of("a", :byte)),
+    ("a", link),
+    ("b_size", :size_of("b", :byte)),
+    ("b", link),
+  ])
+
+  expect error_in([1, 4, 2, 4, 0xaa, 0xbb], layout)
+    == "File.b, at byte 4, is invalid: it overlaps another object, and isn't the same one"
+}
 
 // Each entry has a byte that may be a size, and a link.
 table Entry   | is_sized: Bool {

@@ -16,6 +16,44 @@ test "the slots that don't matter are cleared and listed, unless the table is ma
   expect marked.file == original and marked.tests_run == 1
 }
 
+test "a slot keeps its link while an index needs it, though those around it are cleared together" {
+  items = Link { integer: :byte, to: :array(:opaque(1)), is_optional: true }
+  layout = Layout.new([
+    Record { name: "File", fields: [("views", :repeat(5, :record("View")))] },
+    Record {
+      name: "View",
+      fields: [
+        ("count", :count_of("items", :byte)),
+        ("items", :link(items)),
+        ("pick", :index(Index { integer: :byte, into: ("View", "items"), reserved: [0xff] })),
+      ],
+    },
+  ])
+
+  // All five views share one array, and only the middle one picks from it.
+  original: List<u8> = [2, 15, 0xff, 2, 15, 0xff, 2, 15, 1, 2, 15, 0xff, 2, 15, 0xff, 0xaa, 0xbb]
+  reduced = shrink.reduce(original, layout, _ => true)
+  expect reduced.file == [0, 0, 0xff, 0, 0, 0xff, 1, 15, 0, 0, 0, 0xff, 0, 0, 0xff, 0xbb]
+  expect reduced.removals.map(removal => "{removal}") == [
+    "cleared File.views[0].items",
+    "cleared File.views[1].items",
+    "cleared File.views[3].items",
+    "cleared File.views[4].items",
+    "removed File.views[0].items[0]",
+  ]
+}
+
+test "the limit on tests can stop a table when only some of its slots are cleared" {
+  slot = Shape.link(Link { integer: :byte, to: :opaque(1), is_optional: true })
+  layout = Layout.new([Record { name: "Table", fields: [("slots", :repeat(6, slot))] }])
+  original: List<u8> = [6, 7, 8, 9, 10, 11, 0xa0, 0xa1, 0xa2, 0xa3, 0xa4, 0xa5]
+  reduced = shrink.reduce(original, layout, _ => true, max_tests: 4)
+  expect reduced.file == [0, 0, 0, 0, 6, 7, 0xa4, 0xa5]
+  expect reduced.removals.map(removal => "{removal}")
+    == List.filled_by(4, index => "cleared Table.slots[{index}]")
+  expect reduced.was_cut_short and reduced.tests_run == 4
+}
+
 test "one needed slot among thousands takes tens of tests" {
   (count, needed) = (16_384, 5461)
   link = Shape.link(Link { integer: :u32le, to: :opaque(16), is_optional: true })
