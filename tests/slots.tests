@@ -172,3 +172,32 @@ test "the slots that stay are those that clearing one at a time would leave, lar
 
   expect slots_in_use(reduced.file) == kept.keys().sorted()
 }
+
+// A change that's ruled out has the search halve its runs to powers of two from then on.
+test "slots that can't be cleared together don't change how a string is halved" {
+  item = Link { integer: :byte, to: :record("Item") }
+  layout = Layout.new([
+    Record {
+      name: "File",
+      fields: [
+        ("header", :whole(:record("Header"))),
+        ("slots", :repeat(4, :link(Link { ..item, is_optional: true }))),
+        ("needs", :repeat(2, :reference(item))),
+        ("note", :link(Link { ..item, to: :zero_terminated })),
+      ],
+    },
+    Record { name: "Header", fields: [("held", :link(Link { ..item, to: :opaque(1) }))] },
+    Record { name: "Item", fields: [("name", :whole(:zero_terminated))] },
+  ])
+
+  // The root needs the last two slots' items, which the header holds in place as well.
+  original = concat([[12, 20, 30, 8, 10, 8, 10, 13], "c\0d\0H123456\0aaaaaaaaa\0bbbbbbbbb\0"])
+  var notes = List<Text>()
+  _ = shrink.reduce(original, layout, file => {
+    note = file[13..].cut(0).0
+    if note != "123456".bytes { notes.push(note.utf8_lossy()) }
+    note == "123456".bytes
+  })
+
+  expect notes[..3] == ["", "456", "123"]
+}
