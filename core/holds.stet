@@ -218,15 +218,9 @@ pub fn Holds.widen(
 ) -> Change? {
   wider: Change = match change {
     :cut(string, from, to) => {
-      node = tree.nodes[string]
-      form = layout.forms[node.form]
-      bytes = file[node.start..node.end - Int(form is :zero_terminated)]
       var end = from + (to - from).round_up(alignment)
-      while form is :text and bytes.get(end) is some(byte) and byte & 0xc0 == 0x80 {
-        end += alignment
-      }
-
-      if end > bytes.size { return none }
+      while tree.splits_character(layout, file, string, end) { end += alignment }
+      if end > tree.item_count(layout, string) { return none }
       :cut(string, from, end)
     }
     :cut_gaps(from, to) => {

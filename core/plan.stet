@@ -22,12 +22,12 @@ fn Change.applies_to(self, layout: Layout, tree: Tree) -> Bool {
   match self {
     :nothing => true
     :remove_elements(array, from, to) => {
-      form_at(layout, tree, array) is some(:array(_)) and from <= to <= tree.child_count(array)
+      form_at(layout, tree, array) is some(:array(_))
+        and from <= to <= tree.item_count(layout, array)
     }
     :cut(string, from, to) => {
-      form = form_at(layout, tree, string) else return false
-      size = tree.nodes[string].end - tree.nodes[string].start - Int(form is :zero_terminated)
-      form is :bytes | :text | :zero_terminated and from <= to <= size
+      form_at(layout, tree, string) is some(:bytes | :text | :zero_terminated)
+        and from <= to <= tree.item_count(layout, string)
     }
     :clear(id) => form_at(layout, tree, id) is some(form) and form.can_be_cleared()
     :clear_each(ids) => {

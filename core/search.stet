@@ -309,13 +309,10 @@ fn Search.about_half(self, stretch: Size) -> Size {
 
 // How many elements or bytes could be removed from what's in focus.
 fn Search.item_count(self) -> Size {
-  :part(id) = @focus else return if @focus is :gaps { @tree.bytes_in_gaps() } else { 0 }
-  node = @tree.nodes[id]
-  match @layout.forms[node.form] {
-    :array(_) => @tree.child_count(id)
-    :bytes | :text => node.end - node.start
-    :zero_terminated => node.end - node.start - 1
-    else => panic("only arrays and strings have items")
+  match @focus {
+    :part(id) => @tree.item_count(@layout, id)
+    :gaps => @tree.bytes_in_gaps()
+    :gone => 0
   }
 }
 
@@ -328,10 +325,9 @@ fn Search.removal(self, from: Size, to: Size) -> Change {
 // Returns the first place from `at` on that's between two items, and not inside a character.
 fn Search.boundary(self, at: Size) -> Size {
   :part(id) = @focus else return at
-  node = @tree.nodes[id]
-  if @layout.forms[node.form] is not :text { return at }
-  rest = @judge.best[node.start + at..node.end]
-  at + (rest.find_where(byte => byte & 0xc0 != 0x80) else rest.size)
+  var place = at
+  while @tree.splits_character(@layout, @judge.best, id, place) { place += 1 }
+  place
 }
 
 // Returns where to go on after a run of items, past any more whose removal gives the same file.

@@ -216,6 +216,26 @@ pub fn Tree.child_count(self, parent: NodeId) -> Size {
   Int(@nodes[last_child].index) + 1
 }
 
+// How many items could be removed from an array or a string. A string's items are its bytes, apart
+// from a terminator.
+pub fn Tree.item_count(self, layout: Layout, id: NodeId) -> Size {
+  node = @nodes[id]
+  match layout.forms[node.form] {
+    :array(_) => @child_count(id)
+    :bytes | :text => node.end - node.start
+    :zero_terminated => node.end - node.start - 1
+    else => panic("only arrays and strings have items")
+  }
+}
+
+// Whether a part is text, and its byte at `at` continues a character. It can't be cut there.
+pub fn Tree.splits_character(self, layout: Layout, file: [u8], id: NodeId, at: Size) -> Bool {
+  node = @nodes[id]
+  layout.forms[node.form] is :text
+    and file[node.start..node.end].get(at) is some(byte)
+    and byte & 0xc0 == 0x80
+}
+
 // Returns the nearest part that has the form and isn't whole, and that `id` is in or hangs from.
 pub fn Tree.ancestor_with(self, form: FormId, id: NodeId) -> NodeId? {
   var ancestor = id
