@@ -109,16 +109,16 @@ pub fn Holds.rule_out(
       from < (room.fixed_elements.get(array) else 0)
         or takes_too_much(room, tree, shared_objects, first, last)
     }
-    :clear(link) => {
-      top = own_object(tree, shared_objects, link) else return false
-      takes_too_much(@firm_room, tree, shared_objects, top, top)
-    }
+    :clear(links) => links.any(link => {
+      own_object(tree, shared_objects, link) is some(top)
+        and takes_too_much(@firm_room, tree, shared_objects, top, top)
+    })
     :remove_object(top) => takes_too_much(@firm_room, tree, shared_objects, top, top)
     // Replacing a firm record could take away the very part that holds the others in place.
     :promote(part, place) => {
       not @is_firm[place] and promotes_too_much(@firm_room, layout, tree, part, place)
     }
-    :nothing | :clear_each(_) => false
+    :nothing => false
   }
 }
 

@@ -19,12 +19,17 @@ fn some_runs(edit rng: Rng, count: Size) -> List<(Size, Size)> {
 
 fn some_changes(edit rng: Rng, layout: Layout, tree: Tree) -> List<Change> {
   var changes = some_runs(edit rng, tree.bytes_in_gaps()).map(((a, b)) => Change.cut_gaps(a, b))
+  var optional = List<NodeId>()
   for id in 1..u32(tree.nodes.size) {
     node = tree.nodes[id]
     form = layout.forms[node.form]
     if tree.is_object(id) { changes.push(:remove_object(id)) }
     if tree.is_whole(id) { continue }
-    if form.can_be_cleared() and node.target is not none { changes.push(:clear(id)) }
+    if form.can_be_cleared() and node.target is not none {
+      optional.push(id)
+      changes.push(:clear([id]))
+    }
+
     if form is :record(_) and tree.ancestor_with(node.form, id) is some(place) {
       changes.push(:promote(id, place))
     }
@@ -42,6 +47,7 @@ fn some_changes(edit rng: Rng, layout: Layout, tree: Tree) -> List<Change> {
     }
   }
 
+  for (from, to) in some_runs(edit rng, optional.size) { changes.push(:clear(optional[from..to])) }
   changes
 }
 

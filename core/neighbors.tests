@@ -35,12 +35,12 @@ fn changes_to(layout: Layout, file: [u8], tree: Tree, id: NodeId) -> List<Change
       (_, width) = try file[node.start..node.end].decode_char(at)
       Change.cut(id, at, at + width)
     })
-    :link(link) | :reference(link) if link.is_optional and node.target is not none => [:clear(id)]
+    :link(link) | :reference(link) if link.is_optional and node.target is not none => [:clear([id])]
     :index(index) if index.clear is not none and node.target is not none => {
       // Any rebuild may move an empty object, which isn't a reason to clear an index.
-      cleared = result_of(layout, file, tree, :clear(id)) else return []
+      cleared = result_of(layout, file, tree, :clear([id])) else return []
       unchanged = result_of(layout, file, tree, :nothing) else return []
-      if is_simpler(cleared, unchanged) { [:clear(id)] } else { [] }
+      if is_simpler(cleared, unchanged) { [:clear([id])] } else { [] }
     }
     :record(_) if tree.ancestor_with(node.form, id) is some(place) => [:promote(id, place)]
     else => []

@@ -11,8 +11,7 @@ pub type Change =
   | nothing
   | remove_elements(array: NodeId, from: Size, to: Size)
   | cut(string: NodeId, from: Size, to: Size)
-  | clear(link: NodeId)
-  | clear_each(links: List<NodeId>)
+  | clear(links: List<NodeId>)
   | remove_object(top: NodeId)
   | promote(part: NodeId, place: NodeId)  // One record takes the place of another of its type.
   | cut_gaps(from: Size, to: Size)  // This counts through all the gaps as if they were one string.
@@ -29,10 +28,7 @@ fn Change.applies_to(self, layout: Layout, tree: Tree) -> Bool {
       form_at(layout, tree, string) is some(:bytes | :text | :zero_terminated)
         and from <= to <= tree.item_count(layout, string)
     }
-    :clear(id) => form_at(layout, tree, id) is some(form) and form.can_be_cleared()
-    :clear_each(ids) => {
-      ids.all(id => form_at(layout, tree, id) is some(form) and form.can_be_cleared())
-    }
+    :clear(ids) => ids.all(id => form_at(layout, tree, id) is some(form) and form.can_be_cleared())
     :remove_object(top) => top < tree.nodes.size and tree.is_object(top)
     :promote(part, place) => {
       form = form_at(layout, tree, part)
@@ -48,8 +44,8 @@ fn Change.applies_to(self, layout: Layout, tree: Tree) -> Bool {
 // Whether a change is aimed at something that has to stay as it is.
 fn Change.touches_whole_part(self, tree: Tree) -> Bool {
   match self {
-    :remove_elements(id, _, _) | :cut(id, _, _) | :clear(id) => tree.is_whole(id)
-    :clear_each(ids) => ids.any(id => tree.is_whole(id))
+    :remove_elements(id, _, _) | :cut(id, _, _) => tree.is_whole(id)
+    :clear(ids) => ids.any(id => tree.is_whole(id))
     :promote(part, place) => tree.is_whole(part) or tree.is_whole(place)
     :nothing | :remove_object(_) | :cut_gaps(_, _) => false
   }
@@ -144,8 +140,7 @@ pub fn Plan.new(layout: Layout, tree: Tree, change: Change) -> Plan? {
         element = tree.nodes[element].after
       }
     }
-    :clear(link) => plan.is_cleared[link] = true
-    :clear_each(links) => for link in links { plan.is_cleared[link] = true }
+    :clear(links) => for link in links { plan.is_cleared[link] = true }
     :remove_object(top) => plan.fates[top] = :removed
   }
 
@@ -190,9 +185,7 @@ pub fn Plan.place_of(self, id: NodeId) -> NodeId {
 // Whether each of the links that's an index would have just the table that its element is in.
 fn Plan.keeps_tables(self, layout: Layout, tree: Tree, links: [NodeId]) -> Bool {
   // Other changes only take away ways back to a table, and only clear a link to one that's gone.
-  if layout.tables.is_empty() or @change is not (:promote(_, _) | :clear(_) | :clear_each(_)) {
-    return true
-  }
+  if layout.tables.is_empty() or @change is not (:promote(_, _) | :clear(_)) { return true }
 
   found = tables.find(layout, tree, id => if @keeps(id) and not @clears(id) {
     @content_of(id)

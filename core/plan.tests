@@ -28,8 +28,8 @@ test "nor does it if a link leads to a twin of its target, or wasn't cleared" {
   layout = of_fields([("a", link), ("b", link), ("c", link)])
   file: List<u8> = [3, 4, 3, 'x', 'x']
   expect not passes_for(layout, file, :nothing, [3, 4, 4, 'x', 'x'])
-  expect not passes_for(layout, file, :clear(3), file)
-  expect passes_for(layout, file, :clear(3), [3, 4, 0, 'x', 'x'])
+  expect not passes_for(layout, file, :clear([3]), file)
+  expect passes_for(layout, file, :clear([3]), [3, 4, 0, 'x', 'x'])
 }
 
 test "nor does it if an index names another element" {

@@ -131,7 +131,7 @@ fn Search.clear_pointer<E>(edit self, id: NodeId, still_fails: fn([u8]) -> Bool 
   claim @judge.has_kept_rules_since(old @judge)
   claim before judge.run_test(file, _) { (old self).may_test(file) }
 
-  if @attempt(:clear(id), still_fails) { return @clear_other_slots(still_fails) }
+  if @attempt(:clear([id]), still_fails) { return @clear_other_slots(still_fails) }
   @needed_pointers.add(@origins[id].content)
 }
 
@@ -149,7 +149,10 @@ fn Search.clear_other_slots<E>(edit self, still_fails: fn([u8]) -> Bool fails E)
     var slots = @waiting_slots(fixed)
     slots.truncate(count)
     if slots.is_empty() { return }
-    if not @attempt(:clear_each(slots), still_fails) {
+
+    // Only a few of these follow each change that's kept, so ruling one out would save little. It
+    // would also count as giving up, and so change how later runs are halved.
+    if not @attempt_in_full(:clear(slots), still_fails) {
       has_overshot = true
       if slots is [only] { @needed_pointers.add(@origins[only].content) }
     }
@@ -381,6 +384,19 @@ fn Search.attempt<E>(edit self, change: Change, still_fails: fn([u8]) -> Bool fa
     }
   }
 
+  @attempt_in_full(change, still_fails)
+}
+
+// Rebuilds the file and offers it to the judge, without first asking whether that can work.
+fn Search.attempt_in_full<E>(
+  edit self,
+  change: Change,
+  still_fails: fn([u8]) -> Bool fails E,
+) -> Bool fails E {
+  claim @judge.has_kept_rules_since(old @judge)
+  claim before judge.run_test(file, _) { (old self).may_test(file) }
+
+  (@is_repeating, @was_refused) = (false, false)
   plan = Plan.new(@layout, @tree, change) else {
     if @tree.has_marks() { @find_holds() }
     return false

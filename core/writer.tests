@@ -106,7 +106,7 @@ test "shortening a shared object mends the size beside each link to it" {
 }
 
 test "clearing a link zeroes its size, and leaves a shared object for its other links" {
-  expect changed(catalog(), three_items, "Catalog.items[1].blob", id => :clear(id))
+  expect changed(catalog(), three_items, "Catalog.items[1].blob", id => :clear([id]))
     == "\x03\x0a\0\0\x0a\0\0\x0d\x10\x03ab\0c\0\0XYZ".bytes
 }
 
@@ -134,7 +134,7 @@ test "a removal spreads through required links, and is refused if it reaches the
 test "a link that's an object of its own can be cleared" {
   inner = Link { integer: :byte, to: :opaque(1), is_optional: true }
   layout = of_fields([("outer", :link(Link { integer: :byte, to: :link(inner) }))])
-  expect changed(layout, [1, 2, 'x'], "File", _ => :clear(2)) == [1, 0]
+  expect changed(layout, [1, 2, 'x'], "File", _ => :clear([2])) == [1, 0]
 }
 
 test "references follow their targets" {
@@ -185,9 +185,9 @@ test "a linked record takes the place of its holder, and its other links follow 
 
 test "a link to a shared table isn't cleared while an index needs it to find its element" {
   file: List<u8> = [2, 7, 0, 2, 7, 6, 1, 'a', 'b']
-  expect changed(views(), file, "File.views[0].items", id => :clear(id))
+  expect changed(views(), file, "File.views[0].items", id => :clear([id]))
     == [0, 0, 0, 2, 7, 6, 1, 'a', 'b']
-  expect changed(views(), file, "File.views[1].items", id => :clear(id)) is none
+  expect changed(views(), file, "File.views[1].items", id => :clear([id])) is none
 }
 
 // A node has an index into its scope's items, and may have more scopes in it.
