@@ -109,8 +109,8 @@ pub fn Holds.rule_out(
       from < (room.fixed_elements.get(array) else 0)
         or takes_too_much(room, tree, shared_objects, first, last)
     }
-    :clear(links) => links.any(link => {
-      own_object(tree, shared_objects, link) is some(top)
+    :clear(pointers) => pointers.any(pointer => {
+      own_object(tree, shared_objects, pointer) is some(top)
         and takes_too_much(@firm_room, tree, shared_objects, top, top)
     })
     :remove_object(top) => takes_too_much(@firm_room, tree, shared_objects, top, top)

@@ -1,6 +1,6 @@
 // Works out what's left of a tree after a change. The tree itself is never edited, so a change that
-// isn't kept needs no undoing. References and indexes are mended as links are, and count as links
-// here, though they don't keep their targets in the file.
+// isn't kept needs no undoing. A pointer is a link, a reference or an index. All three are mended
+// alike, though only a link keeps its target in the file.
 
 import ./layout { Form, Layout }
 import ./tables
@@ -11,7 +11,7 @@ pub type Change =
   | nothing
   | remove_elements(array: NodeId, from: Size, to: Size)
   | cut(string: NodeId, from: Size, to: Size)
-  | clear(links: List<NodeId>)
+  | clear(pointers: List<NodeId>)
   | remove_object(top: NodeId)
   | promote(part: NodeId, place: NodeId)  // One record takes the place of another of its type.
   | cut_gaps(from: Size, to: Size)  // This counts through all the gaps as if they were one string.
@@ -60,22 +60,23 @@ pub type Fate = unreached | kept | removed
 
 pub type Plan {
   pub readonly change: Change,
-  pub readonly has_spread: Bool = false,  // Whether the change broke a link that had to be mended.
+  // Whether the change broke a pointer that had to be mended.
+  pub readonly has_spread: Bool = false,
   fates: List<Fate>,
   is_cleared: List<Bool>,
 }
 
 pub spec fn Plan.has_fate(self, id: Int, fate: Fate) -> Bool { @fates.get(id) == fate }
 
-// Whether a part remains, and is a link, a reference or an index that's still set.
-spec fn Plan.keeps_link(self, layout: Layout, tree: Tree, id: Int) -> Bool {
+// Whether a part remains, and is a pointer that's still set.
+spec fn Plan.keeps_pointer(self, layout: Layout, tree: Tree, id: Int) -> Bool {
   @has_fate(id, :kept)
     and @is_cleared.get(id) != true
     and (tree.link_form(layout, id) is not none or tree.index_form(layout, id) is not none)
     and tree.nodes[id].target is not none
 }
 
-spec fn Plan.only_clears_optional_links(self, layout: Layout, tree: Tree) -> Bool {
+spec fn Plan.only_clears_optional_pointers(self, layout: Layout, tree: Tree) -> Bool {
   every id, is_cleared in @is_cleared {
     if is_cleared {
       (tree.link_form(layout, id) is some(link) and link.is_optional)
@@ -95,16 +96,16 @@ pub type Step = enter(NodeId) | leave(NodeId)
 // Returns none if the change would take away something that the root or a promoted part can't do
 // without, would part an index from its table, or would pick apart something that's whole.
 pub fn Plan.new(layout: Layout, tree: Tree, change: Change) -> Plan? {
-  // No link dangles: each one that remains is cleared, if it's optional, or its target remains too.
+  // No pointer dangles: each one that remains is cleared, if it's optional, or keeps its target.
   claim if result is some(plan) {
     every id, node in tree.nodes {
-      if plan.keeps_link(layout, tree, id) {
+      if plan.keeps_pointer(layout, tree, id) {
         node.target is some(target) and plan.has_fate(target, :kept)
       }
     }
   }
 
-  claim if result is some(plan) { plan.only_clears_optional_links(layout, tree) }
+  claim if result is some(plan) { plan.only_clears_optional_pointers(layout, tree) }
 
   // Nothing that's whole is cut, thinned, promoted or replaced, or is cleared even to mend it.
   claim match change {
@@ -140,24 +141,24 @@ pub fn Plan.new(layout: Layout, tree: Tree, change: Change) -> Plan? {
         element = tree.nodes[element].after
       }
     }
-    :clear(links) => for link in links { plan.is_cleared[link] = true }
+    :clear(pointers) => for pointer in pointers { plan.is_cleared[pointer] = true }
     :remove_object(top) => plan.fates[top] = :removed
   }
 
-  // Mending a link can cut off objects that still link to each other, so this goes on until no
-  // link is broken.
+  // Mending a pointer can cut off objects that still link to each other, so this goes on until no
+  // pointer is broken.
   while plan.fates[root] is not :removed {
     // Each round finds afresh what can be reached.
     invariant every fate in plan.fates { fate is not :kept }
-    invariant plan.only_clears_optional_links(layout, tree)
+    invariant plan.only_clears_optional_pointers(layout, tree)
     invariant plan.clears_nothing_whole(tree)
 
-    links = try plan.reach(layout, tree)
-    if links.all(link => plan.keeps(tree.target_of(link))) {
-      return if plan.keeps_tables(layout, tree, links) { plan } else { none }
+    pointers = try plan.reach(layout, tree)
+    if pointers.all(pointer => plan.keeps(tree.target_of(pointer))) {
+      return if plan.keeps_tables(layout, tree, pointers) { plan } else { none }
     }
 
-    plan.mend(layout, tree, links)
+    plan.mend(layout, tree, pointers)
     plan.has_spread = true
     if change is :promote(part, place) and not (plan.keeps(part) and plan.keeps(place)) { break }
     for edit fate in plan.fates {
@@ -170,7 +171,7 @@ pub fn Plan.new(layout: Layout, tree: Tree, change: Change) -> Plan? {
 
 pub fn Plan.keeps(self, id: NodeId) -> Bool { @fates[id] is :kept }
 
-pub fn Plan.clears(self, link: NodeId) -> Bool { @is_cleared[link] }
+pub fn Plan.clears(self, pointer: NodeId) -> Bool { @is_cleared[pointer] }
 
 // Returns the part that's written where this one was.
 pub fn Plan.content_of(self, id: NodeId) -> NodeId {
@@ -182,8 +183,8 @@ pub fn Plan.place_of(self, id: NodeId) -> NodeId {
   if @change is :promote(part, place) and part == id { place } else { id }
 }
 
-// Whether each of the links that's an index would have just the table that its element is in.
-fn Plan.keeps_tables(self, layout: Layout, tree: Tree, links: [NodeId]) -> Bool {
+// Whether each of the pointers that's an index would have just the table that its element is in.
+fn Plan.keeps_tables(self, layout: Layout, tree: Tree, pointers: [NodeId]) -> Bool {
   // Other changes only take away ways back to a table, and only clear a link to one that's gone.
   if layout.tables.is_empty() or @change is not (:promote(_, _) | :clear(_)) { return true }
 
@@ -193,9 +194,9 @@ fn Plan.keeps_tables(self, layout: Layout, tree: Tree, links: [NodeId]) -> Bool 
     none
   })
 
-  links.all(link => {
-    layout.forms[tree.nodes[link].form] is not :index(_)
-      or found[link] == :array(tree.nodes[tree.target_of(link)].parent)
+  pointers.all(pointer => {
+    layout.forms[tree.nodes[pointer].form] is not :index(_)
+      or found[pointer] == :array(tree.nodes[tree.target_of(pointer)].parent)
   })
 }
 
@@ -222,10 +223,10 @@ spec fn Plan.kept_before(self, tree: Tree, id: Int, parent: Int) -> Int {
   })
 }
 
-spec fn Plan.has_listed(self, layout: Layout, tree: Tree, links: [NodeId]) -> Bool {
+spec fn Plan.has_listed(self, layout: Layout, tree: Tree, pointers: [NodeId]) -> Bool {
   every id in 0..tree.nodes.size {
-    if @keeps_link(layout, tree, id) {
-      any link in links { link == id }
+    if @keeps_pointer(layout, tree, id) {
+      any pointer in pointers { pointer == id }
     }
   }
 }
@@ -236,7 +237,7 @@ spec fn Plan.restores_nothing(self, before: Plan) -> Bool {
   }
 }
 
-// Marks all that can still be reached from the root, and returns the links in it that are set.
+// Marks all that can still be reached from the root, and returns the pointers in it that are set.
 // Returns none if a promoted part would be needed in its old place too.
 fn Plan.reach(edit self, layout: Layout, tree: Tree) -> List<NodeId>? {
   proved require every fate in @fates { fate is not :kept }
@@ -247,14 +248,14 @@ fn Plan.reach(edit self, layout: Layout, tree: Tree) -> List<NodeId>? {
   spec has_root = not (old self).has_fate(root, :removed)
     and tree.nodes.get(root) is some(node)
     and node.after > root
-  claim if result is some(links) { @has_listed(layout, tree, links) }
+  claim if result is some(pointers) { @has_listed(layout, tree, pointers) }
   claim if result is not none and has_root { @has_fate(root, :kept) }
   claim @restores_nothing(old self)
 
-  var pending: List<NodeId> = [root], links = List<NodeId>()
+  var pending: List<NodeId> = [root], pointers = List<NodeId>()
   while pending.pop() is some(top) {
-    // Each link is listed as it's marked, and what was removed stays so.
-    invariant @has_listed(layout, tree, links) and @restores_nothing(old self)
+    // Each pointer is listed as it's marked, and what was removed stays so.
+    invariant @has_listed(layout, tree, pointers) and @restores_nothing(old self)
 
     if @fates[top] is :kept { continue }
     var id = top
@@ -279,7 +280,7 @@ fn Plan.reach(edit self, layout: Layout, tree: Tree) -> List<NodeId>? {
 
       if node.target is some(target) and not @clears(id) {
         form = layout.forms[node.form]
-        if form.is_pointer() { links.push(id) }
+        if form.is_pointer() { pointers.push(id) }
         if form is :link(_) {
           if not tree.is_object(@place_of(target)) { return none }
           pending.push(@place_of(target))
@@ -290,36 +291,36 @@ fn Plan.reach(edit self, layout: Layout, tree: Tree) -> List<NodeId>? {
     }
   }
 
-  links
+  pointers
 }
 
-// Deals with each link whose target is gone. An optional one is cleared, unless it's in a whole
-// part. Any other takes its element or its object with it, which may break more links.
-fn Plan.mend(edit self, layout: Layout, tree: Tree, links: [NodeId]) {
+// Deals with each pointer whose target is gone. An optional one is cleared, unless it's in a whole
+// part. Any other takes its element or its object with it, which may break more pointers.
+fn Plan.mend(edit self, layout: Layout, tree: Tree, pointers: [NodeId]) {
   claim @restores_nothing(old self)
-  claim if (old self).only_clears_optional_links(layout, tree) {
-    @only_clears_optional_links(layout, tree)
+  claim if (old self).only_clears_optional_pointers(layout, tree) {
+    @only_clears_optional_pointers(layout, tree)
   }
 
   claim if (old self).clears_nothing_whole(tree) { @clears_nothing_whole(tree) }
 
-  var broken = links.filter(link => not @keeps(tree.target_of(link)))
-  var by_target = copy links
-  by_target.sort_by_int(link => Int(tree.target_of(link)))
+  var broken = pointers.filter(pointer => not @keeps(tree.target_of(pointer)))
+  var by_target = copy pointers
+  by_target.sort_by_int(pointer => Int(tree.target_of(pointer)))
 
   var link_counts = List.filled(tree.nodes.size, u32(0))
-  for link in links {
-    if @linked_object(layout, tree, link) is some(object) { link_counts[object] += 1 }
+  for pointer in pointers {
+    if @linked_object(layout, tree, pointer) is some(object) { link_counts[object] += 1 }
   }
 
-  while broken.pop() is some(link) {
-    if not @keeps(link) { continue }
-    if layout.forms[tree.nodes[link].form].can_be_cleared() and not tree.is_whole(link) {
-      @is_cleared[link] = true
+  while broken.pop() is some(pointer) {
+    if not @keeps(pointer) { continue }
+    if layout.forms[tree.nodes[pointer].form].can_be_cleared() and not tree.is_whole(pointer) {
+      @is_cleared[pointer] = true
       continue
     }
 
-    holder = removable_holder(layout, tree, link)
+    holder = removable_holder(layout, tree, pointer)
     for part in @let_go(layout, tree, holder, edit link_counts) {
       first = by_target.partition_point(other => tree.target_of(other) < part)
       for other in by_target[first..] {
@@ -405,7 +406,7 @@ pub inline fn Plan.walk(self, tree: Tree, top: NodeId, visit: fn(Step)) {
 
 // Returns the node of the old tree that each node of the rebuilt file's tree came from.
 pub fn Plan.sources(self, layout: Layout, before: Tree, after: Tree) -> List<NodeId> {
-  claim @has_same_links(layout, before, after, result)
+  claim @has_same_pointers(layout, before, after, result)
 
   var sources = List.filled(after.nodes.size, root)
   var is_matched = List.filled(after.nodes.size, false)
@@ -428,16 +429,22 @@ pub fn Plan.sources(self, layout: Layout, before: Tree, after: Tree) -> List<Nod
     })
   }
 
-  if not @has_same_links(layout, before, after, sources) {
-    panic("a rebuilt link should lead to what it did before")
+  if not @has_same_pointers(layout, before, after, sources) {
+    panic("a rebuilt pointer should lead to what it did before")
   }
 
   sources
 }
 
-// Whether each link of the rebuilt file leads to the part that it did before, or to
+// Whether each pointer of the rebuilt file leads to the part that it did before, or to
 // that part's replacement, or else is clear as planned. A file can be valid without that.
-fn Plan.has_same_links(self, layout: Layout, before: Tree, after: Tree, sources: [NodeId]) -> Bool {
+fn Plan.has_same_pointers(
+  self,
+  layout: Layout,
+  before: Tree,
+  after: Tree,
+  sources: [NodeId],
+) -> Bool {
   for id, node in after.nodes {
     if not layout.forms[node.form].is_pointer() { continue }
     planned = if @clears(sources[id]) { none } else { before.nodes[sources[id]].target }

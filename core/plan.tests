@@ -12,7 +12,7 @@ fn passes_for(layout: Layout, file: [u8], change: Change, rebuilt: [u8]) -> Bool
   after = reader.parse(layout, rebuilt)
   expect after.nodes.size == before.nodes.size
   plan = Plan.new(layout, before, change) else panic("the change is possible")
-  plan.has_same_links(layout, before, after, List.filled_by(after.nodes.size, id => u32(id)))
+  plan.has_same_pointers(layout, before, after, List.filled_by(after.nodes.size, id => u32(id)))
 }
 
 test "a valid file doesn't pass if a reference has strayed, or is clear when it shouldn't be" {

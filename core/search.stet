@@ -361,8 +361,8 @@ fn Search.count_repeats(self, change_at: fn(Size) -> Change?) -> Size {
   )
 }
 
-// Returns the file that a change gives, unless it spreads through links. Changes that do can give
-// the same file without being alike.
+// Returns the file that a change gives, unless it spreads through pointers. Changes that do can
+// give the same file without being alike.
 fn Search.local_result(self, change: Change?) -> List<u8>? {
   plan = try Plan.new(@layout, @tree, try change)
   if plan.has_spread { none } else { writer.build(@layout, @judge.best, @tree, plan) }
