@@ -79,6 +79,7 @@ pub fn parse(layout: Layout, file: [u8]) -> Tree fails BadFile {
   // Each object may add more links.
   while reader.links_followed < reader.links.size { reader.follow_next() }
 
+  reader.sort_objects()
   reader.find_gaps()
   reader.resolve_references()
   reader.resolve_indexes()
@@ -243,12 +244,12 @@ fn Reader.object_here(edit self, form: FormId, link: NodeId, extent: Extent) -> 
   is_array = @layout.forms[form] is :array(_)
   @tree.objects[position].count = if is_array { @tree.child_count(top) } else { @at - start }
 
-  // Stopping here keeps a file of overlapping objects from being read over and over. This one
-  // needn't be among them, so it's left to `find_gaps` to say which is.
+  // Objects that have more bytes than the file must overlap, though this one needn't be among them.
+  // Stopping here keeps such a file from being read over and over.
   @bytes_in_objects += @at - start
   if @bytes_in_objects > @file.size {
-    @find_gaps()
-    panic("objects that have more bytes than the file must overlap")
+    @sort_objects()
+    fail @first_overlap()
   }
 
   position
@@ -259,32 +260,56 @@ fn Reader.has_extent(self, object: Object, extent: Extent) -> Bool {
   extent.count is none or extent.count == object.count
 }
 
-// Puts the objects in order, checks that they're apart, and notes what lies between them.
-fn Reader.find_gaps(edit self) {
-  var objects = @tree.objects.take(), end: Size = 0, unused: Size = 0
+// Puts the objects in the order that they have in the file. An empty one comes before another that
+// has its offset.
+fn Reader.sort_objects(edit self) {
+  var objects = @tree.objects.take()
   objects.sort_by_int(object => {
     node = @tree.nodes[object.top]
     2 * node.start + Int(node.end > node.start)
   })
 
-  for edit object in objects {
+  @tree.objects = objects
+}
+
+// Blames the first object that starts within another. The objects have to be sorted.
+fn Reader.first_overlap(self) -> BadFile {
+  var end: Size = 0
+  for object in @tree.objects {
+    node = @tree.nodes[object.top]
+    if node.end == node.start { continue }
+    if node.start < end { return @invalid(object.top, :overlap) }
+    end = node.end
+  }
+
+  panic("this is only asked when objects overlap")
+}
+
+// Notes what lies between the sorted objects, and fails if they aren't apart.
+fn Reader.find_gaps(edit self) {
+  var end: Size = 0, unused: Size = 0
+  for position in 0..@tree.objects.size {
+    edit object = @tree.objects[position]
     node = @tree.nodes[object.top]
     object.unused_so_far = unused
     if node.start < end {
-      if node.end == node.start { continue }
-      fail @invalid(object.top, :overlap)
+      if node.end > node.start { fail @first_overlap() }
+      object.is_inside_another = true
+      continue
     }
 
     between = @file[end..node.start]
-    is_padding = between.size < object.alignment and between.all(byte => byte == 0)
-    if not is_padding { object.gap = Gap { start: end, end: node.start } }
-    object.padding = if is_padding { between.size } else { 0 }
+    if between.size < object.alignment and between.all(byte => byte == 0) {
+      object.padding = between.size
+    } else {
+      object.gap = Gap { start: end, end: node.start }
+    }
+
     unused += object.gap.size()
     object.unused_so_far = unused
     end = node.end
   }
 
-  @tree.objects = objects
   @tree.last_gap = Gap { start: end, end: @file.size }
 }
 

@@ -164,6 +164,19 @@ test "bytes between objects are a gap, unless they're only padding" {
   expect found.last_gap == Gap { start: 19, end: 21 }
 }
 
+test "an empty object is inside another only if it starts after that one does" {
+  (offset, is_inside) = each((3, false), (4, true), (5, false))
+  link = Link { integer: :byte, to: :opaque(2) }
+  layout = of_fields([
+    ("pair", :link(link)),
+    ("empty", :link(Link { ..link, to: :opaque(0) })),
+    ("spare", :opaque(1)),
+  ])
+
+  found = parse(layout, [3, u8(offset), 0, 'a', 'b'])
+  expect found.objects.count(object => object.is_inside_another) == Int(is_inside)
+}
+
 test "a reference has to point to the start of a record of its type" {
   expect parse(schedule(), four_tasks) succeeds
   expect parse(schedule(), with_byte(four_tasks, 8, each(0, 5, 13))) fails BadFile {

@@ -136,7 +136,7 @@ fn Demands.room(take self, layout: Layout, tree: Tree) -> Room {
   room.in_gaps[tree.objects.size] = limit.slack
   for position, object in reverse tree.objects {
     top = tree.nodes[object.top]
-    padding = object.padding else {
+    if object.is_inside_another {
       if @pinned.has(object.top) { continue }
 
       // It moves to the end of the object that it's in. If that adds padding, any cut may be
@@ -158,9 +158,9 @@ fn Demands.room(take self, layout: Layout, tree: Tree) -> Room {
       if @starts.get(id) is some(from) { limit.hold_from(from) }
     }
 
-    limit.pass_padding(padding, object.alignment)
+    limit.pass_padding(object.padding, object.alignment)
     room.in_gaps[position] = limit.for_cut_to(object.gap.end)
-    at = top.start - padding - object.gap.size()
+    at = top.start - object.padding - object.gap.size()
   }
 
   room.fixed_elements = take @fixed_elements

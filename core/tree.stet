@@ -25,8 +25,9 @@ pub data Object {
   top: NodeId,
   alignment: Alignment,
   count: Size = 0,  // Its elements if it's an array, or else its bytes.
+  is_inside_another: Bool = false,  // Only an empty one can be, and it has no gap or padding.
   gap: Gap = Gap {},  // What lies between it and the object before, unless that's only padding.
-  padding: Size? = none,  // How much of that is padding. It's none if it's inside another.
+  padding: Size = 0,  // How many bytes lie there, if they're only padding.
   unused_so_far: Size = 0,  // The bytes in its gap and in all those before.
 }
 

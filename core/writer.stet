@@ -101,7 +101,7 @@ type PaddingRule = kept | optional | dropped
 
 fn Writer.padding_rule(self, object: Object, link: NodeId) -> PaddingRule {
   size = @output.padding_for(object.alignment)
-  if object.padding is none or size == 0 { return :dropped }
+  if object.is_inside_another or size == 0 { return :dropped }
 
   // A base that comes later can't move unless the object stays aligned.
   start = @tree.nodes[object.top].start
