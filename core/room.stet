@@ -2,6 +2,7 @@
 // have to change. It may say more than can go, but never less.
 
 import ./layout { Layout }
+import ./pins { Pin }
 import ./shape { Alignment }
 import ./tree { NodeId, Tree, root }
 
@@ -66,7 +67,7 @@ fn Demands.of(layout: Layout, tree: Tree, is_counted: [Bool]) -> Demands {
       :link(link) | :reference(link) => {
         base = tree.base_of(layout, id, link.base)
         (base_start, start) = (tree.nodes[base].start, tree.nodes[target].start)
-        if tree.pinned_by(layout, id) is not none {
+        if Pin.of(layout, tree, id) is not none {
           demands.pinned.add(target)
           if base_start <= settled { demands.least_size = max(demands.least_size, start) }
         } else {

@@ -145,14 +145,6 @@ pub fn Tree.shared_objects(self, layout: Layout) -> Set<NodeId> {
   found
 }
 
-// Returns the empty object that a part leads to, if it's a link in a whole part. Such a link keeps
-// its offset, and the object is wherever that leads.
-pub fn Tree.pinned_by(self, layout: Layout, id: NodeId) -> NodeId? {
-  if not @is_whole(id) or layout.forms[@nodes[id].form] is not :link(_) { return none }
-  top = try @nodes[id].target
-  if @nodes[top].start == @nodes[top].end { top } else { none }
-}
-
 // Returns the largest alignment of any padding in a part.
 pub fn Tree.inner_alignment(self, layout: Layout, id: NodeId) -> Alignment {
   var largest: Alignment = 1

@@ -3,6 +3,7 @@
 
 import ./integer { Integer }
 import ./layout { IndexForm, Layout, LinkForm }
+import ./pins { DuePadding, PaddingRule, Pin }
 import ./plan { Plan }
 import ./shape { Alignment }
 import ./tree { Gap, Node, NodeId, Object, Tree, root }
@@ -16,8 +17,8 @@ type Writer {
   plan: read Plan,
   output: Output,
   spans: List<Span>,
-  positions: List<u32>,  // Each element's new position. It's empty if the layout has no indexes.
-  pins: Set<NodeId>,  // The links that keep their offsets, since they're whole and lead to nothing.
+  positions: List<u32>,    // Each element's new position. It's empty if the layout has no indexes.
+  pins: Map<NodeId, Pin>,  // Each link that keeps its offset, and the object that it pins.
   fixups: List<NodeId> = [],
 }
 
@@ -35,20 +36,44 @@ pub fn build(layout: Layout, file: [u8], tree: Tree, plan: Plan) -> List<u8>? {
     }
   }
 
-  // An empty object that's pinned may lose its padding, unless a whole part can't do without it.
-  for may_drop_padding in [true, false] {
-    var writer = Writer.new(layout, file, tree, plan)
-    has_dropped_padding = writer.write_objects(may_drop_padding)
-    are_pins_valid = writer.place_pinned()
-    var bytes = writer.output.bytes.take()
-    if writer.fill_in(edit bytes) and writer.has_same_whole_parts(bytes) {
-      return if are_pins_valid { bytes } else { none }
+  match write_file(layout, file, tree, plan, keeps_optional_padding: false) {
+    :written(bytes) => bytes
+    :refused => none
+    :may_need_padding => {
+      :written(bytes) =
+        write_file(layout, file, tree, plan, keeps_optional_padding: true) else return none
+      bytes
     }
+  }
+}
 
-    if not has_dropped_padding { break }
+// A file `may_need_padding` if it couldn't be written, and some optional padding was left out.
+type Written = written(List<u8>) | refused | may_need_padding
+
+fn write_file(
+  layout: Layout,
+  file: [u8],
+  tree: Tree,
+  plan: Plan,
+  keeps_optional_padding: Bool,
+) -> Written {
+  claim if result is :written(rebuilt) {
+    every id, node in tree.nodes {
+      if must_be_same(tree, plan, id) {
+        any at in 0..=rebuilt.size { has_part_at(rebuilt, at, file, node) }
+      }
+    }
   }
 
-  none
+  var writer = Writer.new(layout, file, tree, plan)
+  has_dropped_padding = writer.write_objects(keeps_optional_padding)
+  are_pins_valid = writer.place_pinned()
+  var bytes = writer.output.bytes.take()
+  if not (writer.fill_in(edit bytes) and writer.has_same_whole_parts(bytes)) {
+    return if has_dropped_padding { :may_need_padding } else { :refused }
+  }
+
+  if are_pins_valid { :written(bytes) } else { :refused }
 }
 
 fn Writer.new(layout: Layout, file: [u8], tree: Tree, plan: Plan) -> Writer {
@@ -56,10 +81,10 @@ fn Writer.new(layout: Layout, file: [u8], tree: Tree, plan: Plan) -> Writer {
     and identical(result.plan, plan)
     and result.output.source == file
 
-  var pins = Set<NodeId>()
+  var pins = Map<NodeId, Pin>()
   for id in 0..u32(tree.whole.size) {
-    top = tree.pinned_by(layout, id) else continue
-    if plan.keeps(id) and plan.place_of(top) == top { pins.add(id) }
+    pin = Pin.of(layout, tree, id) else continue
+    if plan.keeps(id) and plan.place_of(pin.top) == pin.top { pins[id] = pin }
   }
 
   spans = List.filled(tree.nodes.size, Span {})
@@ -67,22 +92,22 @@ fn Writer.new(layout: Layout, file: [u8], tree: Tree, plan: Plan) -> Writer {
   Writer { layout, tree, plan, output: Output { source: file }, spans, positions, pins }
 }
 
-// Returns whether it left out any padding that was due before a pinned object.
-fn Writer.write_objects(edit self, may_drop_padding: Bool) -> Bool {
+// Returns whether it left out any optional padding before a pinned object.
+fn Writer.write_objects(edit self, keeps_optional_padding: Bool) -> Bool {
   tree = @tree
-  pinned = Map.of(@pins.keys(), link => (tree.target_of(link), link))
+  pinned = Map.of(@pins.values(), pin => (pin.top, pin))
   var has_dropped_padding = false
   for object in tree.objects {
     @write_gap(object.gap, object.unused_so_far)
     if not @plan.keeps(object.top) or @plan.place_of(object.top) != object.top { continue }
-    link = pinned.get(object.top) else {
+    pin = pinned.get(object.top) else {
       @output.pad_to(object.alignment)
       @write_part(object.top)
       continue
     }
 
-    match @padding_rule(object, link) {
-      :optional if may_drop_padding => has_dropped_padding = true
+    match @padding_rule(object, pin) {
+      :optional if not keeps_optional_padding => has_dropped_padding = true
       :optional | :kept => @output.pad_to(object.alignment)
       :dropped => {}
     }
@@ -96,48 +121,25 @@ fn Writer.write_objects(edit self, may_drop_padding: Bool) -> Bool {
   has_dropped_padding
 }
 
-// What becomes of the padding before a pinned object, when its turn comes.
-type PaddingRule = kept | optional | dropped
-
-fn Writer.padding_rule(self, object: Object, link: NodeId) -> PaddingRule {
+fn Writer.padding_rule(self, object: Object, pin: Pin) -> PaddingRule {
   size = @output.padding_for(object.alignment)
-  if object.is_inside_another or size == 0 { return :dropped }
-
-  // A base that comes later can't move unless the object stays aligned.
-  start = @tree.nodes[object.top].start
-  if @tree.nodes[@base_of_pin(link)].start >= start { return :kept }
-  if @pinned_start(link) != @output.size() + size { return :dropped }
-  if start == @output.source.size { return :kept }
-
-  // Padding that grew would hold what follows in place. While its size is unchanged it stays, as
-  // unused bytes do, and it goes with the last of those.
   cuts_all_gaps = @plan.change is :cut_gaps(0, to) and to == @tree.bytes_in_gaps()
-  if size == object.padding and not cuts_all_gaps { :kept } else { :optional }
-}
-
-fn Writer.form_of_pin(self, link: NodeId) -> LinkForm {
-  :link(form) = @layout.forms[@tree.nodes[link].form] else panic("only a link pins an object")
-  form
-}
-
-fn Writer.base_of_pin(self, link: NodeId) -> NodeId {
-  @tree.base_of(@layout, link, @form_of_pin(link).base)
+  pin.padding_rule(@tree, object, DuePadding {
+    size,
+    ends_at_pin: @output.size() + size == @pinned_start(pin),
+    is_unchanged: size == object.padding and not cuts_all_gaps,
+  })
 }
 
 // Returns where a link's old offset leads, once its base has been written.
-fn Writer.pinned_start(self, link: NodeId) -> Int {
-  base = @base_of_pin(link)
-  @spans[base].start + @tree.nodes[@tree.target_of(link)].start - @tree.nodes[base].start
-}
+fn Writer.pinned_start(self, pin: Pin) -> Int { @spans[pin.base].start + pin.offset }
 
-// Puts each pinned object where its link's offset now leads. Returns false if that's outside the
-// file or misaligned, or if padding in the object wouldn't be empty there.
+// Puts each pinned object where its link's offset now leads. Returns false if one can't be there.
 fn Writer.place_pinned(edit self) -> Bool {
-  for link in @pins {
-    (top, start) = (@tree.target_of(link), @pinned_start(link))
-    alignment = max(@form_of_pin(link).alignment, @tree.inner_alignment(@layout, top))
-    if not 0 <= start <= @output.size() or start % alignment != 0 { return false }
-    @spans[top] = Span { start, end: start }
+  for _, pin in @pins {
+    start = @pinned_start(pin)
+    if not pin.can_start_at(start, @output.size()) { return false }
+    @spans[pin.top] = Span { start, end: start }
   }
 
   true
