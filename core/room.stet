@@ -36,8 +36,8 @@ pub fn Room.for_local_cuts(layout: Layout, tree: Tree) -> Room {
 
 // This is for a change that may take other parts with it, which can only move things further. So
 // it goes by the whole parts that are sure to stay, and by distances from a place that can't move.
-pub fn Room.for_any_removal(layout: Layout, tree: Tree, is_firm: [Bool]) -> Room {
-  is_counted = List.filled_by(tree.whole.size, id => tree.whole[id] and is_firm[id])
+pub fn Room.for_any_removal(layout: Layout, tree: Tree, is_removable: [Bool]) -> Room {
+  is_counted = List.filled_by(tree.whole.size, id => tree.whole[id] and not is_removable[id])
   var demands = Demands.of(layout, tree, is_counted)
   demands.starts.retain((_, from) => from == 0)
   demands.ends.retain((_, from) => from == 0)

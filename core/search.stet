@@ -2,13 +2,14 @@
 // what's removed early never has to be looked at and makes every later candidate cheaper.
 
 import xxh
-import ./holds { Holds }
 import ./judge { Judge, is_simpler }
 import ./layout { IndexForm, Layout }
 import ./marks
+import ./obstacles { Obstacles }
 import ./plan { Change, Plan }
 import ./report { Origin }
 import ./tree { NodeId, Tree, root }
+import ./widening
 import ./writer
 
 // A part that's waiting for its turn.
@@ -28,7 +29,8 @@ pub type Search {
   focus: Focus = :gone,
   has_progressed: Bool = false,
   has_given_up: Bool = false,  // Whether the writer has had to give up any change.
-  holds: Holds? = none,  // This is only worked out once a change to this tree couldn't be made.
+  // These are only worked out once a change to this tree couldn't be made.
+  obstacles: Obstacles? = none,
   was_refused: Bool = false,  // Whether the last change was one that a wider cut might mend.
   last_hash: u64? = none,
   is_repeating: Bool = false,           // Whether the last change may be in a run of repeats.
@@ -289,13 +291,19 @@ fn Search.attempt_wider<E>(edit self, cut: Change, still_fails: fn([u8]) -> Bool
   claim before judge.run_test(file, _) { (old self).may_test(file) }
 
   var tried = 0
-  while @was_refused and edit @holds is some(holds) {
+  while @was_refused and edit @obstacles is some(obstacles) {
     invariant @judge.has_kept_rules_since(old @judge)
 
-    alignment = holds.alignments.get(tried) else break
+    alignment = obstacles.alignments.get(tried) else break
     tried += 1
-    wider = holds.widen(@layout, @judge.best, @tree, cut, alignment) else continue
-    if holds.repeats_last(@judge.best, @tree, wider) { break }
+    wider =
+      widening.widen(@layout, @judge.best, @tree, edit obstacles.cuts, cut, alignment) else continue
+    if obstacles.cuts.locate(@tree, wider) is some(place)
+        and not obstacles.refused.has(place.kind) {
+      previous = obstacles.last_widened.put(place.kind, place)
+      if previous is some(other) and place.gives_same_file(other, @judge.best) { break }
+    }
+
     if @attempt(wider, still_fails) { return true }
   }
 
@@ -375,9 +383,10 @@ fn Search.attempt<E>(edit self, change: Change, still_fails: fn([u8]) -> Bool fa
   claim before judge.run_test(file, _) { (old self).may_test(file) }
 
   (@is_repeating, @was_refused) = (false, false)
-  if edit @holds is some(holds) {
-    is_ruled_out = holds.rule_out(@layout, @tree, @shared_objects, change)
-    @was_refused = not is_ruled_out and holds.expect_refusal(@tree, change)
+  if edit @obstacles is some(obstacles) {
+    is_ruled_out =
+      obstacles.screen.rules_out(@layout, @tree, @shared_objects, edit obstacles.cuts, change)
+    @was_refused = not is_ruled_out and obstacles.expects_refusal(@tree, change)
     if is_ruled_out or @was_refused {
       @has_given_up = true
       return false
@@ -398,14 +407,14 @@ fn Search.attempt_in_full<E>(
 
   (@is_repeating, @was_refused) = (false, false)
   plan = Plan.new(@layout, @tree, change) else {
-    if @tree.has_marks() { @find_holds() }
+    if @tree.has_marks() { @find_obstacles() }
     return false
   }
 
   candidate = writer.build(@layout, @judge.best, @tree, plan) else {
     (@has_given_up, @was_refused) = (true, true)
-    @find_holds()
-    if edit @holds is some(holds) { holds.note_refusal(@tree, change) }
+    @find_obstacles()
+    if edit @obstacles is some(obstacles) { obstacles.note_refusal(@tree, change) }
     return false
   }
 
@@ -416,8 +425,8 @@ fn Search.attempt_in_full<E>(
   true
 }
 
-fn Search.find_holds(edit self) {
-  if @holds is none { @holds = Holds.new(@layout, @tree) }
+fn Search.find_obstacles(edit self) {
+  if @obstacles is none { @obstacles = Obstacles.new(@layout, @tree) }
 }
 
 // Carries the work that's in progress over to the tree of a file that has just been kept.
@@ -445,7 +454,7 @@ fn Search.move_to(edit self, take tree: Tree, plan: Plan) {
   @weights = tree.weights()
   @shared_objects = tree.shared_objects(@layout)
   @futile_records.clear()
-  @holds = none
+  @obstacles = none
   @tree = tree
   @has_progressed = true
 }

@@ -269,7 +269,7 @@ test "in every candidate, each index names its own element, however its tables n
 pub type Family = small | wide | indexed | emptied | tangled | scoped
 
 // Returns records that are marked at random, and a file that was made without the marks. The tests
-// of holds use this too.
+// of the screen use this too.
 pub fn Family.invent_marked(self, edit rng: Rng) -> (List<Record>, List<u8>)? {
   records = match self {
     :small => invent_records(edit rng)

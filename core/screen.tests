@@ -1,6 +1,7 @@
 import random { Rng }
 import ../tests/generated { Family }
 import ./marks
+import ./obstacles { Obstacles }
 import ./plan { Plan }
 import ./reader
 import ./writer
@@ -66,15 +67,16 @@ test "a change is only passed over if it really can't be made" {
     layout = Layout.new(records)
     var tree = reader.parse(layout, file)
     marks.apply(layout, file, edit tree)
-    var holds = Holds.new(layout, tree)
+    var obstacles = Obstacles.new(layout, tree)
     shared_objects = tree.shared_objects(layout)
     for change in some_changes(edit rng, layout, tree) {
-      is_ruled_out = holds.rule_out(layout, tree, shared_objects, change)
+      is_ruled_out =
+        obstacles.screen.rules_out(layout, tree, shared_objects, edit obstacles.cuts, change)
       ruled_out += Int(is_ruled_out)
       if can_be_made(layout, file, tree, change) {
-        expect not is_ruled_out and not holds.expect_refusal(tree, change)
+        expect not is_ruled_out and not obstacles.expects_refusal(tree, change)
       } else {
-        holds.note_refusal(tree, change)
+        obstacles.note_refusal(tree, change)
       }
     }
   }
