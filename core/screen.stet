@@ -2,23 +2,24 @@
 // Rebuilding it for each one would take quadratic time, with no test being run.
 
 import ./cuts { Cuts }
+import ./holds { Holds }
 import ./layout { Layout }
 import ./plan { Change }
-import ./room { Room }
+import ./room { RoomMap }
 import ./tree { NodeId, Tree }
 
 // All that's in it is about one tree.
 pub type Screen {
   is_removable: List<Bool>,
-  local_room: Room,      // This is for a change that only moves what follows it.
-  spreading_room: Room,  // This is for one that may take other parts with it, even whole ones.
+  local_room: RoomMap,      // This is for a change that only moves what follows it.
+  spreading_room: RoomMap,  // This is for one that may take other parts with it, even whole ones.
 }
 
 pub fn Screen.new(layout: Layout, tree: Tree) -> Screen {
   is_removable = removable_parts(layout, tree)
   Screen {
-    local_room: Room.for_local_cuts(layout, tree),
-    spreading_room: Room.for_any_removal(layout, tree, is_removable),
+    local_room: RoomMap.new(layout, tree, Holds.for_local_cuts(layout, tree)),
+    spreading_room: RoomMap.new(layout, tree, Holds.for_any_removal(layout, tree, is_removable)),
     is_removable,
   }
 }
@@ -48,10 +49,10 @@ pub fn Screen.rules_out(
     :cut(string, from, to) => to - from > @local_room.at_end_of(tree, string).bytes
     :cut_gaps(from, to) => cuts_too_much(@local_room, tree, from, to)
     :remove_elements(array, from, to) => {
-      room = if cuts.may_spread_from(array) { @spreading_room } else { @local_room }
+      map = if cuts.may_spread_from(array) { @spreading_room } else { @local_room }
       elements = cuts.elements_of(tree, array)
-      from < (room.fixed_elements.get(array) else 0)
-        or takes_too_much(room, tree, shared_objects, elements[from], elements[to - 1])
+      map.holds_element(array, from)
+        or takes_too_much(map, tree, shared_objects, elements[from], elements[to - 1])
     }
     :clear(pointers) => pointers.any(pointer => {
       own_object(tree, shared_objects, pointer) is some(top)
@@ -66,15 +67,15 @@ pub fn Screen.rules_out(
   }
 }
 
-// Whether there's no room to cut some unused bytes. It goes by those in the first one's stretch.
-fn cuts_too_much(room: Room, tree: Tree, from: Size, to: Size) -> Bool {
-  slack = room.in_gaps[tree.gap_with(from)]
-  slack.bytes < to - from and room.in_gaps[tree.gap_with(from + slack.bytes)] == slack
+// Whether there's no room to cut some unused bytes. It goes by those in the first one's segment.
+fn cuts_too_much(map: RoomMap, tree: Tree, from: Size, to: Size) -> Bool {
+  room = map.at_unused_byte(tree, from)
+  room.bytes < to - from and map.at_unused_byte(tree, from + room.bytes) == room
 }
 
 // Whether there's no room to remove a run of parts, along with the objects that only they link to.
 fn takes_too_much(
-  room: Room,
+  map: RoomMap,
   tree: Tree,
   shared_objects: Set<NodeId>,
   first: NodeId,
@@ -82,10 +83,10 @@ fn takes_too_much(
 ) -> Bool {
   var pending = [(first, last)].list(), taken = Map<Size, Int>()
   while pending.pop() is some((from, to)) {
-    slack = room.at_end_of(tree, to)
-    edit total = taken.get_or_insert(slack.stretch, 0)
+    room = map.at_end_of(tree, to)
+    edit total = taken.get_or_insert(room.segment, 0)
     total += tree.nodes[to].end - tree.nodes[from].start
-    if total > slack.bytes { return true }
+    if total > room.bytes { return true }
     for id in from..tree.nodes[to].after {
       if own_object(tree, shared_objects, id) is some(top) { pending.push((top, top)) }
     }
@@ -95,15 +96,21 @@ fn takes_too_much(
 }
 
 // Whether there's no room to lose the record that a promotion replaces.
-fn promotes_too_much(room: Room, layout: Layout, tree: Tree, part: NodeId, place: NodeId) -> Bool {
+fn promotes_too_much(
+  map: RoomMap,
+  layout: Layout,
+  tree: Tree,
+  part: NodeId,
+  place: NodeId,
+) -> Bool {
   (inner, outer) = (tree.nodes[part], tree.nodes[place])
-  slack = room.at_end_of(tree, place)
+  room = map.at_end_of(tree, place)
   is_inside = place < part < outer.after
-  if not is_inside and room.at_end_of(tree, part) != slack { return false }
+  if not is_inside and map.at_end_of(tree, part) != room { return false }
 
   // The part's own padding may grow when it moves, though by less than its alignment.
   lost = outer.end - outer.start - if is_inside { inner.end - inner.start } else { 0 }
-  lost > slack.bytes and lost - slack.bytes >= tree.inner_alignment(layout, part)
+  lost > room.bytes and lost - room.bytes >= tree.inner_alignment(layout, part)
 }
 
 // Returns the object that a part is the only link to.
