@@ -18,6 +18,24 @@ data Job { node: NodeId, weight: Int }
 // What the search is working on. A part is `gone` once a change has removed it.
 type Focus = part(NodeId) | gaps | gone
 
+// What came of attempting a change.
+type Outcome =
+  | kept
+  | turned_down  // The file was rebuilt, but the judge didn't keep it.
+  | repeated     // It's the file that the last change gave, so more of the same may follow.
+  | refused      // The writer can't express the result, though it might for a wider cut.
+  | impossible   // There's no plan for the change, or it was ruled out.
+
+// How runs of items are halved. A whole part that has padding can only move by a multiple of its
+// alignment. Exact halves could miss all of those, and a wider cut doesn't count the objects that
+// go with its elements. So once a whole part may have been in the way, the runs are powers of two.
+type Halving = exact | to_powers_of_two
+
+fn Halving.half_of(self, size: Size) -> Size {
+  half = size.ceil_div(2)
+  if self is :to_powers_of_two and half > 1 { 1 << (half - 1).bit_width() } else { half }
+}
+
 pub type Search {
   layout: read Layout,
   pub readonly judge: Judge,
@@ -28,12 +46,10 @@ pub type Search {
   jobs: Heap<Job> = Heap(),
   focus: Focus = :gone,
   has_progressed: Bool = false,
-  has_given_up: Bool = false,  // Whether the writer has had to give up any change.
+  halving: Halving = :exact,
   // These are only worked out once a change to this tree couldn't be made.
   obstacles: Obstacles? = none,
-  was_refused: Bool = false,  // Whether the last change was one that a wider cut might mend.
   last_hash: u64? = none,
-  is_repeating: Bool = false,           // Whether the last change may be in a run of repeats.
   futile_records: Set<NodeId> = Set(),  // Promoting one would give a file that's been turned down.
   // The pointers that this round has failed to clear, as parts of the original.
   needed_pointers: Set<NodeId> = Set(),
@@ -112,12 +128,14 @@ fn Search.reduce_link<E>(
 
   // A shared object hangs from its first link, so it's only removed from there.
   is_first = @tree.nodes[target].parent == id
-  if @shared_objects.has(target) and is_first and @attempt(:remove_object(target), still_fails) {
+  if @shared_objects.has(target)
+      and is_first
+      and @attempt(:remove_object(target), still_fails) is :kept {
     return @clear_other_slots(still_fails)
   }
 
   // This comes before clearing, which would save no bytes and rule the promotion out.
-  if @promotion_through(id) is some(change) and @attempt(change, still_fails) { return }
+  if @promotion_through(id) is some(change) and @attempt(change, still_fails) is :kept { return }
   if is_optional { @clear_pointer(id, still_fails) }
 }
 
@@ -133,7 +151,7 @@ fn Search.clear_pointer<E>(edit self, id: NodeId, still_fails: fn([u8]) -> Bool 
   claim @judge.has_kept_rules_since(old @judge)
   claim before judge.run_test(file, _) { (old self).may_test(file) }
 
-  if @attempt(:clear([id]), still_fails) { return @clear_other_slots(still_fails) }
+  if @attempt(:clear([id]), still_fails) is :kept { return @clear_other_slots(still_fails) }
   @needed_pointers.add(@origins[id].content)
 }
 
@@ -153,8 +171,8 @@ fn Search.clear_other_slots<E>(edit self, still_fails: fn([u8]) -> Bool fails E)
     if slots.is_empty() { return }
 
     // Only a few of these follow each change that's kept, so ruling one out would save little. It
-    // would also count as giving up, and so change how later runs are halved.
-    if not @attempt_in_full(:clear(slots), still_fails) {
+    // would also count as an obstacle, and so change how later runs are halved.
+    if @attempt_in_full(:clear(slots), still_fails) is not :kept {
       has_overshot = true
       if slots is [only] { @needed_pointers.add(@origins[only].content) }
     }
@@ -205,7 +223,9 @@ fn Search.promote_record<E>(edit self, still_fails: fn([u8]) -> Bool fails E) fa
     invariant @judge.has_kept_rules_since(old @judge)
 
     change = @promotion(id, id) else return
-    if not @attempt(change, still_fails) { return @note_futile_records(id) }
+    outcome = @attempt(change, still_fails)
+    if outcome is :repeated { @note_futile_records(id) }
+    if outcome is not :kept { return }
 
     // Going one level at a time would take a test for each cell of a long list. So the stride
     // doubles until it overshoots, and then halves. Running out of records is overshooting too. If
@@ -213,7 +233,10 @@ fn Search.promote_record<E>(edit self, still_fails: fn([u8]) -> Bool fails E) fa
     var levels = 2, has_overshot = false
     while levels > 0 and @focus is :part(place) {
       (part, depth) = @nested_record(place, levels) else break
-      if not @attempt(:promote(part, place), still_fails) or depth < levels { has_overshot = true }
+      if @attempt(:promote(part, place), still_fails) is not :kept or depth < levels {
+        has_overshot = true
+      }
+
       levels = if has_overshot { levels / 2 } else { levels * 2 }
     }
   }
@@ -262,9 +285,9 @@ fn Search.remove_items<E>(edit self, still_fails: fn([u8]) -> Bool fails E) fail
   claim @judge.has_kept_rules_since(old @judge)
   claim before judge.run_test(file, _) { (old self).may_test(file) }
 
-  var stretch = @item_count()
-  while stretch > 0 {
-    // A pass with one stretch keeps the rules, so all the passes do.
+  var width = @item_count()
+  while width > 0 {
+    // A pass with one width keeps the rules, so all the passes do.
     invariant @judge.has_kept_rules_since(old @judge)
 
     var from = 0
@@ -272,26 +295,28 @@ fn Search.remove_items<E>(edit self, still_fails: fn([u8]) -> Bool fails E) fail
       // Each attempt keeps the rules, so any number of them in a row does.
       invariant @judge.has_kept_rules_since(old @judge)
 
-      to = @boundary(min(from + stretch, @item_count()))
+      to = @boundary(min(from + width, @item_count()))
       change = @removal(from, to)
-      if not (@attempt(change, still_fails) or @attempt_wider(change, still_fails)) {
-        from = @end_of_repeats(from, to)
+      var outcome = @attempt(change, still_fails)
+      if outcome is :refused { outcome = @attempt_wider(change, still_fails) }
+      if outcome is not :kept {
+        from = if outcome is :repeated { @end_of_repeats(from, to) } else { to }
       }
     }
 
-    stretch = if stretch == 1 { 0 } else { @about_half(min(stretch, @item_count())) }
+    width = if width == 1 { 0 } else { @halving.half_of(min(width, @item_count())) }
   }
 }
 
-// If the writer has just refused a cut, this tries the next wider one that keeps the parts after it
-// aligned. Returns whether that was kept.
-fn Search.attempt_wider<E>(edit self, cut: Change, still_fails: fn([u8]) -> Bool fails E) -> Bool
+// Follows a cut that was refused with wider ones, which keep the parts after it aligned. Returns
+// the outcome of the first that isn't refused too.
+fn Search.attempt_wider<E>(edit self, cut: Change, still_fails: fn([u8]) -> Bool fails E) -> Outcome
     fails E {
   claim @judge.has_kept_rules_since(old @judge)
   claim before judge.run_test(file, _) { (old self).may_test(file) }
 
   var tried = 0
-  while @was_refused and edit @obstacles is some(obstacles) {
+  while edit @obstacles is some(obstacles) {
     invariant @judge.has_kept_rules_since(old @judge)
 
     alignment = obstacles.alignments.get(tried) else break
@@ -304,18 +329,11 @@ fn Search.attempt_wider<E>(edit self, cut: Change, still_fails: fn([u8]) -> Bool
       if previous is some(other) and place.gives_same_file(other, @judge.best) { break }
     }
 
-    if @attempt(wider, still_fails) { return true }
+    outcome = @attempt(wider, still_fails)
+    if outcome is not :refused { return outcome }
   }
 
-  false
-}
-
-// A whole part that has padding can only move by a multiple of its alignment. Exact halves could
-// miss all of those, and a wider cut doesn't count the objects that go with its elements. So once
-// that may be the trouble, the stretches are powers of two.
-fn Search.about_half(self, stretch: Size) -> Size {
-  half = stretch.ceil_div(2)
-  if half > 1 and @has_given_up and @tree.has_marks() { 1 << (half - 1).bit_width() } else { half }
+  :refused
 }
 
 // How many elements or bytes could be removed from what's in focus.
@@ -358,7 +376,6 @@ fn Search.end_of_repeats(self, from: Size, to: Size) -> Size {
 // piece out of a sequence. If two give the same file, the pieces between them are all alike, so a
 // long run takes only a few rebuilds.
 fn Search.count_repeats(self, change_at: fn(Size) -> Change?) -> Size {
-  if not @is_repeating { return 0 }
   first = @local_result(change_at(0)) else return 0
   var end = 1
   while @local_result(change_at(end)) == first { end *= 2 }
@@ -376,24 +393,26 @@ fn Search.local_result(self, change: Change?) -> List<u8>? {
   if plan.has_spread { none } else { writer.build(@layout, @judge.best, @tree, plan) }
 }
 
-// Returns whether the change was kept.
-fn Search.attempt<E>(edit self, change: Change, still_fails: fn([u8]) -> Bool fails E) -> Bool
+// Makes a change and offers the result to the judge, unless it's already known that it can't be
+// made.
+fn Search.attempt<E>(edit self, change: Change, still_fails: fn([u8]) -> Bool fails E) -> Outcome
     fails E {
   claim @judge.has_kept_rules_since(old @judge)
   claim before judge.run_test(file, _) { (old self).may_test(file) }
 
-  (@is_repeating, @was_refused) = (false, false)
-  if edit @obstacles is some(obstacles) {
-    is_ruled_out =
-      obstacles.screen.rules_out(@layout, @tree, @shared_objects, edit obstacles.cuts, change)
-    @was_refused = not is_ruled_out and obstacles.expects_refusal(@tree, change)
-    if is_ruled_out or @was_refused {
-      @has_given_up = true
-      return false
-    }
+  outcome = @foresee(change) else return @attempt_in_full(change, still_fails)
+  @meet_obstacle()
+  outcome
+}
+
+// Returns none if a change has to be made to learn its outcome.
+fn Search.foresee(edit self, change: Change) -> Outcome? {
+  edit obstacles = @obstacles else return none
+  if obstacles.screen.rules_out(@layout, @tree, @shared_objects, edit obstacles.cuts, change) {
+    return :impossible
   }
 
-  @attempt_in_full(change, still_fails)
+  if obstacles.expects_refusal(@tree, change) { :refused } else { none }
 }
 
 // Rebuilds the file and offers it to the judge, without first asking whether that can work.
@@ -401,28 +420,35 @@ fn Search.attempt_in_full<E>(
   edit self,
   change: Change,
   still_fails: fn([u8]) -> Bool fails E,
-) -> Bool fails E {
+) -> Outcome fails E {
   claim @judge.has_kept_rules_since(old @judge)
   claim before judge.run_test(file, _) { (old self).may_test(file) }
 
-  (@is_repeating, @was_refused) = (false, false)
   plan = Plan.new(@layout, @tree, change) else {
     if @tree.has_marks() { @find_obstacles() }
-    return false
+    return :impossible
   }
 
   candidate = writer.build(@layout, @judge.best, @tree, plan) else {
-    (@has_given_up, @was_refused) = (true, true)
+    @meet_obstacle()
     @find_obstacles()
     if edit @obstacles is some(obstacles) { obstacles.note_refusal(@tree, change) }
-    return false
+    return :refused
   }
 
   hash = xxh.xxh64(candidate)
-  @is_repeating = replace(edit @last_hash, hash) == hash and not plan.has_spread
-  tree = @judge.offer(@layout, candidate, still_fails) else return false
+  is_repeat = replace(edit @last_hash, hash) == hash and not plan.has_spread
+  tree = @judge.offer(@layout, candidate, still_fails) else {
+    return if is_repeat { :repeated } else { :turned_down }
+  }
+
   @move_to(tree, plan)
-  true
+  :kept
+}
+
+// This is called for each change that's ruled out or refused.
+fn Search.meet_obstacle(edit self) {
+  if @tree.has_marks() { @halving = :to_powers_of_two }
 }
 
 fn Search.find_obstacles(edit self) {
