@@ -8,6 +8,7 @@ import ./marks
 import ./obstacles { Obstacles }
 import ./plan { Change, Plan }
 import ./report { Origin }
+import ./stride { Stride }
 import ./tree { NodeId, Tree, root }
 import ./widening
 import ./writer
@@ -156,28 +157,27 @@ fn Search.clear_pointer<E>(edit self, id: NodeId, still_fails: fn([u8]) -> Bool 
 }
 
 // A fixed table can't be thinned, and clearing it one slot at a time would take a test for each. So
-// once one has gone, those whose turns come next are cleared together. Their number doubles until
-// it overshoots, and then halves, which leaves the same slots as taking them in turn would.
+// once one has gone, those whose turns come next are cleared together. That leaves the same slots
+// as taking them in turn would.
 fn Search.clear_other_slots<E>(edit self, still_fails: fn([u8]) -> Bool fails E) fails E {
   claim @judge.has_kept_rules_since(old @judge)
   claim before judge.run_test(file, _) { (old self).may_test(file) }
 
-  var count = 1, has_overshot = false
-  while count > 0 and @focus is :part(id) and @tree.fixed_table_of(@layout, id) is some(fixed) {
+  var stride = Stride.new(1)
+  while not stride.is_done()
+      and @focus is :part(id)
+      and @tree.fixed_table_of(@layout, id) is some(fixed) {
     invariant @judge.has_kept_rules_since(old @judge)
 
     var slots = @waiting_slots(fixed)
-    slots.truncate(count)
+    slots.truncate(stride.length)
     if slots.is_empty() { return }
 
     // Only a few of these follow each change that's kept, so ruling one out would save little. It
     // would also count as an obstacle, and so change how later runs are halved.
-    if @attempt_in_full(:clear(slots), still_fails) is not :kept {
-      has_overshot = true
-      if slots is [only] { @needed_pointers.add(@origins[only].content) }
-    }
-
-    count = if has_overshot { slots.size / 2 } else { count * 2 }
+    is_kept = @attempt_in_full(:clear(slots), still_fails) is :kept
+    if not is_kept and slots is [only] { @needed_pointers.add(@origins[only].content) }
+    stride.adjust(slots.size, was_too_far: not is_kept)
   }
 }
 
@@ -227,17 +227,14 @@ fn Search.promote_record<E>(edit self, still_fails: fn([u8]) -> Bool fails E) fa
     if outcome is :repeated { @note_futile_records(id) }
     if outcome is not :kept { return }
 
-    // Going one level at a time would take a test for each cell of a long list. So the stride
-    // doubles until it overshoots, and then halves. Running out of records is overshooting too. If
-    // they link back, the deepest still leads to the others, so promoting it removes just one.
-    var levels = 2, has_overshot = false
-    while levels > 0 and @focus is :part(place) {
-      (part, depth) = @nested_record(place, levels) else break
-      if @attempt(:promote(part, place), still_fails) is not :kept or depth < levels {
-        has_overshot = true
-      }
-
-      levels = if has_overshot { levels / 2 } else { levels * 2 }
+    // Going one level at a time would take a test for each cell of a long list. Running out of
+    // records is going too far as well. If they link back, the deepest still leads to the others,
+    // so promoting it removes just one.
+    var stride = Stride.new(2)
+    while not stride.is_done() and @focus is :part(place) {
+      (part, depth) = @nested_record(place, stride.length) else break
+      is_kept = @attempt(:promote(part, place), still_fails) is :kept
+      stride.adjust(stride.length, was_too_far: not is_kept or depth < stride.length)
     }
   }
 }
