@@ -75,10 +75,12 @@ pub fn reduce<E>(
   // This is why no candidate can be the original again.
   prove every judge.run_test(earlier, _) returned _ { search.judge.remembers(earlier) }
   search.run(still_fails)
-  unused = Unused.in_file(search.judge.best, search.tree).lost_since(Unused.in_file(file, tree))
+
+  survey = search.survey
+  unused = Unused.in_file(search.judge.best, survey.tree).lost_since(Unused.in_file(file, tree))
   Reduced {
     file: search.judge.best,
-    removals: report.removals(format, tree, search.tree, search.origins, unused),
+    removals: report.removals(format, tree, survey.tree, survey.origins, unused),
     tests_run: search.judge.tests_run,
     was_cut_short: search.judge.was_cut_short,
   }

@@ -5,10 +5,10 @@ import xxh
 import ./judge { Judge, is_simpler }
 import ./layout { IndexForm, Layout }
 import ./marks
-import ./obstacles { Obstacles }
 import ./plan { Change, Plan }
 import ./report { Origin }
 import ./stride { Stride }
+import ./survey { Survey }
 import ./tree { NodeId, Tree, root }
 import ./widening
 import ./writer
@@ -37,31 +37,28 @@ fn Halving.half_of(self, size: Size) -> Size {
   if self is :to_powers_of_two and half > 1 { 1 << (half - 1).bit_width() } else { half }
 }
 
-pub type Search {
-  layout: read Layout,
-  pub readonly judge: Judge,
-  pub readonly tree: Tree,  // This is always the tree of the judge's best file.
-  pub readonly origins: List<Origin>,
-  weights: List<Int>,
-  shared_objects: Set<NodeId>,
+// One pass over the whole file.
+type Round {
   jobs: Heap<Job> = Heap(),
   focus: Focus = :gone,
   has_progressed: Bool = false,
-  halving: Halving = :exact,
-  // These are only worked out once a change to this tree couldn't be made.
-  obstacles: Obstacles? = none,
-  last_hash: u64? = none,
-  futile_records: Set<NodeId> = Set(),  // Promoting one would give a file that's been turned down.
   // The pointers that this round has failed to clear, as parts of the original.
   needed_pointers: Set<NodeId> = Set(),
 }
 
+pub type Search {
+  layout: read Layout,
+  pub readonly judge: Judge,
+  pub readonly survey: Survey,  // This is always of the judge's best file.
+  round: Round = Round {},
+  halving: Halving = :exact,
+  last_hash: u64? = none,  // This is of the last file that was rebuilt for the judge.
+}
+
 pub fn Search.new(layout: Layout, take judge: Judge, take tree: Tree) -> Search {
   marks.apply(layout, judge.best, edit tree)
-  weights = tree.weights()
-  shared_objects = tree.shared_objects(layout)
   origins = List.filled_by(tree.nodes.size, id => Origin { place: u32(id), content: u32(id) })
-  Search { layout, judge, tree, origins, weights, shared_objects }
+  Search { layout, judge, survey: Survey.new(layout, tree, origins) }
 }
 
 // One removal can make another possible, so this repeats until a whole round has kept nothing.
@@ -72,24 +69,23 @@ pub fn Search.run<E>(edit self, still_fails: fn([u8]) -> Bool fails E) fails E {
   loop {
     invariant @judge.has_kept_rules_since(old @judge)
 
-    @has_progressed = false
-    @needed_pointers.clear()
+    @round = Round {}
 
     // Gaps seldom matter. If they do, they're picked apart last, when the file is small.
-    _ = @attempt(:cut_gaps(0, @tree.bytes_in_gaps()), still_fails)
+    _ = @attempt(:cut_gaps(0, @survey.tree.bytes_in_gaps()), still_fails)
 
     @add_job(root)
-    while not @judge.was_cut_short and @jobs.pop(is_heavier) is some(job) {
-      @focus = :part(job.node)
+    while not @judge.was_cut_short and @round.jobs.pop(is_heavier) is some(job) {
+      @round.focus = :part(job.node)
       @reduce_focus(job.node, still_fails)
-      if @focus is :part(id) {
-        for child in @tree.children(id) { @add_job(child) }
+      if @round.focus is :part(id) {
+        for child in @survey.tree.children(id) { @add_job(child) }
       }
     }
 
-    @focus = :gaps
+    @round.focus = :gaps
     @remove_items(still_fails)
-    if @judge.was_cut_short or not @has_progressed { return }
+    if @judge.was_cut_short or not @round.has_progressed { return }
   }
 }
 
@@ -101,14 +97,14 @@ pub spec fn Search.may_test(self, file: [u8]) -> Bool {
 fn is_heavier(a: Job, b: Job) -> Bool { (b.weight, a.node) < (a.weight, b.node) }
 
 fn Search.add_job(edit self, id: NodeId) {
-  @jobs.push(Job { node: id, weight: @weights[id] }, is_heavier)
+  @round.jobs.push(Job { node: id, weight: @survey.weights[id] }, is_heavier)
 }
 
 fn Search.reduce_focus<E>(edit self, id: NodeId, still_fails: fn([u8]) -> Bool fails E) fails E {
-  match @layout.forms[@tree.nodes[id].form] {
+  match @layout.forms[@survey.tree.nodes[id].form] {
     // Even a link that's in a whole part may lead to something that can go, or be promoted.
     :link(link) | :reference(link) => @reduce_link(id, link.is_optional, still_fails)
-    _ if @tree.is_whole(id) => {}
+    _ if @survey.tree.is_whole(id) => {}
     :array(_) | :bytes | :text | :zero_terminated => @remove_items(still_fails)
     :index(index) if @is_worth_clearing(id, index) => @clear_pointer(id, still_fails)
     :record(_) => @promote_record(still_fails)
@@ -125,27 +121,22 @@ fn Search.reduce_link<E>(
   claim @judge.has_kept_rules_since(old @judge)
   claim before judge.run_test(file, _) { (old self).may_test(file) }
 
-  target = @tree.nodes[id].target else return
+  target = @survey.tree.nodes[id].target else return
 
   // A shared object hangs from its first link, so it's only removed from there.
-  is_first = @tree.nodes[target].parent == id
-  if @shared_objects.has(target)
+  is_first = @survey.tree.nodes[target].parent == id
+  if @survey.shared_objects.has(target)
       and is_first
       and @attempt(:remove_object(target), still_fails) is :kept {
     return @clear_other_slots(still_fails)
   }
 
   // This comes before clearing, which would save no bytes and rule the promotion out.
-  if @promotion_through(id) is some(change) and @attempt(change, still_fails) is :kept { return }
-  if is_optional { @clear_pointer(id, still_fails) }
-}
+  if @survey.promotion_through(id) is some(change) and @attempt(change, still_fails) is :kept {
+    return
+  }
 
-// In its own turn, a shared object is only promoted over what holds its first link. This returns
-// its promotion over what holds another.
-fn Search.promotion_through(self, link: NodeId) -> Change? {
-  target = try @tree.nodes[link].target
-  if not @shared_objects.has(target) or @tree.nodes[target].parent == link { return none }
-  @promotion(target, link)
+  if is_optional { @clear_pointer(id, still_fails) }
 }
 
 fn Search.clear_pointer<E>(edit self, id: NodeId, still_fails: fn([u8]) -> Bool fails E) fails E {
@@ -153,7 +144,7 @@ fn Search.clear_pointer<E>(edit self, id: NodeId, still_fails: fn([u8]) -> Bool 
   claim before judge.run_test(file, _) { (old self).may_test(file) }
 
   if @attempt(:clear([id]), still_fails) is :kept { return @clear_other_slots(still_fails) }
-  @needed_pointers.add(@origins[id].content)
+  @round.needed_pointers.add(@survey.origins[id].content)
 }
 
 // A fixed table can't be thinned, and clearing it one slot at a time would take a test for each. So
@@ -165,8 +156,8 @@ fn Search.clear_other_slots<E>(edit self, still_fails: fn([u8]) -> Bool fails E)
 
   var stride = Stride.new(1)
   while not stride.is_done()
-      and @focus is :part(id)
-      and @tree.fixed_table_of(@layout, id) is some(fixed) {
+      and @round.focus is :part(id)
+      and @survey.tree.fixed_table_of(@layout, id) is some(fixed) {
     invariant @judge.has_kept_rules_since(old @judge)
 
     var slots = @waiting_slots(fixed)
@@ -176,7 +167,7 @@ fn Search.clear_other_slots<E>(edit self, still_fails: fn([u8]) -> Bool fails E)
     // Only a few of these follow each change that's kept, so ruling one out would save little. It
     // would also count as an obstacle, and so change how later runs are halved.
     is_kept = @attempt_in_full(:clear(slots), still_fails) is :kept
-    if not is_kept and slots is [only] { @needed_pointers.add(@origins[only].content) }
+    if not is_kept and slots is [only] { @round.needed_pointers.add(@survey.origins[only].content) }
     stride.adjust(slots.size, was_too_far: not is_kept)
   }
 }
@@ -185,28 +176,28 @@ fn Search.clear_other_slots<E>(edit self, still_fails: fn([u8]) -> Bool fails E)
 // in an array are left out, since that's thinned first.
 fn Search.waiting_slots(self, fixed: NodeId) -> List<NodeId> {
   var slots = List<NodeId>(), id = fixed
-  while id < @tree.nodes[fixed].after {
-    node = @tree.nodes[id]
+  while id < @survey.tree.nodes[fixed].after {
+    node = @survey.tree.nodes[id]
     form = @layout.forms[node.form]
     is_waiting = match form {
-      _ if node.target is none or @tree.is_whole(id) => false
-      :link(link) | :reference(link) => link.is_optional and @promotion_through(id) is none
+      _ if node.target is none or @survey.tree.is_whole(id) => false
+      :link(link) | :reference(link) => link.is_optional and @survey.promotion_through(id) is none
       :index(index) => @is_worth_clearing(id, index)
       else => false
     }
 
-    if is_waiting and not @needed_pointers.has(@origins[id].content) { slots.push(id) }
+    if is_waiting and not @round.needed_pointers.has(@survey.origins[id].content) { slots.push(id) }
     id = if form is :array(_) { node.after } else { id + 1 }
   }
 
-  slots.sort_by_int(slot => -@weights[slot])
+  slots.sort_by_int(slot => -@survey.weights[slot])
   slots
 }
 
 // Clearing an index changes only its own bytes. Rebuilding the file to learn that a clear value
 // such as -1 is no simpler would take quadratic time, with no test being run.
 fn Search.is_worth_clearing(self, id: NodeId, index: IndexForm) -> Bool {
-  node = @tree.nodes[id]
+  node = @survey.tree.nodes[id]
   if node.target is none { return false }
   var cleared = List.filled(index.integer.size, u8(0))
   index.integer.store(edit cleared, 0, index.clear else return false)
@@ -219,10 +210,10 @@ fn Search.promote_record<E>(edit self, still_fails: fn([u8]) -> Bool fails E) fa
   claim @judge.has_kept_rules_since(old @judge)
   claim before judge.run_test(file, _) { (old self).may_test(file) }
 
-  while @focus is :part(id) and not @futile_records.has(id) {
+  while @round.focus is :part(id) and not @survey.futile_records.has(id) {
     invariant @judge.has_kept_rules_since(old @judge)
 
-    change = @promotion(id, id) else return
+    change = @survey.promotion(id, id) else return
     outcome = @attempt(change, still_fails)
     if outcome is :repeated { @note_futile_records(id) }
     if outcome is not :kept { return }
@@ -231,50 +222,31 @@ fn Search.promote_record<E>(edit self, still_fails: fn([u8]) -> Bool fails E) fa
     // records is going too far as well. If they link back, the deepest still leads to the others,
     // so promoting it removes just one.
     var stride = Stride.new(2)
-    while not stride.is_done() and @focus is :part(place) {
-      (part, depth) = @nested_record(place, stride.length) else break
+    while not stride.is_done() and @round.focus is :part(place) {
+      (part, depth) = @survey.nested_record(place, stride.length) else break
       is_kept = @attempt(:promote(part, place), still_fails) is :kept
       stride.adjust(stride.length, was_too_far: not is_kept or depth < stride.length)
     }
   }
 }
 
-// Puts a record in the place of the nearest one of its type that's above `below`.
-fn Search.promotion(self, part: NodeId, below: NodeId) -> Change? {
-  form = @tree.nodes[part].form
-  if part == root or @layout.forms[form] is not :record(_) { return none }
-  place = try @tree.ancestor_with(form, below)
-  if place == part { none } else { :promote(part, place) }
-}
-
 // Finds the records below one whose promotions would only repeat its own.
 fn Search.note_futile_records(edit self, record: NodeId) {
   count = @count_repeats(levels => {
-    (part, depth) = if levels == 0 { (record, 0) } else { try @nested_record(record, levels) }
-    if depth == levels { @promotion(part, part) } else { none }
+    (part, depth) = if levels == 0 {
+      (record, 0)
+    } else {
+      try @survey.nested_record(record, levels)
+    }
+
+    if depth == levels { @survey.promotion(part, part) } else { none }
   })
 
   var id = record
   for _ in 0..count {
-    (id, _) = @nested_record(id, 1) else panic("each repeat is a nested record")
-    @futile_records.add(id)
+    (id, _) = @survey.nested_record(id, 1) else panic("each repeat is a nested record")
+    @survey.futile_records.add(id)
   }
-}
-
-// Goes down through the heaviest children, and returns the record of the same type that's `levels`
-// below, or the deepest if there aren't that many, along with how far down it is. Whole ones don't
-// count.
-fn Search.nested_record(self, record: NodeId, levels: Int) -> (NodeId, Int)? {
-  var id = record, found: NodeId? = none, passed = 0
-  while passed < levels and @tree.children(id).max_by(child => @weights[child]) is some(child) {
-    id = child
-    if @tree.nodes[id].form == @tree.nodes[record].form and not @tree.is_whole(id) {
-      found = id
-      passed += 1
-    }
-  }
-
-  (try found, passed)
 }
 
 // Tries without the whole of an array or a string, then without each half, and so on.
@@ -313,14 +285,16 @@ fn Search.attempt_wider<E>(edit self, cut: Change, still_fails: fn([u8]) -> Bool
   claim before judge.run_test(file, _) { (old self).may_test(file) }
 
   var tried = 0
-  while edit @obstacles is some(obstacles) {
+  while edit @survey.obstacles is some(obstacles) {
     invariant @judge.has_kept_rules_since(old @judge)
 
     alignment = obstacles.alignments.get(tried) else break
     tried += 1
-    wider =
-      widening.widen(@layout, @judge.best, @tree, edit obstacles.cuts, cut, alignment) else continue
-    if obstacles.cuts.locate(@tree, wider) is some(place)
+    wider = widening.widen(@layout, @judge.best, @survey.tree, edit obstacles.cuts, cut, alignment)
+      else continue
+
+    // Rebuilding the file for each cut in a long row of equal items would take quadratic time.
+    if obstacles.cuts.locate(@survey.tree, wider) is some(place)
         and not obstacles.refused.has(place.kind) {
       previous = obstacles.last_widened.put(place.kind, place)
       if previous is some(other) and place.gives_same_file(other, @judge.best) { break }
@@ -335,24 +309,27 @@ fn Search.attempt_wider<E>(edit self, cut: Change, still_fails: fn([u8]) -> Bool
 
 // How many elements or bytes could be removed from what's in focus.
 fn Search.item_count(self) -> Size {
-  match @focus {
-    :part(id) => @tree.item_count(@layout, id)
-    :gaps => @tree.bytes_in_gaps()
+  match @round.focus {
+    :part(id) => @survey.tree.item_count(@layout, id)
+    :gaps => @survey.tree.bytes_in_gaps()
     :gone => 0
   }
 }
 
 fn Search.removal(self, from: Size, to: Size) -> Change {
-  :part(id) = @focus else return :cut_gaps(from, to)
-  if @layout.forms[@tree.nodes[id].form] is :array(_) { return :remove_elements(id, from, to) }
+  :part(id) = @round.focus else return :cut_gaps(from, to)
+  if @layout.forms[@survey.tree.nodes[id].form] is :array(_) {
+    return :remove_elements(id, from, to)
+  }
+
   :cut(id, @boundary(from), @boundary(to))
 }
 
 // Returns the first place from `at` on that's between two items, and not inside a character.
 fn Search.boundary(self, at: Size) -> Size {
-  :part(id) = @focus else return at
+  :part(id) = @round.focus else return at
   var place = at
-  while @tree.splits_character(@layout, @judge.best, id, place) { place += 1 }
+  while @survey.tree.splits_character(@layout, @judge.best, id, place) { place += 1 }
   place
 }
 
@@ -361,7 +338,7 @@ fn Search.end_of_repeats(self, from: Size, to: Size) -> Size {
   width = to - from
   count = @count_repeats(index => {
     // Padding can undo a cut in each of two gaps, which says nothing of the gaps between them.
-    limit = if @focus is :gaps { @tree.end_of_gap(from) } else { @item_count() }
+    limit = if @round.focus is :gaps { @survey.tree.end_of_gap(from) } else { @item_count() }
     end = to + index * width
     if end <= limit { @removal(end - width, end) } else { none }
   })
@@ -386,8 +363,8 @@ fn Search.count_repeats(self, change_at: fn(Size) -> Change?) -> Size {
 // Returns the file that a change gives, unless it spreads through pointers. Changes that do can
 // give the same file without being alike.
 fn Search.local_result(self, change: Change?) -> List<u8>? {
-  plan = try Plan.new(@layout, @tree, try change)
-  if plan.has_spread { none } else { writer.build(@layout, @judge.best, @tree, plan) }
+  plan = try Plan.new(@layout, @survey.tree, try change)
+  if plan.has_spread { none } else { writer.build(@layout, @judge.best, @survey.tree, plan) }
 }
 
 // Makes a change and offers the result to the judge, unless it's already known that it can't be
@@ -404,12 +381,8 @@ fn Search.attempt<E>(edit self, change: Change, still_fails: fn([u8]) -> Bool fa
 
 // Returns none if a change has to be made to learn its outcome.
 fn Search.foresee(edit self, change: Change) -> Outcome? {
-  edit obstacles = @obstacles else return none
-  if obstacles.screen.rules_out(@layout, @tree, @shared_objects, edit obstacles.cuts, change) {
-    return :impossible
-  }
-
-  if obstacles.expects_refusal(@tree, change) { :refused } else { none }
+  if @survey.rules_out(change) { return :impossible }
+  if @survey.expects_refusal(change) { :refused } else { none }
 }
 
 // Rebuilds the file and offers it to the judge, without first asking whether that can work.
@@ -421,15 +394,14 @@ fn Search.attempt_in_full<E>(
   claim @judge.has_kept_rules_since(old @judge)
   claim before judge.run_test(file, _) { (old self).may_test(file) }
 
-  plan = Plan.new(@layout, @tree, change) else {
-    if @tree.has_marks() { @find_obstacles() }
+  plan = Plan.new(@layout, @survey.tree, change) else {
+    if @survey.tree.has_marks() { @survey.find_obstacles() }
     return :impossible
   }
 
-  candidate = writer.build(@layout, @judge.best, @tree, plan) else {
+  candidate = writer.build(@layout, @judge.best, @survey.tree, plan) else {
     @meet_obstacle()
-    @find_obstacles()
-    if edit @obstacles is some(obstacles) { obstacles.note_refusal(@tree, change) }
+    @survey.note_refusal(change)
     return :refused
   }
 
@@ -445,39 +417,39 @@ fn Search.attempt_in_full<E>(
 
 // This is called for each change that's ruled out or refused.
 fn Search.meet_obstacle(edit self) {
-  if @tree.has_marks() { @halving = :to_powers_of_two }
-}
-
-fn Search.find_obstacles(edit self) {
-  if @obstacles is none { @obstacles = Obstacles.new(@layout, @tree) }
+  if @survey.tree.has_marks() { @halving = :to_powers_of_two }
 }
 
 // Carries the work that's in progress over to the tree of a file that has just been kept.
 fn Search.move_to(edit self, take tree: Tree, plan: Plan) {
   claim identical(@judge, old @judge)
 
-  sources = plan.sources(@layout, @tree, tree)
-  marks.carry(@layout, @tree, edit tree, sources)
-  @origins = sources.map(source => {
-    Origin { place: @origins[plan.place_of(source)].place, content: @origins[source].content }
+  sources = plan.sources(@layout, @survey.tree, tree)
+  marks.carry(@layout, @survey.tree, edit tree, sources)
+  origins = sources.map(source => {
+    Origin {
+      place: @survey.origins[plan.place_of(source)].place,
+      content: @survey.origins[source].content,
+    }
   })
 
-  var new_ids = List<NodeId?>.filled(@tree.nodes.size, none)
+  var new_ids = List<NodeId?>.filled(@survey.tree.nodes.size, none)
   for id, source in sources {
     new_ids[source] = u32(id)
     new_ids[plan.place_of(source)] = u32(id)
   }
 
+  @round.carry_over(new_ids)
+  @survey = Survey.new(@layout, tree, origins)
+}
+
+// `new_ids` says what each part is in the new tree, if it's still there.
+fn Round.carry_over(edit self, new_ids: [NodeId?]) {
   jobs = @jobs.unordered().filter_map(job => Job { ..job, node: try new_ids[job.node] })
   @jobs = Heap.of(jobs, is_heavier)
   if @focus is :part(id) {
     @focus = if new_ids[id] is some(new_id) { :part(new_id) } else { :gone }
   }
 
-  @weights = tree.weights()
-  @shared_objects = tree.shared_objects(@layout)
-  @futile_records.clear()
-  @obstacles = none
-  @tree = tree
   @has_progressed = true
 }
