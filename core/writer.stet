@@ -83,8 +83,9 @@ fn Writer.new(layout: Layout, file: [u8], tree: Tree, plan: Plan) -> Writer {
 
   var pins = Map<NodeId, Pin>()
   for id in 0..u32(tree.whole.size) {
+    if not plan.keeps(id) { continue }
     pin = Pin.of(layout, tree, id) else continue
-    if plan.keeps(id) and plan.place_of(pin.top) == pin.top { pins[id] = pin }
+    if plan.place_of(pin.top) == pin.top { pins[id] = pin }
   }
 
   spans = List.filled(tree.nodes.size, Span {})
