@@ -1,7 +1,8 @@
 import ./core/samples {
-  ann_bo_cy, catalog, chain, chunks, four_tasks, nested_chunks, of_fields, roster, schedule,
-  three_items, blocks, counted, index_into, mesh, parts, three_edges, two_blocks, two_parts, views,
+  ann_bo_cy, blocks, catalog, chain, chunks, four_tasks, mesh, nested_chunks, parts, roster,
+  schedule, three_edges, three_items, two_blocks, two_parts, views,
 }
+import ./tests/helpers { counted, index_into, lines, of_fields }
 
 test "the elements and characters that don't matter are removed" {
   reduced = reduce(ann_bo_cy, roster(), file => file.contains("nn") and file.contains("y"))
@@ -219,8 +220,6 @@ test "a shared record is promoted over each of its holders" {
 
   expect reduced.file == ['+', 3, 3, 'x', 0, 0]
 }
-
-fn lines(reduced: Reduced) -> List<Text> { reduced.removals.map(removal => "{removal}") }
 
 test "removals are listed by their places in the original" {
   reduced = reduce(ann_bo_cy, roster(), file => file.has('y'))

@@ -1,4 +1,4 @@
-import ./samples { of_fields }
+import ../tests/helpers { of_fields }
 
 fn any_bytes() -> Layout { of_fields([("all", :bytes)]) }
 

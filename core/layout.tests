@@ -1,6 +1,4 @@
-fn of_fields(take fields: List<(Text, Shape)>) -> Layout {
-  Layout.new([Record { name: "R", fields }])
-}
+import ../tests/helpers { link_to, of_fields }
 
 fn problem(take fields: List<(Text, Shape)>) -> Reason? {
   _ = of_fields(fields) catch e { return e.reason }
@@ -19,10 +17,10 @@ test "names become positions, and equal shapes get one form" {
 
 test "names have to exist, and be unique" {
   expect Layout.new([]) fails BadLayout { reason: :no_records, .. }
-  twin = Record { name: "R", fields: [] }
-  expect Layout.new([twin, twin]) fails BadLayout { place: "R", reason: :repeated_name }
+  twin = Record { name: "File", fields: [] }
+  expect Layout.new([twin, twin]) fails BadLayout { place: "File", reason: :repeated_name }
   expect problem([("a", :opaque(1)), ("a", :opaque(1))]) == :repeated_name
-  expect problem([("a", :record("S"))]) == :unknown_record
+  expect problem([("a", :record("Other"))]) == :unknown_record
   expect problem([("n", :size_of("a", :byte))]) == :unknown_field
 }
 
@@ -47,50 +45,48 @@ test "a choice has an earlier number for its tag" {
 test "a reader can always tell where a part ends" {
   expect problem([("a", :bytes), ("b", :opaque(1))]) == :no_end
   expect problem([("a", :array(:text))]) == :no_end
-  expect problem([("a", :opaque(1)), ("b", :array(:record("R")))]) == :no_end
+  expect problem([("a", :opaque(1)), ("b", :array(:record("File")))]) == :no_end
   expect problem([("a", :array(:repeat(2, :padding(4))))]) == :empty_element
-  expect problem([("a", :padding(2)), ("b", :record("R"))]) == :starts_with_self
-  expect problem([("n", :count_of("a", :byte)), ("a", :array(:record("R")))]) is none
+  expect problem([("a", :padding(2)), ("b", :record("File"))]) == :starts_with_self
+  expect problem([("n", :count_of("a", :byte)), ("a", :array(:record("File")))]) is none
 }
-
-fn link_to(take to: Shape) -> Shape { :link(Link { integer: :byte, to }) }
 
 test "a linked object's length may come after its link, but it needs one" {
   expect problem([("a", link_to(:bytes)), ("n", :count_of("a", :byte))]) is none
-  expect problem([("a", link_to(:record("R")))]) is none
+  expect problem([("a", link_to(:record("File")))]) is none
   expect problem([("a", link_to(:bytes))]) == :no_end
   expect problem([("a", :repeat(2, link_to(:text)))]) == :no_end
   expect problem([("a", link_to(:opaque(1))), ("b", :bytes)]) == :no_room_for_links
 }
 
 test "a reference is to a record, and needs no room" {
-  expect problem([("a", :reference(Link { integer: :byte, to: :record("R") })), ("b", :bytes)])
+  expect problem([("a", :reference(Link { integer: :byte, to: :record("File") })), ("b", :bytes)])
     is none
   expect problem([("a", :reference(Link { integer: :byte, to: :opaque(1) }))]) == :not_a_record
 }
 
 test "a reference's target can't be empty" {
   holder = Record {
-    name: "R",
-    fields: [("a", :reference(Link { integer: :byte, to: :record("S") }))],
+    name: "File",
+    fields: [("a", :reference(Link { integer: :byte, to: :record("Other") }))],
   }
 
-  expect Layout.new([holder, Record { name: "S", fields: [("a", :bytes)] }]) fails BadLayout {
-    place: "R.a",
+  expect Layout.new([holder, Record { name: "Other", fields: [("a", :bytes)] }]) fails BadLayout {
+    place: "File.a",
     reason: :empty_target,
   }
 }
 
 test "a failure names the field" {
   _ = of_fields([("name", :text), ("age", :number(:byte))]) catch e {
-    expect "{e}" == "the layout is wrong at R.name: nothing says where it ends"
+    expect "{e}" == "the layout is wrong at File.name: nothing says where it ends"
     return
   }
 
   expect false
 }
 
-const into_items = Index { integer: :byte, into: ("R", "items") }
+const into_items = Index { integer: :byte, into: ("File", "items") }
 
 fn index_problem(take items: Shape, take index: Index) -> Reason? {
   problem([
@@ -104,8 +100,8 @@ fn index_problem(take items: Shape, take index: Index) -> Reason? {
 test "an index's table is an array, or a link to one" {
   items = Shape.array(:opaque(1))
   expect index_problem(each(items, link_to(items)), into_items) is none
-  expect index_problem(items, Index { ..into_items, into: ("S", "items") }) == :unknown_record
-  expect index_problem(items, Index { ..into_items, into: ("R", "other") }) == :not_a_table
+  expect index_problem(items, Index { ..into_items, into: ("Other", "items") }) == :unknown_record
+  expect index_problem(items, Index { ..into_items, into: ("File", "other") }) == :not_a_table
   for other in [
     Shape.bytes,
     link_to(:text),
@@ -157,14 +153,14 @@ test "any string, array or record can be marked, and has the form that it would 
   size = Shape.size_of("a", :byte)
   expect of_fields([("n", size), ("a", :whole(part))]).forms
     == of_fields([("n", size), ("a", part)]).forms
-  expect of_fields([("n", size), ("a", link_to(:array(link_to(:whole(:record("R"))))))]).forms
-    == of_fields([("n", size), ("a", link_to(:array(link_to(:record("R")))))]).forms
+  expect of_fields([("n", size), ("a", link_to(:array(link_to(:whole(:record("File"))))))]).forms
+    == of_fields([("n", size), ("a", link_to(:array(link_to(:record("File")))))]).forms
 }
 
 test "nothing else can be marked" {
   other = each(Shape.number(:byte), :padding(2), link_to(:zero_terminated), choose([(0, :bytes)]))
   expect of_fields([("tag", :number(:byte)), ("a", :whole(other))]) fails BadLayout {
-    place: "R.a",
+    place: "File.a",
     reason: :cannot_be_whole,
   }
 }
@@ -173,7 +169,7 @@ test "a marked part may be a table or a reference's target, and still needs an e
   items = Shape.whole(:array(:opaque(1)))
   expect index_problem(each(items, link_to(items)), into_items) is none
   expect index_problem(:whole(:bytes), into_items) == :not_a_table
-  expect problem([("a", :reference(Link { integer: :byte, to: :whole(:record("R")) }))]) is none
+  expect problem([("a", :reference(Link { integer: :byte, to: :whole(:record("File")) }))]) is none
   expect problem([("a", :reference(Link { integer: :byte, to: items }))]) == :not_a_record
   expect problem([("a", items), ("b", :opaque(1))]) == :no_end
 }

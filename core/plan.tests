@@ -1,8 +1,9 @@
 import random
 import ../tests/generated { compose_indexed_file }
+import ../tests/helpers { of_fields }
 import ../tests/inventor { invent_scopes, invent_tangle, tangle }
 import ./reader
-import ./samples { four_tasks, mesh, of_fields, schedule, three_edges }
+import ./samples { four_tasks, mesh, schedule, three_edges }
 import ./shape { Link, Shape }
 import ./tree { Node }
 

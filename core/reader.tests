@@ -1,6 +1,7 @@
+import ../tests/helpers { counted, index_into, of_fields }
 import ./samples {
-  ann_bo_cy, catalog, chain, chunks, four_tasks, nested_chunks, of_fields, roster, schedule,
-  three_items, blocks, counted, index_into, mesh, parts, three_edges, two_blocks, two_parts, views,
+  ann_bo_cy, blocks, catalog, chain, chunks, four_tasks, mesh, nested_chunks, parts, roster,
+  schedule, three_edges, three_items, two_blocks, two_parts, views,
 }
 import ./shape { Choice, Index, Link, Record, Shape }
 

@@ -1,12 +1,9 @@
 // Layouts and files that several modules' tests share.
 
+import ../tests/helpers { counted, index_into }
 import ./layout { Layout }
 import ./shape { Choice, Index, Link, Record, Shape }
 import ./tree { NodeId, Tree }
-
-pub fn of_fields(take fields: List<(Text, Shape)>) -> Layout {
-  Layout.new([Record { name: "File", fields }])
-}
 
 // Finds the first node that has a path.
 pub fn node_at(layout: Layout, tree: Tree, path: Str) -> NodeId {
@@ -104,15 +101,6 @@ pub fn schedule() -> Layout {
 
 // Task c needs b, which needs a. Task d needs itself, and mentions b.
 pub const four_tasks: [u8] = [4, 'a', 1, 0, 'b', 1, 0, 'c', 4, 0, 'd', 10, 4]
-
-pub fn index_into(record: Str, field: Str) -> Index {
-  Index { integer: :byte, into: (record, field) }
-}
-
-// A count, and that many items of one byte.
-pub fn counted(name: Str) -> List<(Text, Shape)> {
-  [("{name}_count", :count_of(name, :byte)), (name, :array(:opaque(1)))]
-}
 
 // Each edge requires two points.
 pub fn mesh() -> Layout {

@@ -1,5 +1,6 @@
+import ../tests/helpers { of_fields }
 import ./reader
-import ./samples { node_at, of_fields }
+import ./samples { node_at }
 
 const names: [u8] = "\x02ab\x02éé\0a€".bytes
 

@@ -1,10 +1,11 @@
+import ../tests/helpers { index_into, of_fields }
 import ./plan { Change }
 import ./reader
-import ./shape { Index, Link, Record, Shape }
 import ./samples {
-  ann_bo_cy, catalog, chain, chunks, four_tasks, nested_chunks, node_at, of_fields, roster,
-  schedule, three_items, index_into, views,
+  ann_bo_cy, catalog, chain, chunks, four_tasks, nested_chunks, node_at, roster, schedule,
+  three_items, views,
 }
+import ./shape { Index, Link, Record, Shape }
 
 // Makes a change to the part at `path`, and checks that the result is valid.
 fn changed(layout: Layout, file: [u8], path: Str, change: fn(NodeId) -> Change) -> List<u8>? {

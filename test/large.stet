@@ -1,6 +1,7 @@
 // Reduces large files of several shapes, checks the results exactly, and prints how long each took.
 
 import shrink { Choice, Index, Layout, Link, Record, Shape }
+import ./words { words }
 
 data Unexpected { case: Text }
 
@@ -10,12 +11,6 @@ fn check(case: Str, file: [u8], layout: Layout, expected: [u8], still_fails: fn(
   elapsed = Clock.monotonic() - start
   Console.print("{case}: {file.size} bytes, {reduced.tests_run} tests, {elapsed.ms()} ms")
   if reduced.file != expected { fail Unexpected { case } }
-}
-
-fn words(numbers: [Int]) -> List<u8> {
-  var bytes = List<u8>()
-  for number in numbers { bytes.put_le32(u32(number)) }
-  bytes
 }
 
 // Each entry has two plain numbers, a name of its own and a shared style. Two names are needed.

@@ -2,6 +2,7 @@
 
 import random { Rng }
 import shrink { Alignment, Integer, Layout, Link, Record, Shape }
+import ./helpers { lines }
 
 // A size, some junk, and a marked block of some bytes and padding.
 fn before_block(size: Integer, take junk: Shape, bytes: Size, alignment: Alignment) -> Layout {
@@ -46,7 +47,7 @@ test "text is cut before a marked part whose link counts from it to an aligned t
 
   reduced = shrink.reduce(concat([[15], "日".repeat(5), [4, 0, 0, 0, 0xaa]]), layout, _ => true)
   expect reduced.file == concat([[3], "日", [4, 0, 0, 0, 0xaa]])
-  expect reduced.removals.map(removal => "{removal}") == ["cut 12 bytes from File.note"]
+  expect lines(reduced) == ["cut 12 bytes from File.note"]
 }
 
 // What the junk is a row of.

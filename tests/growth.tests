@@ -2,6 +2,8 @@
 
 import random { Rng }
 import shrink { Choice, Index, Layout, Link, Record, Shape }
+import ../test/words { words }
+import ./helpers { link_to, optional_link_to }
 
 // Where a cell's second link leads. Its first leads to the next cell.
 type Wiring = nowhere | itself | previous | two_back | two_on | head | halfway_back
@@ -54,14 +56,6 @@ test "one needed cell is found however a list is wired, and mostly in few tests"
     <= if wiring is :halfway_back { 2 * count } else { count.bit_width().pow(2) }
 }
 
-fn words(numbers: [Int]) -> List<u8> {
-  var bytes = List<u8>()
-  for number in numbers { bytes.put_le32(u32(number)) }
-  bytes
-}
-
-fn link_to(take to: Shape) -> Link { Link { integer: :u32le, to } }
-
 // Each entry links to a body, which links to a leaf. This is which of them its neighbor requires.
 table Needed | record: Str {
   entry      | "Entry"
@@ -74,7 +68,6 @@ test "a removal spreads in one pass, whatever it goes through" {
   needed = each(Needed.all)
   is_shared = each(false, true)
   step = each(-1, 1)
-  body = link_to(:record("Body"))
   layout = Layout.new([
     Record {
       name: "Table",
@@ -83,12 +76,12 @@ test "a removal spreads in one pass, whatever it goes through" {
     Record {
       name: "Entry",
       fields: [
-        ("body", :link(body)),
-        ("again", :link(Link { ..body, is_optional: true })),
-        ("needs", :reference(link_to(:record(needed.record)))),
+        ("body", link_to(:record("Body"), :u32le)),
+        ("again", optional_link_to(:record("Body"), :u32le)),
+        ("needs", :reference(Link { integer: :u32le, to: :record(needed.record) })),
       ],
     },
-    Record { name: "Body", fields: [("leaf", :link(link_to(:record("Leaf"))))] },
+    Record { name: "Body", fields: [("leaf", link_to(:record("Leaf"), :u32le))] },
     Record { name: "Leaf", fields: [("value", :number(:u32le))] },
   ])
 
@@ -118,7 +111,7 @@ test "a removal spreads along a chain of indexes in one pass, and takes few test
       name: "Table",
       fields: [
         ("count", :count_of("entries", :u32le)),
-        ("entries", :array(if is_linked { :link(link_to(entry)) } else { entry })),
+        ("entries", :array(if is_linked { link_to(entry, :u32le) } else { entry })),
       ],
     },
     Record {
@@ -152,7 +145,7 @@ fn chain_of_indexes(count: Int, is_linked: Bool) -> List<u8> {
 }
 
 test "indexes find their table in one pass, however far it is and however many ways lead back" {
-  link = Shape.link(Link { ..link_to(:record("Cell")), is_optional: true })
+  link = optional_link_to(:record("Cell"), :u32le)
   layout = Layout.new([
     Record {
       name: "List",
@@ -207,7 +200,7 @@ test "a shared object is read once, whatever it is and however it's measured" {
   rest = Choice { tag: "tag", cases: [(1, nest), (0, :opaque(0))] }
   layout = Layout.new([
     Record { name: "Table", fields: [("entries", :repeat(size, :record("Entry")))] },
-    Record { name: "Entry", fields: [("length", length), ("to", :link(link_to(to)))] },
+    Record { name: "Entry", fields: [("length", length), ("to", link_to(to, :u32le))] },
     Record { name: "Nest", fields: [("tag", :number(:byte)), ("rest", :choice(rest))] },
   ])
 
@@ -219,8 +212,8 @@ test "a shared object is read once, whatever it is and however it's measured" {
 type Row = bytes | text | gap | numbers | links | indexes | nesting | list
 
 fn Row.layout(self) -> Layout {
-  letter = Shape.link(link_to(:opaque(1)))
-  rest: Shape = if self is :list { :link(link_to(:record("Row"))) } else { :record("Row") }
+  letter = link_to(:opaque(1), :u32le)
+  rest: Shape = if self is :list { link_to(:record("Row"), :u32le) } else { :record("Row") }
   fields: List<(Text, Shape)> = match self {
     :bytes => [("items", :bytes)]
     :text => [("items", :text)]

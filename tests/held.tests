@@ -2,27 +2,18 @@
 // change that can't be made would pass the limit on a test's steps.
 
 import shrink { Index, Layout, Link, Record, Shape }
-
-fn words(numbers: [Int]) -> List<u8> {
-  var bytes = List<u8>()
-  for number in numbers { bytes.put_le32(u32(number)) }
-  bytes
-}
-
-fn link_to(take to: Shape) -> Shape { :link(Link { integer: :u32le, to }) }
+import ../test/words { words }
+import ./helpers { counted, link_to }
 
 fn field(name: Str, take shape: Shape) -> List<(Text, Shape)> { [(name, shape)] }
-
-fn counted(name: Str, take element: Shape) -> List<(Text, Shape)> {
-  [("{name}_count", :count_of(name, :u32le)), (name, :array(element))]
-}
 
 test "unused bytes that a header holds in place take little time, however many objects it has" {
   layout = Layout.new([
     Record { name: "File", fields: [("header", :whole(:record("Header")))] },
     Record {
       name: "Header",
-      fields: field("size", :file_size(:u32le)) + counted("parts", link_to(:opaque(8))),
+      fields: field("size", :file_size(:u32le))
+        + counted("parts", :array(link_to(:opaque(8), :u32le)), :u32le),
     },
   ])
 
@@ -37,9 +28,10 @@ test "so do records that it holds in place" {
   layout = Layout.new([
     Record {
       name: "File",
-      fields: field("header", :whole(:record("Header"))) + counted("records", :record("Record")),
+      fields: field("header", :whole(:record("Header")))
+        + counted("records", :array(:record("Record")), :u32le),
     },
-    Record { name: "Header", fields: [("name", link_to(:zero_terminated))] },
+    Record { name: "Header", fields: [("name", link_to(:zero_terminated, :u32le))] },
     Record { name: "Record", fields: [("value", :number(:u32le))] },
   ])
 
@@ -62,7 +54,7 @@ fn Hold.header(self, size: Size) -> (List<(Text, Shape)>, List<Int>) {
       (spare + field("last", :link(Link { ..last, base: :itself })), [0, size - 5])
     :aligned_offset => (spare + field("last", :link(Link { ..last, alignment: 16 })), [0, size - 1])
     :empty_section => {
-      (field("count", :count_of("at", :u32le)) + field("at", link_to(:bytes)), [0, size])
+      (field("count", :count_of("at", :u32le)) + field("at", link_to(:bytes, :u32le)), [0, size])
     }
   }
 }
@@ -106,11 +98,11 @@ fn Body.items(self) -> (Shape, List<u8>) {
     :numbers => :array(:repeat(2, :number(:u16le)))
     :notes => :array(:zero_terminated)
     :padded_notes => :array(:record("PaddedNote"))
-    :linked_notes => :array(link_to(:zero_terminated))
+    :linked_notes => :array(link_to(:zero_terminated, :u32le))
     :slots => :repeat(item_count, slot)
     :nests => :array(:record("Nest"))
-    :lists => :array(link_to(:record("Cell")))
-    :scattered_bytes => :repeat(item_count, link_to(:whole(:zero_terminated)))
+    :lists => :array(link_to(:record("Cell"), :u32le))
+    :scattered_bytes => :repeat(item_count, link_to(:whole(:zero_terminated), :u32le))
   }
 
   (shape, inline_bytes + objects)
@@ -128,7 +120,7 @@ test "whatever a header holds in place, and however it does, the time goes on te
       name: "File",
       fields: [
         ("header", :whole(:record("Header"))),
-        ("last", link_to(:opaque(1))),
+        ("last", link_to(:opaque(1), :u32le)),
         ("count", count),
         ("items", items),
       ],
@@ -178,7 +170,7 @@ test "so it does if a marked directory has each part's offset and size" {
 
 test "so it does if marked indexes name a table's elements" {
   point = Shape.index(Index { integer: :u32le, into: ("Mesh", "points") })
-  fields = counted("points", :opaque(4)) + field("picks", :whole(:array(point)))
+  fields = counted("points", :array(:opaque(4)), :u32le) + field("picks", :whole(:array(point)))
   all = List.filled_by(item_count, index => index)
   original = words([item_count] + all + all[each(0, item_count - 1)..])
   expect shrink.reduce(original, Layout.new([Record { name: "Mesh", fields }]), _ => true).tests_run
@@ -189,7 +181,8 @@ test "so it does if the records are too few to make up a marked part's alignment
   layout = Layout.new([
     Record {
       name: "File",
-      fields: counted("records", :record("Record")) + field("block", :whole(:record("Block"))),
+      fields: counted("records", :array(:record("Record")), :u32le)
+        + field("block", :whole(:record("Block"))),
     },
     Record { name: "Record", fields: [("value", :number(:u32le))] },
     Record { name: "Block", fields: [("pad", :padding(1 << 17))] },

@@ -1,8 +1,8 @@
 // Tries the package on files whose objects overlap, and checks which one it blames.
 
 import random
-import shrink { Layout, Link, Record, Shape }
-import ../core/samples { of_fields }
+import shrink { BadFile, Layout, Link, Record, Shape }
+import ./helpers { of_fields }
 
 fn error_in(file: [u8], layout: Layout) -> Text? {
   shrink.validate(file, layout) catch e { return "{e}" }

@@ -2,14 +2,14 @@
 
 import random
 import shrink { Index, Layout, Link, Record, Shape }
-import ../core/samples { of_fields }
+import ./helpers { lines, of_fields }
 
 test "the slots that don't matter are cleared and listed, unless the table is marked" {
   slots = Shape.repeat(4, :link(Link { integer: :byte, to: :opaque(1), is_optional: true }))
   original: List<u8> = [4, 5, 6, 7, 0xaa, 0xbb, 0xcc, 0xdd]
   reduced = shrink.reduce(original, of_fields([("slots", slots)]), file => file.has(0xcc))
   expect reduced.file == [0, 0, 4, 0, 0xcc]
-  expect reduced.removals.map(removal => "{removal}")
+  expect lines(reduced)
     == ["cleared File.slots[0]", "cleared File.slots[1]", "cleared File.slots[3]"]
 
   marked = shrink.reduce(original, of_fields([("slots", :whole(slots))]), file => file.has(0xcc))
@@ -34,7 +34,7 @@ test "a slot keeps its link while an index needs it, though those around it are 
   original: List<u8> = [2, 15, 0xff, 2, 15, 0xff, 2, 15, 1, 2, 15, 0xff, 2, 15, 0xff, 0xaa, 0xbb]
   reduced = shrink.reduce(original, layout, _ => true)
   expect reduced.file == [0, 0, 0xff, 0, 0, 0xff, 1, 15, 0, 0, 0, 0xff, 0, 0, 0xff, 0xbb]
-  expect reduced.removals.map(removal => "{removal}") == [
+  expect lines(reduced) == [
     "cleared File.views[0].items",
     "cleared File.views[1].items",
     "cleared File.views[3].items",
@@ -49,8 +49,7 @@ test "the limit on tests can stop a table when only some of its slots are cleare
   original: List<u8> = [6, 7, 8, 9, 10, 11, 0xa0, 0xa1, 0xa2, 0xa3, 0xa4, 0xa5]
   reduced = shrink.reduce(original, layout, _ => true, max_tests: 4)
   expect reduced.file == [0, 0, 0, 0, 6, 7, 0xa4, 0xa5]
-  expect reduced.removals.map(removal => "{removal}")
-    == List.filled_by(4, index => "cleared Table.slots[{index}]")
+  expect lines(reduced) == List.filled_by(4, index => "cleared Table.slots[{index}]")
   expect reduced.was_cut_short and reduced.tests_run == 4
 }
 

@@ -1,21 +1,12 @@
 // Tries the package on layouts that mark some parts as whole.
 
-import shrink {
-  Alignment, BadFile, Base, Choice, Index, Layout, Link, Record, Reduced, Removal, Shape,
+import shrink { Alignment, BadFile, Base, Choice, Index, Layout, Link, Record, Removal, Shape }
+import ./helpers {
+  counted, index_into, lines, of_fields, optional_link_to, whole_block, with_block,
 }
-import ../core/samples { counted, index_into, of_fields }
-
-// A count, and the field that it counts.
-fn with_count(name: Str, take shape: Shape) -> List<(Text, Shape)> {
-  [("{name}_count", :count_of(name, :byte)), (name, shape)]
-}
-
-fn link_to(take to: Shape) -> Shape { :link(Link { integer: :byte, to, is_optional: true }) }
-
-fn lines(reduced: Reduced) -> List<Text> { reduced.removals.map(removal => "{removal}") }
 
 test "a marked part is invalid just as it is without the mark" {
-  layout = of_fields(with_count("name", each(Shape.whole(:text), :text)))
+  layout = of_fields(counted("name", each(Shape.whole(:text), :text)))
   expect shrink.validate([2, 0xc3, 0x28], layout) fails BadFile {
     path: "File.name",
     offset: 1,
@@ -24,12 +15,15 @@ test "a marked part is invalid just as it is without the mark" {
 }
 
 test "links share an object even if only one of them marks it" {
-  layout = of_fields([("a", link_to(:zero_terminated)), ("b", link_to(:whole(:zero_terminated)))])
+  layout = of_fields([
+    ("a", optional_link_to(:zero_terminated)),
+    ("b", optional_link_to(:whole(:zero_terminated))),
+  ])
   expect shrink.validate([2, 2, 'h', 'i', 0], layout) succeeds
 }
 
 test "a marked string isn't cut, and no test is spent on it" {
-  layout = of_fields(with_count("a", :whole(:bytes)) + with_count("b", :bytes))
+  layout = of_fields(counted("a", :whole(:bytes)) + counted("b", :bytes))
   reduced = shrink.reduce([3, 0xaa, 0xbb, 0xcc, 2, 0xdd, 0xee], layout, _ => true)
   expect reduced.file == [3, 0xaa, 0xbb, 0xcc, 0] and reduced.tests_run == 2
   expect reduced.removals == [Removal { path: "File.b", offset: 5, what: :bytes(2) }]
@@ -37,8 +31,8 @@ test "a marked string isn't cut, and no test is spent on it" {
 
 test "a marked element can go altogether" {
   layout = Layout.new([
-    Record { name: "File", fields: with_count("chunks", :array(:whole(:record("Chunk")))) },
-    Record { name: "Chunk", fields: with_count("body", :bytes) },
+    Record { name: "File", fields: counted("chunks", :array(:whole(:record("Chunk")))) },
+    Record { name: "Chunk", fields: counted("body", :bytes) },
   ])
 
   original: List<u8> = [3, 2, 0xaa, 0xbb, 3, 0xcc, 0xdd, 0xee, 1, 0xff]
@@ -49,14 +43,15 @@ test "a marked element can go altogether" {
 }
 
 test "a marked array keeps its elements" {
-  layout = of_fields(with_count("values", :whole(:array(:number(:byte)))))
+  layout = of_fields(counted("values", :whole(:array(:number(:byte)))))
   reduced = shrink.reduce([3, 0xaa, 0xbb, 0xcc], layout, _ => true)
   expect reduced.file == [3, 0xaa, 0xbb, 0xcc] and reduced.tests_run == 1
   expect reduced.removals.is_empty()
 }
 
 test "a marked object can move, or go with its last link" {
-  layout = of_fields(with_count("junk", :bytes) + [("name", link_to(:whole(:zero_terminated)))])
+  layout =
+    of_fields(counted("junk", :bytes) + [("name", optional_link_to(:whole(:zero_terminated)))])
   original: List<u8> = [2, 0xaa, 0xbb, 4, 0x68, 0x69, 0]
   expect shrink.reduce(original, layout, file => file.has(0x69)).file == [0, 2, 0x68, 0x69, 0]
   reduced = shrink.reduce(original, layout, _ => true)
@@ -68,10 +63,7 @@ test "a marked object can move, or go with its last link" {
 fn nest(take top: Shape, take inner: Shape) -> Layout {
   Layout.new([
     Record { name: "File", fields: [("node", top)] },
-    Record {
-      name: "Node",
-      fields: [("value", :number(:byte))] + with_count("nodes", :array(inner)),
-    },
+    Record { name: "Node", fields: [("value", :number(:byte))] + counted("nodes", :array(inner)) },
   ])
 }
 
@@ -85,7 +77,7 @@ test "a marked record isn't promoted or replaced, and nor is anything in it" {
 }
 
 test "a record that holds a marked part can be promoted, or replaced" {
-  fields = with_count("name", :whole(:bytes)) + with_count("nodes", :array(:record("Node")))
+  fields = counted("name", :whole(:bytes)) + counted("nodes", :array(:record("Node")))
   layout = Layout.new([Record { name: "Node", fields }])
   reduced = shrink.reduce([1, 0xaa, 1, 2, 0xbb, 0xcc, 0], layout, file => file.has(0xcc))
   expect reduced.file == [2, 0xbb, 0xcc, 0]
@@ -94,7 +86,11 @@ test "a record that holds a marked part can be promoted, or replaced" {
 
 test "a promotion passes over a marked record, which goes with the one that's replaced" {
   cell = Shape.record("File")
-  layout = of_fields([("letter", :opaque(1)), ("a", link_to(:whole(cell))), ("b", link_to(cell))])
+  layout = of_fields([
+    ("letter", :opaque(1)),
+    ("a", optional_link_to(:whole(cell))),
+    ("b", optional_link_to(cell)),
+  ])
   reduced = shrink.reduce(['x', 3, 0, 'y', 0, 6, 'z', 0, 0], layout, file => file.has('z'))
   expect reduced.file == ['z', 0, 0] and lines(reduced) == ["replaced File with File.a.b"]
 }
@@ -135,7 +131,7 @@ test "a mark on one case of a choice leaves the others alone" {
 }
 
 test "a shared object stays whole after the link that marked it has gone" {
-  (plain, whole) = (link_to(:zero_terminated), link_to(:whole(:zero_terminated)))
+  (plain, whole) = (optional_link_to(:zero_terminated), optional_link_to(:whole(:zero_terminated)))
   (a, b) = each((plain, whole), (whole, plain))
   layout = of_fields([("a", a), ("b", b)])
   needed = each(0, 1)
@@ -143,16 +139,9 @@ test "a shared object stays whole after the link that marked it has gone" {
   expect reduced.file[1 - needed] == 0 and reduced.file[2..] == "hi\0".bytes
 }
 
-// The file has these fields, and may have a Block that has those.
-fn with_block(take fields: List<(Text, Shape)>, take block: List<(Text, Shape)>) -> Layout {
-  Layout.new([Record { name: "File", fields }, Record { name: "Block", fields: block }])
-}
-
-fn whole_block() -> Shape { :whole(:record("Block")) }
-
 test "a change isn't tried if a number in a marked part would have to follow it" {
   (number, original) =
-    each((Shape.file_size(:byte), "\x04ab\0"), (link_to(:magic("x".bytes)), "\x04ab\0x"))
+    each((Shape.file_size(:byte), "\x04ab\0"), (optional_link_to(:magic("x".bytes)), "\x04ab\0x"))
 
   layout = with_block([("block", whole_block()), ("junk", :zero_terminated)], [("n", number)])
   expect shrink.reduce(original, layout, _ => true).tests_run == 1
@@ -165,12 +154,12 @@ test "a marked part moves along with what it links to, if its offsets count from
 }
 
 test "what a marked part links to is reduced, as far as that leaves the part alone" {
-  name = link_to(:zero_terminated)
+  name = optional_link_to(:zero_terminated)
   layout = with_block([("block", whole_block())], [("a", name), ("b", name)])
   reduced = shrink.reduce("\x02\x05ab\0cd\0", layout, _ => true)
   expect reduced.file == "\x02\x05ab\0\0".bytes and reduced.tests_run == 2
 
-  sized = with_block([("block", whole_block())], with_count("a", link_to(:bytes)))
+  sized = with_block([("block", whole_block())], counted("a", optional_link_to(:bytes)))
   expect shrink.reduce("\x02\x02ab", sized, _ => true).tests_run == 1
 }
 
@@ -197,8 +186,8 @@ test "an index in a marked part is neither renumbered nor cleared" {
 test "a marked part goes altogether when an optional index in it loses its element" {
   pick = Shape.index(Index { ..index_into("File", "items"), clear: 0xff })
   layout = with_block(
-    counted("items") + with_count("blocks", :array(whole_block())),
-    with_count("picks", :array(pick)),
+    counted("items") + counted("blocks", :array(whole_block())),
+    counted("picks", :array(pick)),
   )
 
   original: List<u8> = [2, 'a', 'b', 2, 2, 0, 1, 1, 0]
@@ -225,7 +214,7 @@ test "an offset of nothing stays as it is, even if it leads into the marked part
   to = each(Shape.array(:opaque(1)), :whole(:bytes))
   layout = with_block(
     [("junk", :zero_terminated), ("block", whole_block())],
-    with_count("items", :link(Link { integer: :byte, to, base })) + [("last", :opaque(1))],
+    counted("items", :link(Link { integer: :byte, to, base })) + [("last", :opaque(1))],
   )
 
   block: List<u8> = [0, offset, 'x']
@@ -252,7 +241,7 @@ test "but it still has to lead to a place in the file where its target is aligne
 
 test "junk before a marked part goes in multiples of the part's alignment, whatever its length" {
   junk = each(Shape.bytes, :array(:opaque(1)))
-  layout = with_block(with_count("junk", junk) + [("block", whole_block())], [
+  layout = with_block(counted("junk", junk) + [("block", whole_block())], [
     ("a", :opaque(1)),
     ("pad", :padding(16)),
   ])
@@ -287,7 +276,7 @@ test "an empty section that has the next object's offset doesn't hold junk in pl
       ("junk", :link(link)),
       ("stream", :link(Link { ..link, to: :whole(:zero_terminated) })),
     ],
-    with_count("extra", :link(Link { ..link, to: :bytes })),
+    counted("extra", :link(Link { ..link, to: :bytes })),
   )
 
   reduced = shrink.reduce("\0\x08\x04\x08abc\0stuv\0", layout, _ => true)
@@ -305,8 +294,8 @@ fn with_aligned_section(header_has_stream: Bool) -> Layout {
   link = Link { integer: :byte, to: :zero_terminated }
   header: List<(Text, Shape)> = [("header", whole_block())]
   junk: List<(Text, Shape)> = [("junk", :link(link))]
-  stream: List<(Text, Shape)> = [("stream", link_to(:whole(:zero_terminated)))]
-  extra = with_count("extra", :link(Link { ..link, to: :bytes, alignment: 4 }))
+  stream: List<(Text, Shape)> = [("stream", optional_link_to(:whole(:zero_terminated)))]
+  extra = counted("extra", :link(Link { ..link, to: :bytes, alignment: 4 }))
   if header_has_stream { return with_block(header + junk, extra + stream) }
   with_block(header + stream + junk, extra)
 }
@@ -350,8 +339,8 @@ test "it isn't left behind as unused bytes when what follows has moved up past t
 test "it stays if the section's offset counts from a marked part that follows it" {
   link = Link { integer: :byte, to: :bytes, base: :holder, alignment: 4 }
   layout = with_block(
-    [("header", link_to(whole_block())), ("junk", link_to(:zero_terminated))],
-    with_count("extra", :link(link)),
+    [("header", optional_link_to(whole_block())), ("junk", optional_link_to(:zero_terminated))],
+    counted("extra", :link(link)),
   )
 
   reduced = shrink.reduce("\x04\x06\0\0\0\0abc\0", layout, file => file[0] != 0 and file[1] != 0)
