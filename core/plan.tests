@@ -1,5 +1,5 @@
 import random
-import ../tests/generated { compose_indexed_file }
+import ../tests/files { compose_indexed_file }
 import ../tests/helpers { of_fields }
 import ../tests/inventor { invent_scopes, invent_tangle, tangle }
 import ./reader

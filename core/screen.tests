@@ -1,5 +1,5 @@
 import random { Rng }
-import ../tests/generated { Family }
+import ../tests/files { Family }
 import ./marks
 import ./obstacles { Obstacles }
 import ./plan { Plan }

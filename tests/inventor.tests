@@ -1,4 +1,4 @@
-// Makes up small layouts, and files that are valid under them.
+// Makes up layouts, and the files of one whose parts are tangled.
 
 import random { Rng }
 import shrink { Alignment, Base, Choice, Index, Integer, Layout, Link, Record, Shape }
