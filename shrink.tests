@@ -31,16 +31,6 @@ test "a removal that only becomes possible later is still made" {
     == [0, 0]
 }
 
-test "one needed element among thousands takes few tests" {
-  var file = List<u8>()
-  for number in 0..4096 { file.put_be16(u16(number)) }
-  reduced = reduce(file, of_fields([("numbers", :array(:number(:u16be)))]), candidate => {
-    candidate.chunks(2).any(number => number.be16(0) == 3000)
-  })
-
-  expect reduced.file.be16(0) == 3000 and reduced.file.size == 2 and reduced.tests_run <= 26
-}
-
 test "the search stops at the user's limit, with the best file so far" {
   var calls = 0
   reduced = reduce("abcdefgh", of_fields([("all", :bytes)]), file => {
@@ -50,13 +40,6 @@ test "the search stops at the user's limit, with the best file so far" {
 
   expect reduced.file == "efgh".bytes and reduced.was_cut_short
   expect calls == 3 and reduced.tests_run == 3
-}
-
-test "a long run that's all needed doesn't keep the search busy between tests" {
-  // The problem is a buffer that overflows.
-  samples = of_fields([("samples", :array(:number(:u16le)))])
-  reduced = reduce(List.filled(200_000, u8(0)), samples, file => file.size > 65_536, max_tests: 500)
-  expect reduced.file.size == 65_538 and not reduced.was_cut_short
 }
 
 test "an element is still tried when those around it all go together" {
@@ -142,62 +125,12 @@ test "what a needed element refers to is kept" {
   expect reduce(four_tasks, schedule(), file => file.has('b')).file == [2, 'a', 1, 0, 'b', 1, 0]
 }
 
-test "a removal that spreads through a long chain of objects is quick" {
-  to_data = Link { integer: :u32le, to: :record("Data") }
-  pack = Layout.new([
-    Record {
-      name: "Pack",
-      fields: [("count", :count_of("deltas", :u32le)), ("deltas", :array(:record("Delta")))],
-    },
-    Record { name: "Delta", fields: [("own", :link(to_data)), ("base", :reference(to_data))] },
-    Record { name: "Data", fields: [("letter", :opaque(1))] },
-  ])
-
-  // Each delta needs the data of the one before.
-  count: u32 = 100_000
-  var file = List<u8>()
-  file.put_le32(count)
-  for index in 0..count {
-    file.put_le32(4 + 8 * count + index)
-    file.put_le32(4 + 8 * count + max(index, 1) - 1)
-  }
-
-  file.grow_by(count, '.')
-  expect reduce(file, pack, candidate => candidate.load_le32(0) >= 3).file.size == 31
-}
-
 test "bytes that the layout doesn't describe are removed, apart from those that matter" {
   scattered = "a\x06junkb\0close".bytes
   expect reduce(scattered, chain(), file => file.has('a') and file.has('b')).file
     == "a\x02b\0".bytes
   expect reduce(scattered, chain(), file => "abkl".bytes.all(letter => file.has(letter))).file
     == "a\x03kb\0l".bytes
-}
-
-test "a long list is cut down to the cells that matter in few tests" {
-  var cells = List.filled_by(4000, at => if at % 2 == 0 { u8('.') } else { 2 })
-  (cells[1200], cells[3000], cells[3999]) = ('x', 'y', 0)
-  reduced = reduce(cells, chain(), file => file.has('x') and file.has('y'))
-  expect reduced.file == ['x', 2, 'y', 0] and reduced.tests_run < 60
-}
-
-test "so is a list whose cells also link back" {
-  cell = Shape.link(Link { integer: :u16le, to: :record("Cell"), is_optional: true })
-  list = Layout.new([
-    Record { name: "List", fields: [("head", cell)] },
-    Record { name: "Cell", fields: [("letter", :opaque(2)), ("previous", cell), ("next", cell)] },
-  ])
-
-  var file: List<u8> = [2, 0]
-  for index in 0..260 {
-    at = file.size
-    file.extend(if index == 190 { "xy" } else { ".." })
-    file.put_le16(if index == 0 { 0 } else { u16(at - 6) })
-    file.put_le16(if index == 259 { 0 } else { u16(at + 6) })
-  }
-
-  reduced = reduce(file, list, candidate => candidate.contains("xy"))
-  expect reduced.file == [2, 0, 'x', 'y', 0, 0, 0, 0] and reduced.tests_run < 60
 }
 
 test "a shared record is promoted over each of its holders" {
@@ -442,11 +375,4 @@ test "an optional index is cleared though its element stays, if that's simpler" 
   reduced = reduce([3, 'a', 'b', 'c', 2, 9], layout, file => file[0] == 3)
   expect reduced.file == [3, 'a', 'b', 'c', expected, 9]
   expect lines(reduced) == if expected == 2 { [] } else { ["cleared File.picks[0]"] }
-}
-
-test "a long row of indexes that are simpler as they are doesn't keep the search busy" {
-  index = Index { ..index_into("File", "items"), clear: 0xff }
-  layout = of_fields(counted("items") + [("picks", :array(:index(index)))])
-  file = [u8(1), 'a'] + List.filled(50_000, u8(0))
-  expect reduce(file, layout, candidate => candidate == file).tests_run < 50
 }

@@ -3,7 +3,7 @@ import ./samples {
   ann_bo_cy, blocks, catalog, chain, chunks, four_tasks, mesh, nested_chunks, parts, roster,
   schedule, three_edges, three_items, two_blocks, two_parts, views,
 }
-import ./shape { Choice, Index, Link, Record, Shape }
+import ./shape { Index, Link, Record, Shape }
 
 // Lists each string in a file, with its path.
 fn strings(layout: Layout, file: [u8]) -> List<Text> {
@@ -85,35 +85,10 @@ test "a huge count is refused before anything is made for it" {
   expect parse(layout, [0, 0, 0, 0, 1, 0, 0, 0, 9]) fails BadFile { flaw: :bad_length, .. }
 }
 
-test "nesting is limited only by the file's size" {
-  rest = Choice { tag: "tag", cases: [(1, :record("Nest")), (0, :opaque(0))] }
-  layout = Layout.new([
-    Record { name: "Nest", fields: [("tag", :number(:byte)), ("rest", :choice(rest))] },
-  ])
-
-  expect parse(layout, List.filled(100_000, u8(1)) + [0]).nodes.size == 200_003
-}
-
 test "links with one target share an object" {
   expect strings(catalog(), three_items) == ["Catalog.items[1].blob=XYZ"]
   found = parse(catalog(), three_items)
   expect found.objects.map(object => Int(found.nodes[object.top].start)) == [0, 10, 13, 16]
-}
-
-test "a shared array is only counted once, however deep its last element is" {
-  rest = Choice { tag: "tag", cases: [(1, :record("Nest")), (0, :opaque(0))] }
-  items = Link { integer: :u32le, to: :array(:record("Nest")) }
-  layout = Layout.new([
-    Record { name: "Table", fields: [("entries", :repeat(200_000, :record("Entry")))] },
-    Record {
-      name: "Entry",
-      fields: [("count", :count_of("items", :byte)), ("items", :link(items))],
-    },
-    Record { name: "Nest", fields: [("tag", :number(:byte)), ("rest", :choice(rest))] },
-  ])
-
-  entry = concat([[1], u32(1_000_000).le_bytes()])
-  expect parse(layout, entry.repeat(200_000) + List.filled(200_000, u8(1)) + [0]).objects.size == 2
 }
 
 test "links may point backward, and go round in a circle" {

@@ -2,7 +2,7 @@
 
 import random { Rng }
 import shrink { Alignment, Integer, Layout, Link, Record, Shape }
-import ./helpers { lines }
+import ./helpers { counted, lines, whole_block, with_block }
 
 // A size, some junk, and a marked block of some bytes and padding.
 fn before_block(size: Integer, take junk: Shape, bytes: Size, alignment: Alignment) -> Layout {
@@ -17,6 +17,34 @@ fn before_block(size: Integer, take junk: Shape, bytes: Size, alignment: Alignme
     },
     Record { name: "Block", fields: [("bytes", :opaque(bytes)), ("pad", :padding(alignment))] },
   ])
+}
+
+test "a marked part only moves as far as leaves its padding alone" {
+  layout = with_block(
+    [("junk", :zero_terminated), ("block", whole_block())],
+    [("a", :opaque(1)), ("pad", :padding(4)), ("b", :opaque(1))],
+  )
+
+  reduced = shrink.reduce("1234567\0a___b", layout, file => {
+    expect file.ends_with("a___b")
+    true
+  })
+
+  expect reduced.file == "123\0a___b".bytes or reduced.file == "567\0a___b".bytes
+}
+
+test "junk before a marked part goes in multiples of the part's alignment, whatever its length" {
+  junk = each(Shape.bytes, :array(:opaque(1)))
+  layout = with_block(counted("junk", junk) + [("block", whole_block())], [
+    ("a", :opaque(1)),
+    ("pad", :padding(16)),
+  ])
+
+  for size in 0..100 {
+    block = List.filled((size + 2).round_up(16) - size - 1, u8('b'))
+    reduced = shrink.reduce(concat([[u8(size)], "j".repeat(size), block]), layout, _ => true)
+    expect reduced.file == concat([[u8(size % 16)], "j".repeat(size % 16), block])
+  }
 }
 
 test "text of three-byte characters is cut before a marked part that has padding" {

@@ -1,9 +1,64 @@
 // Tries the package on large, regular files, where a slip costs time or tests and not correctness.
+// The costs of fixed tables, alignments and marked headers are tested in slots.tests, aligned.tests
+// and held.tests, beside the layouts that they need.
 
 import random { Rng }
-import shrink { Choice, Index, Layout, Link, Record, Shape }
+import shrink { BadFile, Choice, Index, Layout, Link, Record, Shape }
+import ../core/reader
+import ../core/samples { chain }
 import ../test/words { words }
-import ./helpers { link_to, optional_link_to }
+import ./helpers { counted, index_into, link_to, of_fields, optional_link_to }
+
+test "one needed element among thousands takes few tests" {
+  var file = List<u8>()
+  for number in 0..4096 { file.put_be16(u16(number)) }
+  reduced = shrink.reduce(file, of_fields([("numbers", :array(:number(:u16be)))]), candidate => {
+    candidate.chunks(2).any(number => number.be16(0) == 3000)
+  })
+
+  expect reduced.file.be16(0) == 3000 and reduced.file.size == 2 and reduced.tests_run <= 26
+}
+
+test "a long run that's all needed doesn't keep the search busy between tests" {
+  // The problem is a buffer that overflows.
+  samples = of_fields([("samples", :array(:number(:u16le)))])
+  reduced =
+    shrink.reduce(List.filled(200_000, u8(0)), samples, file => file.size > 65_536, max_tests: 500)
+  expect reduced.file.size == 65_538 and not reduced.was_cut_short
+}
+
+test "a long row of indexes that are simpler as they are doesn't keep the search busy" {
+  index = Index { ..index_into("File", "items"), clear: 0xff }
+  layout = of_fields(counted("items") + [("picks", :array(:index(index)))])
+  file = [u8(1), 'a'] + List.filled(50_000, u8(0))
+  expect shrink.reduce(file, layout, candidate => candidate == file).tests_run < 50
+}
+
+test "a long list is cut down to the cells that matter in few tests" {
+  var cells = List.filled_by(4000, at => if at % 2 == 0 { u8('.') } else { 2 })
+  (cells[1200], cells[3000], cells[3999]) = ('x', 'y', 0)
+  reduced = shrink.reduce(cells, chain(), file => file.has('x') and file.has('y'))
+  expect reduced.file == ['x', 2, 'y', 0] and reduced.tests_run < 60
+}
+
+test "so is a list whose cells also link back" {
+  cell = Shape.link(Link { integer: :u16le, to: :record("Cell"), is_optional: true })
+  list = Layout.new([
+    Record { name: "List", fields: [("head", cell)] },
+    Record { name: "Cell", fields: [("letter", :opaque(2)), ("previous", cell), ("next", cell)] },
+  ])
+
+  var file: List<u8> = [2, 0]
+  for index in 0..260 {
+    at = file.size
+    file.extend(if index == 190 { "xy" } else { ".." })
+    file.put_le16(if index == 0 { 0 } else { u16(at - 6) })
+    file.put_le16(if index == 259 { 0 } else { u16(at + 6) })
+  }
+
+  reduced = shrink.reduce(file, list, candidate => candidate.contains("xy"))
+  expect reduced.file == [2, 0, 'x', 'y', 0, 0, 0, 0] and reduced.tests_run < 60
+}
 
 // Where a cell's second link leads. Its first leads to the next cell.
 type Wiring = nowhere | itself | previous | two_back | two_on | head | halfway_back
@@ -54,6 +109,30 @@ test "one needed cell is found however a list is wired, and mostly in few tests"
   // The stride follows the largest child. When that's far away, it may remove only a cell or two.
   expect reduced.tests_run
     <= if wiring is :halfway_back { 2 * count } else { count.bit_width().pow(2) }
+}
+
+test "a removal that spreads through a long chain of objects is quick" {
+  to_data = Link { integer: :u32le, to: :record("Data") }
+  pack = Layout.new([
+    Record {
+      name: "Pack",
+      fields: [("count", :count_of("deltas", :u32le)), ("deltas", :array(:record("Delta")))],
+    },
+    Record { name: "Delta", fields: [("own", :link(to_data)), ("base", :reference(to_data))] },
+    Record { name: "Data", fields: [("letter", :opaque(1))] },
+  ])
+
+  // Each delta needs the data of the one before.
+  count: u32 = 100_000
+  var file = List<u8>()
+  file.put_le32(count)
+  for index in 0..count {
+    file.put_le32(4 + 8 * count + index)
+    file.put_le32(4 + 8 * count + max(index, 1) - 1)
+  }
+
+  file.grow_by(count, '.')
+  expect shrink.reduce(file, pack, candidate => candidate.load_le32(0) >= 3).file.size == 31
 }
 
 // Each entry links to a body, which links to a leaf. This is which of them its neighbor requires.
@@ -208,6 +287,53 @@ test "a shared object is read once, whatever it is and however it's measured" {
   expect shrink.validate(entry.repeat(size) + content, layout) succeeds
 }
 
+test "nesting is limited only by the file's size" {
+  rest = Choice { tag: "tag", cases: [(1, :record("Nest")), (0, :opaque(0))] }
+  layout = Layout.new([
+    Record { name: "Nest", fields: [("tag", :number(:byte)), ("rest", :choice(rest))] },
+  ])
+
+  expect reader.parse(layout, List.filled(100_000, u8(1)) + [0]).nodes.size == 200_003
+}
+
+test "a shared array is only counted once, however deep its last element is" {
+  rest = Choice { tag: "tag", cases: [(1, :record("Nest")), (0, :opaque(0))] }
+  items = Link { integer: :u32le, to: :array(:record("Nest")) }
+  layout = Layout.new([
+    Record { name: "Table", fields: [("entries", :repeat(200_000, :record("Entry")))] },
+    Record {
+      name: "Entry",
+      fields: [("count", :count_of("items", :byte)), ("items", :link(items))],
+    },
+    Record { name: "Nest", fields: [("tag", :number(:byte)), ("rest", :choice(rest))] },
+  ])
+
+  entry = concat([[1], u32(1_000_000).le_bytes()])
+  expect reader.parse(
+    layout,
+    entry.repeat(200_000) + List.filled(200_000, u8(1)) + [0],
+  ).objects.size == 2
+}
+
+// Reading each name to its end would pass the limit on a test's steps.
+test "a file in which every name is a tail of the first is refused quickly" {
+  name = Shape.link(Link { integer: :u32le, to: :array(:opaque(1)) })
+  count = 100_000
+  layout = Layout.new([
+    Record { name: "File", fields: [("names", :repeat(count, :record("Name")))] },
+    Record { name: "Name", fields: [("size", :size_of("letters", :u32le)), ("letters", name)] },
+  ])
+
+  var file = List<u8>()
+  for index in 0..count {
+    file.put_le32(u32(count - index))
+    file.put_le32(u32(8 * count + index))
+  }
+
+  file.grow_by(count, 'a')
+  expect shrink.validate(file, layout) fails shrink.BadFile { flaw: :overlap, .. }
+}
+
 // The ways in which a file can hold a row of items.
 type Row = bytes | text | gap | numbers | links | indexes | nesting | list
 
@@ -271,22 +397,4 @@ test "an item that differs is tried, wherever it is among equal ones" {
       }
     }
   }
-}
-
-// Rebuilding the file once for each cut would pass the limit on a test's steps.
-test "junk that a marked offset holds in place is only rebuilt a few times" {
-  layout = Layout.new([
-    Record {
-      name: "File",
-      fields: [
-        ("block", :whole(:record("Block"))),
-        ("junk", each(Shape.bytes, :text, :array(:number(:u16le)), :opaque(0))),
-      ],
-    },
-    Record { name: "Block", fields: [("size", :file_size(:u32le))] },
-  ])
-
-  junk = "aé€".repeat(100_000)
-  original = concat([words([4 + junk.size]), junk])
-  expect shrink.reduce(original, layout, _ => true).tests_run == 1
 }

@@ -192,3 +192,20 @@ test "so it does if the records are too few to make up a marked part's alignment
   original.grow_to(1 << 17, 0)
   expect shrink.reduce(original, layout, _ => true).tests_run == 1
 }
+
+test "junk that a marked offset holds in place is only rebuilt a few times" {
+  layout = Layout.new([
+    Record {
+      name: "File",
+      fields: [
+        ("block", :whole(:record("Block"))),
+        ("junk", each(Shape.bytes, :text, :array(:number(:u16le)), :opaque(0))),
+      ],
+    },
+    Record { name: "Block", fields: [("size", :file_size(:u32le))] },
+  ])
+
+  junk = "aé€".repeat(100_000)
+  original = concat([words([4 + junk.size]), junk])
+  expect shrink.reduce(original, layout, _ => true).tests_run == 1
+}

@@ -1,7 +1,7 @@
 // Tries the package on files whose objects overlap, and checks which one it blames.
 
 import random
-import shrink { BadFile, Layout, Link, Record, Shape }
+import shrink { Layout, Link, Record, Shape }
 import ./helpers { of_fields }
 
 fn error_in(file: [u8], layout: Layout) -> Text? {
@@ -109,23 +109,4 @@ test "an overlap is blamed on an object that starts within another, however full
   }
 
   expect blamed >= 1000
-}
-
-// Reading each name to its end would pass the limit on a test's steps.
-test "a file in which every name is a tail of the first is refused quickly" {
-  name = Shape.link(Link { integer: :u32le, to: :array(:opaque(1)) })
-  count = 100_000
-  layout = Layout.new([
-    Record { name: "File", fields: [("names", :repeat(count, :record("Name")))] },
-    Record { name: "Name", fields: [("size", :size_of("letters", :u32le)), ("letters", name)] },
-  ])
-
-  var file = List<u8>()
-  for index in 0..count {
-    file.put_le32(u32(count - index))
-    file.put_le32(u32(8 * count + index))
-  }
-
-  file.grow_by(count, 'a')
-  expect shrink.validate(file, layout) fails shrink.BadFile { flaw: :overlap, .. }
 }
