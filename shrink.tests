@@ -88,7 +88,7 @@ test "an invalid file is refused before the test sees it" {
   expect validate(ann_bo_cy, roster()) succeeds
 }
 
-test "linked objects are reduced too" {
+test "linked objects are reduced along with what links to them" {
   expect reduce(three_items, catalog(), file => file.has('Y') and file.has('b')).file
     == "\x01\x04\x08\x01b\0\0\0Y".bytes
 }
@@ -205,7 +205,7 @@ test "a shared object that's emptied is listed once" {
   ]
 }
 
-test "so is what's inside a shared record that's emptied" {
+test "what's cut from a shared record that's emptied is listed once" {
   name = Shape.link(Link { integer: :byte, to: :record("Name") })
   layout = Layout.new([
     Record {

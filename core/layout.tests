@@ -157,7 +157,7 @@ test "any string, array or record can be marked, and has the form that it would 
     == of_fields([("n", size), ("a", link_to(:array(link_to(:record("File")))))]).forms
 }
 
-test "nothing else can be marked" {
+test "a number, padding, a link or a choice can't be marked" {
   other = each(Shape.number(:byte), :padding(2), link_to(:zero_terminated), choose([(0, :bytes)]))
   expect of_fields([("tag", :number(:byte)), ("a", :whole(other))]) fails BadLayout {
     place: "File.a",

@@ -16,7 +16,7 @@ fn passes_for(layout: Layout, file: [u8], change: Change, rebuilt: [u8]) -> Bool
   plan.has_same_pointers(layout, before, after, List.filled_by(after.nodes.size, id => u32(id)))
 }
 
-test "a valid file doesn't pass if a reference has strayed, or is clear when it shouldn't be" {
+test "a rebuilt file fails the check if a reference has strayed, or is wrongly clear" {
   expect passes_for(schedule(), four_tasks, :nothing, four_tasks)
   (at, offset) = each((8, 1), (12, 7), (12, 0), (3, 4))
   var strayed = copy four_tasks
@@ -24,7 +24,7 @@ test "a valid file doesn't pass if a reference has strayed, or is clear when it 
   expect not passes_for(schedule(), four_tasks, :nothing, strayed)
 }
 
-test "nor does it if a link leads to a twin of its target, or wasn't cleared" {
+test "a rebuilt file fails the check if a link leads to its target's twin, or wasn't cleared" {
   link = Shape.link(Link { integer: :byte, to: :opaque(1), is_optional: true })
   layout = of_fields([("a", link), ("b", link), ("c", link)])
   file: List<u8> = [3, 4, 3, 'x', 'x']
@@ -33,7 +33,7 @@ test "nor does it if a link leads to a twin of its target, or wasn't cleared" {
   expect passes_for(layout, file, :clear([3]), [3, 4, 0, 'x', 'x'])
 }
 
-test "nor does it if an index names another element" {
+test "a rebuilt file fails the check if an index names another element" {
   expect passes_for(mesh(), three_edges, :nothing, three_edges)
   expect not passes_for(mesh(), three_edges, :nothing, three_edges[..11] + [2])
 }
@@ -77,7 +77,7 @@ test "a removal takes with it no more than it has to" (seed: Int) {
   check_each_removal(Layout.new(tangle()), invent_tangle(edit rng))
 }
 
-test "nor does one that spreads through indexes" (seed: Int) {
+test "a removal that spreads through indexes takes no more than it has to" (seed: Int) {
   var rng = random.new(seed)
   records = invent_scopes(edit rng)
   check_each_removal(Layout.new(records), compose_indexed_file(edit rng, records) else return)

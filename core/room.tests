@@ -1,4 +1,4 @@
-test "the room before some padding is the largest cut that moves what follows no further than it can" {
+test "the room before padding is the largest cut that moves what follows within its own room" {
   alignment = Alignment(each(1, 2, 4, 8))
   (size, after) = (each(0..alignment), each(0..20))
   var sweep = Sweep { from: 0, room: Room { bytes: after } }

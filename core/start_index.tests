@@ -1,4 +1,4 @@
-test "it agrees with a Map" (parts: List<(u8, Bool)>) {
+test "a start index agrees with a Map" (parts: List<(u8, Bool)>) {
   var index = StartIndex.new(), model = Map<(u8, Bool), u32>()
   for value, (start, form) in parts {
     index.put(start, u32(Int(form)), u32(value))

@@ -1,4 +1,5 @@
-// Tries the package on made-up layouts and files, and judges it with the plain reader.
+// Tries the package on made-up layouts and files, and judges it with the plain reader. "The rules"
+// here are that each candidate is valid, new and simpler, and that the removals add up.
 
 import random { Rng }
 import shrink { Integer, Layout, Record, Removal, TestLimit }
@@ -77,7 +78,7 @@ fn try_records(edit rng: Rng, records: [Record]) -> List<Removal> {
   removals
 }
 
-test "under any layout, candidates are valid, new and simpler, and the removals add up" (
+test "under a small layout, candidates are valid, new and simpler, and the removals add up" (
   seed: Int,
 ) {
   var rng = random.new(seed)
@@ -103,7 +104,7 @@ fn try_wide_records(edit rng: Rng, records: [Record], original: [u8]) {
   }
 }
 
-test "the same holds of wide integers, large alignments and numbers that only just fit" (
+test "the rules hold with wide integers, large alignments and numbers that only just fit" (
   seed: Int,
 ) {
   var rng = random.new(seed)
@@ -112,7 +113,7 @@ test "the same holds of wide integers, large alignments and numbers that only ju
   try_wide_records(edit rng, records, original)
 }
 
-test "the same holds when objects are emptied, and so split or merge" (seed: Int) {
+test "the rules hold when objects are emptied, and so split or merge" (seed: Int) {
   var rng = random.new(seed)
   records = invent_table(edit rng)
   original = compose_valid_file(edit rng, records) else return
@@ -121,7 +122,7 @@ test "the same holds when objects are emptied, and so split or merge" (seed: Int
   }
 }
 
-test "the same holds of a tangled graph" (seed: Int) {
+test "the rules hold for a tangled graph" (seed: Int) {
   var rng = random.new(seed)
   original = invent_tangle(edit rng)
   _ = reduce_at_random(edit rng, tangle(), original)
@@ -154,20 +155,20 @@ fn check_every_candidate(edit rng: Rng, records: [Record], original: [u8]) -> Li
   removals
 }
 
-test "the same holds of layouts with indexes" (seed: Int) {
+test "the rules hold for layouts with indexes" (seed: Int) {
   var rng = random.new(seed)
   records = invent_records(edit rng, has_indexes: true)
   _ = try_records(edit rng, records)
 }
 
-test "the same holds of tables that nest and are shared" (seed: Int) {
+test "the rules hold for tables that nest and are shared" (seed: Int) {
   var rng = random.new(seed)
   records = invent_scopes(edit rng)
   original = compose_indexed_file(edit rng, records) else return
   _ = reduce_at_random(edit rng, records, original)
 }
 
-test "the same holds of wide indexes" (seed: Int) {
+test "the rules hold for wide indexes" (seed: Int) {
   var rng = random.new(seed)
   records = invent_records(edit rng, :wide, has_indexes: true)
   original = compose_indexed_file(edit rng, records) else return
@@ -192,7 +193,7 @@ test "in every candidate, each index names its own element, however its tables n
   expect named >= 300 and cleared >= 100 and promoted >= 100
 }
 
-test "the same holds of layouts with marks" (family: Family, seed: Int) {
+test "the rules hold for layouts with marks" (family: Family, seed: Int) {
   var rng = random.new(seed)
   (records, original) = family.invent_marked(edit rng) else return
   _ = reduce_at_random(edit rng, records, original, max_tests: 300)

@@ -41,7 +41,7 @@ test "a long list is cut down to the cells that matter in few tests" {
   expect reduced.file == ['x', 2, 'y', 0] and reduced.tests_run < 60
 }
 
-test "so is a list whose cells also link back" {
+test "a long list whose cells also link back is cut down in few tests" {
   cell = Shape.link(Link { integer: :u16le, to: :record("Cell"), is_optional: true })
   list = Layout.new([
     Record { name: "List", fields: [("head", cell)] },

@@ -24,7 +24,7 @@ test "unused bytes that a header holds in place take little time, however many o
   expect reduced.file == original and reduced.tests_run == 1
 }
 
-test "so do records that it holds in place" {
+test "records that a header holds in place take little time" {
   layout = Layout.new([
     Record {
       name: "File",
@@ -152,7 +152,7 @@ test "whatever a header holds in place, and however it does, the time goes on te
   expect reduced.file.size == size and (body is :padded_notes or not reduced.was_cut_short)
 }
 
-test "so it does if a marked directory has each part's offset and size" {
+test "parts whose offsets and sizes are in a marked directory take little time" {
   part = Link { integer: :u32le, to: each(Shape.bytes, :array(:opaque(1))), alignment: 16 }
   length = each(Shape.count_of("part", :u32le), :size_of("part", :u32le))
   layout = Layout.new([
@@ -168,7 +168,7 @@ test "so it does if a marked directory has each part's offset and size" {
   expect shrink.reduce(original, layout, _ => true).tests_run == 1
 }
 
-test "so it does if marked indexes name a table's elements" {
+test "a table whose elements are named by marked indexes takes little time" {
   point = Shape.index(Index { integer: :u32le, into: ("Mesh", "points") })
   fields = counted("points", :array(:opaque(4)), :u32le) + field("picks", :whole(:array(point)))
   all = List.filled_by(item_count, index => index)
@@ -177,7 +177,7 @@ test "so it does if marked indexes name a table's elements" {
     == 1
 }
 
-test "so it does if the records are too few to make up a marked part's alignment" {
+test "records that are too few to make up a marked part's alignment take little time" {
   layout = Layout.new([
     Record {
       name: "File",

@@ -5,7 +5,7 @@ import shrink { Alignment, Base, Layout, Link, Record, Shape }
 import ./helpers { counted, lines, optional_link_to, whole_block, with_block }
 import ./plain { read_plainly }
 
-test "an offset of nothing stays as it is, even if it leads into the marked part that has it" {
+test "an empty section's offset stays as it is, even if it leads into its own marked part" {
   (base, offset) = each((Base.file, u8(1)), (:holder, 0), (:itself, 0), (:itself, 1))
   to = each(Shape.array(:opaque(1)), :whole(:bytes))
   layout = with_block(
@@ -17,7 +17,7 @@ test "an offset of nothing stays as it is, even if it leads into the marked part
   expect shrink.reduce(concat(["abc\0", block]), layout, _ => true).file == concat([[0], block])
 }
 
-test "but it still has to lead to a place in the file where its target is aligned, and empty" {
+test "an empty section's offset has to stay in the file, where it's aligned and still empty" {
   (to, alignment, offset, least) =
     each((Shape.bytes, Alignment(1), u8(7), 7), (:bytes, 4, 0, 7), (:record("Empty"), 1, 0, 7))
 
@@ -92,7 +92,7 @@ test "an empty section's padding goes, even if what's before it has to stay" {
   expect reduced.file == expected.bytes
 }
 
-test "it stays if the problem needs it, and doesn't stop other changes" {
+test "an empty section's padding stays if the problem needs it, and doesn't stop other changes" {
   reduced = shrink.reduce("\0\x08\x08\x04a\0\0\0stuv\0??", with_aligned_section(false), file => {
     file.find('s') == 8 and file.count(byte => byte == '?') > 0
   })
@@ -100,14 +100,14 @@ test "it stays if the problem needs it, and doesn't stop other changes" {
   expect reduced.file == "\0\x08\x08\x04a\0\0\0stuv\0?".bytes
 }
 
-test "it grows if it ends the file, or if a marked offset needs it" {
+test "an empty section's padding grows if it ends the file, or if a marked offset needs it" {
   expect shrink.reduce("\0\x08\0\x04ab\0\0", with_aligned_section(false), _ => true).file
     == "\0\x08\0\x04\0\0\0\0".bytes
   expect shrink.reduce("\0\x08\x08\x04ab\0\0stuv\0", with_aligned_section(true), _ => true).file
     == "\0\x08\x08\x04\0\0\0\0stuv\0".bytes
 }
 
-test "it isn't left behind as unused bytes when what follows has moved up past the section" {
+test "an empty section's padding isn't left as unused bytes when what follows moves past it" {
   original = "\0\x0c\x0c\x04abcd\0\0\0\0stuvwxyz\0".bytes
   var seen = Set<List<u8>>()
   _ = shrink.reduce(
@@ -118,7 +118,7 @@ test "it isn't left behind as unused bytes when what follows has moved up past t
   expect seen.has("\0\x0c\x05\x04\0stuvwxyz\0".bytes)
 }
 
-test "it stays if the section's offset counts from a marked part that follows it" {
+test "an empty section's padding stays if its offset counts from a marked part that follows" {
   link = Link { integer: :byte, to: :bytes, base: :holder, alignment: 4 }
   layout = with_block(
     [("header", optional_link_to(whole_block())), ("junk", optional_link_to(:zero_terminated))],
