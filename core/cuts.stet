@@ -11,11 +11,18 @@ pub type CutKind = part(NodeId, size: Size) | gap(Size, size: Size)
 
 pub data Cut { kind: CutKind, start: Size }
 
+fn Cut.end(self) -> Size {
+  :part(_, size) | :gap(_, size) = @kind
+  @start + size
+}
+
 // In a long row of equal items, all the cuts of one kind give the same file.
 pub fn Cut.gives_same_file(self, other: Cut, file: [u8]) -> Bool {
-  :part(_, size) | :gap(_, size) = @kind
-  (from, to) = (min(@start, other.start), max(@start, other.start))
-  @kind == other.kind and file[from..to] == file[from + size..to + size]
+  require @end() <= file.size, other.end() <= file.size
+
+  @kind == other.kind
+    and file[min(@start, other.start)..max(@start, other.start)]
+      == file[min(@end(), other.end())..max(@end(), other.end())]
 }
 
 // The most that removing something from a part may do, from the least to the greatest. It may

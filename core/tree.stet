@@ -223,6 +223,8 @@ pub fn Tree.item_count(self, layout: Layout, id: NodeId) -> Size {
 
 // Whether a part is text, and its byte at `at` continues a character. It can't be cut there.
 pub fn Tree.splits_character(self, layout: Layout, file: [u8], id: NodeId, at: Size) -> Bool {
+  require file.size == @last_gap.end  // The tree has to be this file's.
+
   node = @nodes[id]
   layout.forms[node.form] is :text
     and file[node.start..node.end].get(at) is some(byte)
